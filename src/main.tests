@@ -1,0 +1,59 @@
+// These tests run the real main on a simulated network, disk and clock.
+import server/scenarios { checkpoint, send_sigterm, set_disk_fault, write_bytes }
+
+with scenarios
+
+fn with_server(scenario: fn()) {
+  scenarios.run(main, settings: ["--listen", "127.0.0.1:8090"], scenario)
+}
+
+// Sends a line on the named console, which stays open. Returns the reply, or "" if there's none.
+fn send(console: Str, line: Str) -> Text {
+  write_bytes(console, "{line}\n", 10s).bytes().utf8_lossy().trim_end()
+}
+
+test "each reply ends with an empty line, and blank lines get none" {
+  with_server(() => {
+    reply = write_bytes("desk", "\r\nhotel Safwa ajyad 96\r\n  \nquit\nHELP\n", 1s)
+    expect reply.bytes() == "OK SAFWA is in AJYAD, 96 km away\n\nOK goodbye\n\n"
+    expect reply.is_closed()
+  })
+}
+
+test "a client that opens with something else is cut off, but a later slip is forgiven" {
+  with_server(() => {
+    reply = write_bytes("stranger", "EHLO there\nHOTEL safwa ajyad 96\n", 1s)
+    expect reply.bytes() == "ERR unknown: no such command, try HELP\n\n"
+    expect reply.is_closed()
+
+    expect send("desk", "HELP").contains("\n  HOTEL hotel district km\n")
+    expect not write_bytes("desk", "HOTLE\n", 1s).is_closed()
+  })
+}
+
+test "a line that's too long closes the console" {
+  with_server(() => {
+    expect send("desk", "HOTEL {"a".repeat(20_000)}") == "BYE that line is too long"
+  })
+}
+
+test "a change that can't be saved isn't confirmed" {
+  with_server(() => {
+    expect send("desk", "HOTEL safwa ajyad 96").starts_with("OK")
+    set_disk_fault(:full)
+    expect send("desk", "HOTEL noor ajyad 94")
+      == "ERR unsaved: that couldn't be saved, and nothing changed"
+    set_disk_fault(:ok)
+    expect send("desk", "HOTEL noor ajyad 94").starts_with("OK")
+  })
+}
+
+test "a shutdown doesn't wait for an idle console" {
+  with_server(() => {
+    expect send("desk", "HELP").starts_with("OK")
+    since = checkpoint()
+    send_sigterm()
+    expect since.exit_codes() == [0]
+    expect checkpoint().at - since.at < 1000
+  })
+}

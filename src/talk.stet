@@ -1,0 +1,74 @@
+// Handles one console. A change is confirmed only once it's on disk.
+import error
+import net
+import server/listener
+import server/rules
+import ./commands
+import ./protocol { Change }
+import ./reply { Refusal, framed }
+import ./state { database }
+
+const max_line_size = 16_384
+
+pub const options: listener.Options = listener.Options {
+  idle_timeout: 2h,  // A desk can be quiet between flights.
+  shutdown_timeout: 4s,
+  files_per_connection: 0,
+  memory_per_connection: 128 << 10,
+}
+
+type Session { has_sent_command: Bool = false, is_over: Bool = false }
+
+pub fn handle_connection(edit connection: listener.Connection) {
+  var session = Session {}
+  while not session.is_over {
+    connection.mark_idle()  // A shutdown doesn't wait for a console that is between requests.
+    line = connection.read_line(max_line_size)
+    if line.trim().is_empty() { continue }
+
+    answer = session.respond(line) catch refusal { refusal.reply() }
+    connection.send(framed(answer))
+  }
+}
+
+fn Session.respond(edit self, line: [u8]) -> Text fails Refusal {
+  // A client that opens with anything but a command may be speaking another protocol, so its later
+  // lines mustn't run. After that, it's a dispatcher's typing slip.
+  if protocol.parse_verb(line) is not none { @has_sent_command = true }
+  if not @has_sent_command { @is_over = true }
+
+  match protocol.parse(line) {
+    :change(change) => save(change)
+    :help => commands.help()
+    :quit => {
+      @is_over = true
+      "OK goodbye"
+    }
+  }
+}
+
+fn save(change: Change) -> Text fails Refusal {
+  database.change(
+    rules.no_caller(),
+    (state, _) => commands.apply(edit state, change),
+  ) catch error.Error(failure) {
+    Log.line("can't save a change: {failure}")
+    if failure.had_no_effect() {
+      fail Refusal(:unsaved, "that couldn't be saved, and nothing changed")
+    }
+
+    fail Refusal(:unsure, "that may or may not have been saved, so look before you repeat it")
+  }
+}
+
+pub fn send_goodbye(socket: net.Conn, reason: listener.EndReason) {
+  message = match reason {
+    :full => "the desk has too many consoles"
+    :idle => "this console was idle for too long"
+    :draining => "the desk is shutting down"
+    :too_long => "that line is too long"
+    :stopped(_) | :closed | :aborted => return
+  }
+
+  _ = Net.write(socket, framed("BYE {message}"))
+}
