@@ -2,6 +2,7 @@
 import ./hall
 import ./protocol { Change, Verb }
 import ./state { State }
+import ./views { family_text }
 
 // `state` is a draft that's discarded if the change is refused, so no edit has to be undone.
 pub fn apply(edit state: State, change: Change) -> Text {
@@ -9,6 +10,10 @@ pub fn apply(edit state: State, change: Change) -> Text {
     :set_hotel(name, hotel) => {
       hall.set_hotel(edit state, name, hotel)
       "OK {name} is in {hotel.district}, {hotel.km} km away"
+    }
+    :register(family) => {
+      hall.register(edit state, family)
+      "OK {family_text(family)}"
     }
   }
 }

@@ -1,5 +1,6 @@
 // These tests run the real main on a simulated network, disk and clock.
-import server/scenarios { checkpoint, send_sigterm, set_disk_fault, write_bytes }
+import tasks
+import server/scenarios { checkpoint, power_loss, send_sigterm, set_disk_fault, start, write_bytes }
 
 with scenarios
 
@@ -55,5 +56,21 @@ test "a shutdown doesn't wait for an idle console" {
     send_sigterm()
     expect since.exit_codes() == [0]
     expect checkpoint().at - since.at < 1000
+  })
+}
+
+test "when two consoles register one pilgrim at once, one succeeds, and that outlasts a power cut" {
+  with_server(() => {
+    expect send("desk", "HOTEL safwa ajyad 96").starts_with("OK")
+    replies = simulate(only: [], () => {
+      tasks.map_index(2, i => send("desk-{i}", "FAMILY f{i} lahore safwa 1; pk1 Amina"))
+    })
+
+    winner = replies.find_where(reply => reply.starts_with("OK")) else panic("neither succeeded")
+    expect replies[1 - winner] == "ERR exists: PK1 is already in family F{winner}"
+
+    power_loss()
+    start([])
+    expect send("later", "WHO pk1").starts_with("OK F{winner} ")
   })
 }

@@ -9,3 +9,18 @@ fn is_name(text: Str) -> Bool {
     and not text.starts_with("-")
     and text.bytes.all(c => c is 'A'..='Z' | '0'..='9' | '-')
 }
+
+// This is what tells one pilgrim from another. It has no punctuation, so there's one way to write
+// it.
+pub type Passport = Text where is_passport(it)
+
+fn is_passport(text: Str) -> Bool {
+  1 <= text.size <= 20 and text.bytes.all(c => c is 'A'..='Z' | '0'..='9')
+}
+
+// A person's own name, in any script. It's kept as it was written.
+pub type FullName = Text where is_full_name(it)
+
+fn is_full_name(text: Str) -> Bool {
+  1 <= text.size <= 200 and not text.char_list().any(c => c.is_unsafe_to_print())
+}

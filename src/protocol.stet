@@ -1,27 +1,40 @@
 // Parses a line into a request. Every name and number is checked here.
-import ./hotel { Hotel, Km, max_km }
-import ./names { Name }
+import ./family { Family, Members, Pilgrim, max_bags, max_members }
+import ./hotel { Hotel, max_km }
+import ./names { FullName, Name, Passport }
 import ./reply { Refusal }
 
 pub table Verb | usage: Str                | purpose: Str {
   hotel        | "HOTEL hotel district km" | "add or correct a hotel"
+  family       | "FAMILY family group hotel bags; passport full name [+wheelchair]; ..." | "register a family"
+  find         | "FIND family"             | "show where a family and its members are"
+  who          | "WHO passport"            | "the same, for a pilgrim's family"
   help         | "HELP"                    | "list the commands"
   quit         | "QUIT"                    | "close this console"
 }
 
-pub type Request = change(Change) | help | quit
+pub type Request = query(Query) | change(Change) | help | quit
 
-pub type Change = | set_hotel(name: Name, hotel: Hotel)
+pub type Query = find_family(Name) | find_pilgrim(Passport)
+
+pub type Change = set_hotel(name: Name, hotel: Hotel) | register(Family)
 
 pub fn parse(bytes: [u8]) -> Request {
   verb = parse_verb(bytes) else fail Refusal(:unknown, "no such command, try HELP")
   line = bytes.utf8() else fail Refusal(:usage, "the line isn't UTF-8")
-  words = line.words().list()
+  (head, members) = line.cut(';')
+  if (members is not none) != (verb is :family) { fail Refusal(:usage, verb.usage) }
+
+  words = head.words().list()
   match (verb, words[1..]) {
     (:hotel, [name, district, km]) => :change(:set_hotel(parse_name(name), Hotel {
       district: parse_name(district),
       km: parse_number(km, "km", 0, max_km),
     }))
+    (:family, [_, _, _, _]) if members is some(list) =>
+      :change(:register(parse_family(words[1..], list)))
+    (:find, [name]) => :query(:find_family(parse_name(name)))
+    (:who, [passport]) => :query(:find_pilgrim(parse_passport(passport)))
     (:help, []) => :help
     (:quit, []) => :quit
     else => fail Refusal(:usage, verb.usage)
@@ -31,6 +44,45 @@ pub fn parse(bytes: [u8]) -> Request {
 pub fn parse_verb(line: [u8]) -> Verb? {
   word = try line.words().first()
   Verb.from_name((try word.utf8()).lower_ascii())
+}
+
+fn parse_family(words: [Str], members: Str) -> Family {
+  [name, group, hotel, bags] = words else panic("the caller matched four words")
+  Family {
+    name: parse_name(name),
+    group: parse_name(group),
+    hotel: parse_name(hotel),
+    bags: parse_number(bags, "bags", 0, max_bags),
+    members: parse_members(members),
+  }
+}
+
+fn parse_members(text: Str) -> Members {
+  var members = List<Pilgrim>()
+  for part in text.split(';') { members.push(parse_pilgrim(part)) }
+  Members.of(members) else fail Refusal(
+    :usage,
+    "a family has 1 to {max_members} members, each with their own passport",
+  )
+}
+
+fn parse_pilgrim(text: Str) -> Pilgrim {
+  usage =
+    Refusal(:usage, "a member is a passport, a name of up to 200 bytes, and +wheelchair if needed")
+  var words = text.words().list()
+  uses_wheelchair = words.last() is some(last) and last.equals_no_case_ascii("+wheelchair")
+  if uses_wheelchair { _ = words.pop() }
+  passport = words.first() else fail usage
+  name = FullName.of(words[1..].join(" ")) else fail usage
+
+  // A mistyped flag mustn't pass for part of the name, or its owner would be given a seat.
+  if name.has('+') or name.lower_ascii().contains("wheelchair") { fail usage }
+  Pilgrim { passport: parse_passport(passport), name, uses_wheelchair }
+}
+
+fn parse_passport(word: Str) -> Passport {
+  Passport.of(word.upper_ascii())
+    else fail Refusal(:usage, "a passport is 1 to 20 letters and digits")
 }
 
 fn parse_name(word: Str) -> Name {

@@ -2,11 +2,13 @@
 // one.
 
 pub type Reason =
-  | unknown  // There's no such command.
-  | usage    // The command is malformed, or a value is out of range.
-  | full     // The desk has reached one of its quotas.
-  | unsaved  // The store couldn't save the change.
-  | unsure   // The store can't tell whether it saved the change.
+  | unknown    // There's no such command.
+  | usage      // The command is malformed, or a value is out of range.
+  | not_found  // Nothing has that name or passport.
+  | exists     // Something already has that name or passport.
+  | full       // The desk has reached one of its quotas.
+  | unsaved    // The store couldn't save the change.
+  | unsure     // The store can't tell whether it saved the change.
 
 // A refused command changes nothing, unless the reason is `unsure`.
 pub data Refusal { reason: Reason, message: Text }

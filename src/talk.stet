@@ -5,6 +5,7 @@ import server/listener
 import server/rules
 import ./commands
 import ./protocol { Change }
+import ./queries
 import ./reply { Refusal, framed }
 import ./state { database }
 
@@ -38,6 +39,7 @@ fn Session.respond(edit self, line: [u8]) -> Text fails Refusal {
   if not @has_sent_command { @is_over = true }
 
   match protocol.parse(line) {
+    :query(query) => queries.answer(database.state(), query)
     :change(change) => save(change)
     :help => commands.help()
     :quit => {

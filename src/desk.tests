@@ -1,0 +1,46 @@
+// A desk for tests, which handles lines as talk.stet does, with no network or disk.
+import server/saved_state
+import ./commands
+import ./protocol
+import ./queries
+import ./state { State }
+
+pub data Desk { state: State = State {} }
+
+// Starts with two hotels in AJYAD and one in AZIZIYAH, and then runs `lines`.
+pub fn Desk.new(lines: [Str]) -> Desk {
+  var desk = Desk {}
+  desk.run(["HOTEL safwa ajyad 96", "HOTEL noor ajyad 94", "HOTEL rawda aziziyah 103"])
+  desk.run(lines)
+  desk
+}
+
+pub fn Desk.run(edit self, lines: [Str]) {
+  for line in lines { expect @send(line).starts_with("OK") }
+}
+
+pub fn Desk.send(edit self, line: Str) -> Text {
+  @respond(line) catch refusal { refusal.reply() }
+}
+
+// Returns the word that says why a line was refused, or the whole reply if it wasn't.
+pub fn Desk.refusal(edit self, line: Str) -> Text {
+  reply = @send(line)
+  rest = reply.strip_prefix("ERR ") else return reply
+  rest.cut(':').0
+}
+
+fn Desk.respond(edit self, line: Str) -> Text {
+  match protocol.parse(line) {
+    :query(query) => queries.answer(@state, query)
+    :change(change) => {
+      var draft = copy @state, tx = saved_state.fake_tx("", Moment.epoch())
+      reply = commands.apply(edit draft, change)
+      saved_state.run_rules(@state, draft, edit tx)
+      expect tx.broken_rule is none
+      @state = draft
+      reply
+    }
+    else => panic("only a real console takes that")
+  }
+}
