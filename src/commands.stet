@@ -1,11 +1,12 @@
 // Carries out a request on the State, and words its reply. Nothing here waits.
 import ./hall
+import ./names { Name }
 import ./protocol { Change, Verb }
 import ./state { State }
-import ./views { family_text }
+import ./views { family_text, listing, waiting_text }
 
 // `state` is a draft that's discarded if the change is refused, so no edit has to be undone.
-pub fn apply(edit state: State, change: Change) -> Text {
+pub fn apply(edit state: State, change: Change, now: Moment) -> Text {
   match change {
     :set_hotel(name, hotel) => {
       hall.set_hotel(edit state, name, hotel)
@@ -15,7 +16,25 @@ pub fn apply(edit state: State, change: Change) -> Text {
       hall.register(edit state, family)
       "OK {family_text(family)}"
     }
+    :arrived(passports) => {
+      var names = List<Name>()
+      for passport in passports { names.push(hall.report_arrival(edit state, passport, now)) }
+      noted(state, names, now)
+    }
+    :ready(names) => {
+      for name in names { hall.report_family(edit state, name, now) }
+      noted(state, names, now)
+    }
+    :missing(passport) => {
+      name = hall.report_missing(edit state, passport)
+      noted(state, [name], now)
+    }
   }
+}
+
+// Says how each of these families now stands.
+fn noted(state: State, names: [Name], now: Moment) -> Text {
+  listing("OK noted", Set.of(names).map(name => waiting_text(state.waiting_family(name), now)))
 }
 
 pub fn help() -> Text {

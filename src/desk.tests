@@ -5,7 +5,7 @@ import ./protocol
 import ./queries
 import ./state { State }
 
-pub data Desk { state: State = State {} }
+pub data Desk { state: State = State {}, now: Moment = Moment.epoch() }
 
 // Starts with two hotels in AJYAD and one in AZIZIYAH, and then runs `lines`.
 pub fn Desk.new(lines: [Str]) -> Desk {
@@ -32,10 +32,10 @@ pub fn Desk.refusal(edit self, line: Str) -> Text {
 
 fn Desk.respond(edit self, line: Str) -> Text {
   match protocol.parse(line) {
-    :query(query) => queries.answer(@state, query)
+    :query(query) => queries.answer(@state, query, @now)
     :change(change) => {
-      var draft = copy @state, tx = saved_state.fake_tx("", Moment.epoch())
-      reply = commands.apply(edit draft, change)
+      var draft = copy @state, tx = saved_state.fake_tx("", @now)
+      reply = commands.apply(edit draft, change, @now)
       saved_state.run_rules(@state, draft, edit tx)
       expect tx.broken_rule is none
       @state = draft

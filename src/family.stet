@@ -5,7 +5,16 @@ import ./room { Room }
 pub const max_members = 60
 pub const max_bags = 1_000
 
-pub data Pilgrim { passport: Passport, name: FullName, uses_wheelchair: Bool }
+// Turns number the arrivals as they're reported. They decide who has waited longest, since two
+// times can be equal and a clock can be set back.
+pub data Arrival { turn: Int, at: Moment }
+
+pub data Pilgrim {
+  passport: Passport,
+  name: FullName,
+  uses_wheelchair: Bool,
+  arrival: Arrival? = none,
+}
 
 pub type Members = List<Pilgrim> where 1 <= it.size <= max_members and have_own_passports(it)
 pub type Bags = Int where 0 <= it <= max_bags
@@ -24,4 +33,25 @@ pub fn Family.needs(self) -> Room {
 
   wheelchairs = @members.count(member => member.uses_wheelchair)
   Room { seats: @members.size - wheelchairs, wheelchairs, bags: @bags }
+}
+
+pub fn Family.is_complete(self) -> Bool { @members.all(member => member.arrival is not none) }
+
+pub fn Family.arrived_count(self) -> Int { @members.count(member => member.arrival is not none) }
+
+// A family's wait begins when its last member is through passport control.
+pub fn Family.ready_since(self) -> Arrival? {
+  claim (result is not none) == @is_complete()
+
+  if not @is_complete() { return none }
+  @members.filter_map(member => member.arrival).max_by(arrival => arrival.turn)
+}
+
+pub fn Family.member(self, passport: Passport) -> Pilgrim? {
+  @members.first_where(member => member.passport == passport)
+}
+
+pub fn Family.set_arrival(edit self, passport: Passport, arrival: Arrival?) {
+  at = @members.find_where(member => member.passport == passport) else panic("not a member")
+  @members[at].arrival = arrival
 }

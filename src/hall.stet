@@ -1,7 +1,7 @@
 // The arrivals hall: the hotels, and the families that aren't on a bus.
-import ./family { Family }
+import ./family { Arrival, Family }
 import ./hotel { Hotel }
-import ./names { Name }
+import ./names { Name, Passport }
 import ./reply { Refusal }
 import ./state { State }
 
@@ -38,4 +38,32 @@ pub fn register(edit state: State, family: Family) {
   }
 
   state.hall.insert(family.name, family)
+}
+
+// Returns the name of the pilgrim's family. A second report changes nothing, so it can't cost a
+// family its place.
+pub fn report_arrival(edit state: State, passport: Passport, now: Moment) -> Name {
+  name = state.family_of(passport)
+  var family = state.waiting_family(name)
+  if family.member(passport)?.arrival is none {
+    state.last_turn += 1
+    family.set_arrival(passport, Arrival { turn: state.last_turn, at: now })
+    state.hall.put(name, family)
+  }
+
+  name
+}
+
+pub fn report_family(edit state: State, name: Name, now: Moment) {
+  family = state.waiting_family(name)
+  for member in family.members { _ = report_arrival(edit state, member.passport, now) }
+}
+
+// Returns the name of the pilgrim's family, which is no longer complete.
+pub fn report_missing(edit state: State, passport: Passport) -> Name {
+  name = state.family_of(passport)
+  var family = state.waiting_family(name)
+  family.set_arrival(passport, none)
+  state.hall.put(name, family)
+  name
 }

@@ -6,10 +6,10 @@ test "a family is found by its name or by a member's passport, in either case" {
   var desk = Desk([])
   expect desk.send(khan) == "OK KHAN of LAHORE for SAFWA (2 seats, 1 wheelchair, 4 bags)"
   expect desk.send("FIND Khan") == """
-    OK KHAN of LAHORE for SAFWA (2 seats, 1 wheelchair, 4 bags)
-      PK1 Amina Khan
-      PK2 Sa'id Khan +wheelchair
-      PK3 يوسف خان
+    OK KHAN of LAHORE for SAFWA (2 seats, 1 wheelchair, 4 bags): 0 of 3 through
+      PK1 Amina Khan: expected
+      PK2 Sa'id Khan +wheelchair: expected
+      PK3 يوسف خان: expected
     """
   expect desk.send("who Pk3") == desk.send("FIND khan")
   expect desk.refusal("FIND shah") == "not_found"
@@ -23,4 +23,49 @@ test "a family needs a known hotel, a name of its own and passports of its own" 
   expect desk.send("FAMILY shah lahore safwa 1; pk9 Ali; PK1 Amina")
     == "ERR exists: PK1 is already in family KHAN"
   expect desk.refusal("FAMILY shah lahore safwa 1; pk9 Ali; PK9 Ali") == "usage"
+}
+
+test "a family's wait begins when its last member is through" {
+  var desk = Desk([khan])
+  expect desk.send("ARRIVED pk1 pk3") == """
+    OK noted
+      KHAN of LAHORE for SAFWA (2 seats, 1 wheelchair, 4 bags): 2 of 3 through
+    """
+  desk.now += 20m
+  desk.run(["ARRIVED pk2"])
+  desk.now += 5m
+  expect desk.send("READY khan").ends_with(": ready for 5 min")
+
+  expect desk.send("MISSING pk1").ends_with(": 2 of 3 through")
+  expect desk.send("ARRIVED pk1").ends_with(": ready for 0 min")
+}
+
+test "a report with one unknown passport changes nothing" {
+  var desk = Desk([khan])
+  expect desk.refusal("ARRIVED pk1 pk9") == "not_found"
+  expect desk.send("FIND khan").contains(": 0 of 3 through")
+}
+
+test "the queue is in the order of the first reports, even if the clock is set back" {
+  var desk = Desk([
+    khan,
+    "FAMILY abdi lahore noor 1; so1 Abdi",
+    "FAMILY zaid lahore safwa 2; jo1 Zaid",
+    "FAMILY sari solo rawda 0; id1 Sari",
+    "ARRIVED jo1 pk1",
+  ])
+  desk.now -= 1h
+  desk.run(["READY abdi", "READY zaid"])
+  expect desk.send("HALL ajyad") == """
+    OK 3 families for AJYAD
+      ZAID of LAHORE for SAFWA (1 seat, 0 wheelchairs, 2 bags): ready for 0 min
+      ABDI of LAHORE for NOOR (1 seat, 0 wheelchairs, 1 bag): ready for 0 min
+      KHAN of LAHORE for SAFWA (2 seats, 1 wheelchair, 4 bags): 1 of 3 through
+    """
+  expect desk.send("HALL") == """
+    OK 4 families without a bus
+      AJYAD: 2 ready (2 seats, 0 wheelchairs, 3 bags), 1 incomplete
+      AZIZIYAH: 0 ready (0 seats, 0 wheelchairs, 0 bags), 1 incomplete
+    """
+  expect desk.refusal("HALL mina") == "not_found"
 }

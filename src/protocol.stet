@@ -9,15 +9,24 @@ pub table Verb | usage: Str                | purpose: Str {
   family       | "FAMILY family group hotel bags; passport full name [+wheelchair]; ..." | "register a family"
   find         | "FIND family"             | "show where a family and its members are"
   who          | "WHO passport"            | "the same, for a pilgrim's family"
+  arrived      | "ARRIVED passport..."     | "report pilgrims who are through passport control"
+  ready        | "READY family..."         | "report that whole families are through"
+  missing      | "MISSING passport"        | "take back a report, for a pilgrim who can't be found"
+  hall         | "HALL [district]"         | "show who is waiting for a bus"
   help         | "HELP"                    | "list the commands"
   quit         | "QUIT"                    | "close this console"
 }
 
 pub type Request = query(Query) | change(Change) | help | quit
 
-pub type Query = find_family(Name) | find_pilgrim(Passport)
+pub type Query = find_family(Name) | find_pilgrim(Passport) | hall | queue(district: Name)
 
-pub type Change = set_hotel(name: Name, hotel: Hotel) | register(Family)
+pub type Change =
+  | set_hotel(name: Name, hotel: Hotel)
+  | register(Family)
+  | arrived(List<Passport>)
+  | ready(List<Name>)
+  | missing(Passport)
 
 pub fn parse(bytes: [u8]) -> Request {
   verb = parse_verb(bytes) else fail Refusal(:unknown, "no such command, try HELP")
@@ -35,6 +44,11 @@ pub fn parse(bytes: [u8]) -> Request {
       :change(:register(parse_family(words[1..], list)))
     (:find, [name]) => :query(:find_family(parse_name(name)))
     (:who, [passport]) => :query(:find_pilgrim(parse_passport(passport)))
+    (:arrived, [_, ..]) => :change(:arrived(words[1..].map(word => parse_passport(word))))
+    (:ready, [_, ..]) => :change(:ready(words[1..].map(word => parse_name(word))))
+    (:missing, [passport]) => :change(:missing(parse_passport(passport)))
+    (:hall, []) => :query(:hall)
+    (:hall, [district]) => :query(:queue(parse_name(district)))
     (:help, []) => :help
     (:quit, []) => :quit
     else => fail Refusal(:usage, verb.usage)

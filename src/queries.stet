@@ -1,17 +1,54 @@
 // The commands that only read.
 import ./names { Name }
 import ./protocol { Query }
+import ./room
 import ./state { State }
-import ./views { family_text, listing, pilgrim_text }
+import ./views { first_lines, listing, pilgrim_text, waiting_text }
 
-pub fn answer(state: State, query: Query) -> Text {
+pub fn answer(state: State, query: Query, now: Moment) -> Text {
   match query {
-    :find_family(name) => find(state, name)
-    :find_pilgrim(passport) => find(state, state.family_of(passport))
+    :find_family(name) => find(state, name, now)
+    :find_pilgrim(passport) => find(state, state.family_of(passport), now)
+    :hall => hall_summary(state)
+    :queue(district) => queue(state, district, now)
   }
 }
 
-fn find(state: State, name: Name) -> Text {
+fn find(state: State, name: Name, now: Moment) -> Text {
   family = state.waiting_family(name)
-  listing("OK {family_text(family)}", family.members.map(pilgrim_text))
+  lines = family.members.map(member => {
+    "{pilgrim_text(member)}: {if member.arrival is none { "expected" } else { "through" }}"
+  })
+
+  listing("OK {waiting_text(family, now)}", lines)
+}
+
+fn hall_summary(state: State) -> Text {
+  var lines = List<Text>()
+  for district in Set.of(state.hotels.all_by(it => it.district).map(row => row.value().district)) {
+    families = state.families_for(district)
+    if families.is_empty() { continue }
+
+    ready =
+      families.filter_map(family => if family.is_complete() { some(family.needs()) } else { none })
+    lines.push(
+      "{district}: {ready.size} ready ({views.room_text(room.total(ready))}), {families.size - ready.size} incomplete"
+    )
+  }
+
+  listing("OK {state.hall.size().with_noun("family", "families")} without a bus", lines)
+}
+
+// Lists the complete families by how long they've waited, and then the others by how many of
+// their members are still to come.
+fn queue(state: State, district: Name, now: Moment) -> Text {
+  state.check_district(district)
+  var families = state.families_for(district)
+  families.sort_by(
+    family => (family.members.size - family.arrived_count(), family.ready_since()?.turn else 0)
+  )
+  listing(
+    "OK {families.size.with_noun("family", "families")} for {district}",
+    first_lines(families, family => waiting_text(family, now)),
+  )
 }

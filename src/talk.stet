@@ -39,7 +39,7 @@ fn Session.respond(edit self, line: [u8]) -> Text fails Refusal {
   if not @has_sent_command { @is_over = true }
 
   match protocol.parse(line) {
-    :query(query) => queries.answer(database.state(), query)
+    :query(query) => queries.answer(database.state(), query, Clock.now())
     :change(change) => save(change)
     :help => commands.help()
     :quit => {
@@ -52,7 +52,7 @@ fn Session.respond(edit self, line: [u8]) -> Text fails Refusal {
 fn save(change: Change) -> Text fails Refusal {
   database.change(
     rules.no_caller(),
-    (state, _) => commands.apply(edit state, change),
+    (state, tx) => commands.apply(edit state, change, tx.now),
   ) catch error.Error(failure) {
     Log.line("can't save a change: {failure}")
     if failure.had_no_effect() {

@@ -1,11 +1,21 @@
 // The wording of what a dispatcher reads.
 import ./family { Family, Pilgrim }
+import ./elapsed { time_since }
 import ./room { Room }
+
+const max_listed = 200
 
 pub fn listing(status: Str, lines: [Text]) -> Text {
   var text: Text = status
   for line in lines { text.add("\n  {line}") }
   text
+}
+
+// Returns a line for each of the first items of a list that may be very long.
+pub fn first_lines<T>(items: [T], line: fn(T) -> Text) -> List<Text> {
+  var lines = items.first_items(max_listed).map(item => line(item))
+  if items.size > max_listed { lines.push("and {items.size - max_listed} more") }
+  lines
 }
 
 pub fn room_text(room: Room) -> Text {
@@ -16,6 +26,12 @@ pub fn room_text(room: Room) -> Text {
 
 pub fn family_text(family: Family) -> Text {
   "{family.name} of {family.group} for {family.hotel} ({room_text(family.needs())})"
+}
+
+pub fn waiting_text(family: Family, now: Moment) -> Text {
+  ready = family.ready_since()
+    else return "{family_text(family)}: {family.arrived_count()} of {family.members.size} through"
+  "{family_text(family)}: ready for {time_since(ready.at, now).seconds() / 60} min"
 }
 
 pub fn pilgrim_text(pilgrim: Pilgrim) -> Text {
