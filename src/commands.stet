@@ -16,6 +16,14 @@ pub fn apply(edit state: State, change: Change, now: Moment) -> Text {
       hall.register(edit state, family)
       "OK {family_text(family)}"
     }
+    :amend(family) => {
+      hall.amend(edit state, family)
+      noted(state, [family.name], now)
+    }
+    :remove(name) => {
+      hall.remove(edit state, name)
+      "OK {name} is removed"
+    }
     :arrived(passports) => {
       var names = List<Name>()
       for passport in passports { names.push(hall.report_arrival(edit state, passport, now)) }

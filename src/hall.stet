@@ -40,6 +40,24 @@ pub fn register(edit state: State, family: Family) {
   state.hall.insert(family.name, family)
 }
 
+// Replaces a family's details. Members who stay keep their arrivals, and so the family its place.
+pub fn amend(edit state: State, take family: Family) {
+  earlier = state.waiting_family(family.name)
+  for member in earlier.members {
+    if family.member(member.passport) is not none {
+      family.set_arrival(member.passport, member.arrival)
+    }
+  }
+
+  state.hall.remove(family.name)
+  register(edit state, family)
+}
+
+pub fn remove(edit state: State, name: Name) {
+  _ = state.waiting_family(name)
+  state.hall.remove(name)
+}
+
 // Returns the name of the pilgrim's family. A second report changes nothing, so it can't cost a
 // family its place.
 pub fn report_arrival(edit state: State, passport: Passport, now: Moment) -> Name {

@@ -69,3 +69,23 @@ test "the queue is in the order of the first reports, even if the clock is set b
     """
   expect desk.refusal("HALL mina") == "not_found"
 }
+
+test "an amended family keeps its arrivals, and waits for any new member" {
+  var desk = Desk([khan, "FAMILY abdi lahore noor 1; so1 Abdi", "ARRIVED pk1 pk2"])
+  desk.now += 9m
+  expect desk.send("AMEND khan lahore noor 2; pk1 Amina; pk2 Said") == """
+    OK noted
+      KHAN of LAHORE for NOOR (2 seats, 0 wheelchairs, 2 bags): ready for 9 min
+    """
+  expect desk.refusal("WHO pk3") == "not_found"
+
+  expect desk.refusal("AMEND khan lahore noor 2; pk1 Amina; so1 Abdi") == "exists"
+  expect desk.send("AMEND khan lahore noor 2; pk1 Amina; pk4 Hawa").ends_with(": 1 of 2 through")
+  expect desk.refusal("AMEND shah lahore noor 2; pk9 Ali") == "not_found"
+}
+
+test "a removed family frees its name and its passports" {
+  var desk = Desk([khan, "REMOVE khan"])
+  expect desk.refusal("REMOVE khan") == "not_found"
+  desk.run([khan])
+}

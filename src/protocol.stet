@@ -13,6 +13,8 @@ pub table Verb | usage: Str                | purpose: Str {
   ready        | "READY family..."         | "report that whole families are through"
   missing      | "MISSING passport"        | "take back a report, for a pilgrim who can't be found"
   hall         | "HALL [district]"         | "show who is waiting for a bus"
+  amend        | "AMEND family group hotel bags; passport full name [+wheelchair]; ..." | "correct a family that isn't on a bus"
+  remove       | "REMOVE family"           | "forget a family that needs no bus"
   help         | "HELP"                    | "list the commands"
   quit         | "QUIT"                    | "close this console"
 }
@@ -27,12 +29,14 @@ pub type Change =
   | arrived(List<Passport>)
   | ready(List<Name>)
   | missing(Passport)
+  | amend(Family)
+  | remove(family: Name)
 
 pub fn parse(bytes: [u8]) -> Request {
   verb = parse_verb(bytes) else fail Refusal(:unknown, "no such command, try HELP")
   line = bytes.utf8() else fail Refusal(:usage, "the line isn't UTF-8")
   (head, members) = line.cut(';')
-  if (members is not none) != (verb is :family) { fail Refusal(:usage, verb.usage) }
+  if (members is not none) != (verb is :family | :amend) { fail Refusal(:usage, verb.usage) }
 
   words = head.words().list()
   match (verb, words[1..]) {
@@ -49,6 +53,9 @@ pub fn parse(bytes: [u8]) -> Request {
     (:missing, [passport]) => :change(:missing(parse_passport(passport)))
     (:hall, []) => :query(:hall)
     (:hall, [district]) => :query(:queue(parse_name(district)))
+    (:amend, [_, _, _, _]) if members is some(list) =>
+      :change(:amend(parse_family(words[1..], list)))
+    (:remove, [name]) => :change(:remove(parse_name(name)))
     (:help, []) => :help
     (:quit, []) => :quit
     else => fail Refusal(:usage, verb.usage)
