@@ -9,3 +9,19 @@ pub fn total(needs: [Room]) -> Room {
     bags: needs.sum(need => need.bags),
   }
 }
+
+pub const nothing = Room { seats: 0, wheelchairs: 0, bags: 0 }
+
+pub fn Room.fits_in(self, space: Room) -> Bool {
+  @seats <= space.seats and @wheelchairs <= space.wheelchairs and @bags <= space.bags
+}
+
+pub fn Room.minus(self, used: Room) -> Room {
+  require used.fits_in(self)
+
+  Room {
+    seats: @seats - used.seats,
+    wheelchairs: @wheelchairs - used.wheelchairs,
+    bags: @bags - used.bags,
+  }
+}
