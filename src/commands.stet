@@ -1,7 +1,9 @@
 // Carries out a request on the State, and words its reply. Nothing here waits.
+import ./dispatch
 import ./hall
 import ./names { Name }
 import ./protocol { Change, Verb }
+import ./sheets { sheet }
 import ./state { State }
 import ./views { family_text, listing, waiting_text }
 
@@ -36,6 +38,14 @@ pub fn apply(edit state: State, change: Change, now: Moment) -> Text {
     :missing(passport) => {
       name = hall.report_missing(edit state, passport)
       noted(state, [name], now)
+    }
+    :open(bus) => {
+      dispatch.open(edit state, bus)
+      sheet(state, bus, now)
+    }
+    :cancel(name) => {
+      dispatch.cancel(edit state, name)
+      "OK {name} is canceled"
     }
   }
 }

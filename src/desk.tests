@@ -15,6 +15,32 @@ pub fn Desk.new(lines: [Str]) -> Desk {
   desk
 }
 
+// Starts with five families that became ready in the order given, and BELLO, which is half through.
+pub fn busy_desk(lines: [Str]) -> Desk {
+  var desk = Desk([
+    "FAMILY shah lahore noor 2; pk3 Ali Shah; pk4 Hawa Shah",
+    "FAMILY abdi berbera noor 2; so1 Omar Abdi; so2 Sahra Abdi",
+    "FAMILY zaid amman safwa 2; jo1 Zaid Nasser; jo2 Lina Nasser",
+    "FAMILY khan lahore safwa 3; pk1 Amina Khan; pk2 Said Khan +wheelchair",
+    "FAMILY sari solo rawda 1; id1 Dewi Sari",
+    "FAMILY bello kano safwa 2; ng1 Musa Bello; ng2 Aisha Bello",
+    "READY shah abdi zaid khan sari",
+    "ARRIVED ng1",
+  ])
+  desk.run(lines)
+  desk
+}
+
+// Returns the names of the families that a bus's sheet shows, in order.
+pub fn families_in(sheet: Str) -> Text {
+  var names = List<Text>()
+  for line in sheet.lines() {
+    if line.words().list() is ["proposed" | "family", name, ..] { names.push(name) }
+  }
+
+  names.join(" ")
+}
+
 pub fn Desk.run(edit self, lines: [Str]) {
   for line in lines { expect @send(line).starts_with("OK") }
 }

@@ -1,27 +1,39 @@
 // Parses a line into a request. Every name and number is checked here.
+import ./bus { Bus, max_luggage, max_places }
 import ./family { Family, Members, Pilgrim, max_bags, max_members }
 import ./hotel { Hotel, max_km }
 import ./names { FullName, Name, Passport }
 import ./reply { Refusal }
+import ./room { Room }
 
-pub table Verb | usage: Str                | purpose: Str {
-  hotel        | "HOTEL hotel district km" | "add or correct a hotel"
+pub table Verb | usage: Str                                    | purpose: Str {
+  hotel        | "HOTEL hotel district km"                     | "add or correct a hotel"
   family       | "FAMILY family group hotel bags; passport full name [+wheelchair]; ..." | "register a family"
-  find         | "FIND family"             | "show where a family and its members are"
-  who          | "WHO passport"            | "the same, for a pilgrim's family"
-  arrived      | "ARRIVED passport..."     | "report pilgrims who are through passport control"
-  ready        | "READY family..."         | "report that whole families are through"
-  missing      | "MISSING passport"        | "take back a report, for a pilgrim who can't be found"
-  hall         | "HALL [district]"         | "show who is waiting for a bus"
+  find         | "FIND family"                                 | "show where a family and its members are"
+  who          | "WHO passport"                                | "the same, for a pilgrim's family"
+  arrived      | "ARRIVED passport..."                         | "report pilgrims who are through passport control"
+  ready        | "READY family..."                             | "report that whole families are through"
+  missing      | "MISSING passport"                            | "take back a report, for a pilgrim who can't be found"
+  hall         | "HALL [district]"                             | "show who is waiting for a bus"
   amend        | "AMEND family group hotel bags; passport full name [+wheelchair]; ..." | "correct a family that isn't on a bus"
-  remove       | "REMOVE family"           | "forget a family that needs no bus"
-  help         | "HELP"                    | "list the commands"
-  quit         | "QUIT"                    | "close this console"
+  remove       | "REMOVE family"                               | "forget a family that needs no bus"
+  open         | "OPEN bus seats wheelchairs bags district..." | "open a bus, and see who is proposed for it"
+  cancel       | "CANCEL bus"                                  | "give up a bus, whose families keep their places in line"
+  show         | "SHOW bus"                                    | "show a bus as it stands"
+  buses        | "BUSES"                                       | "list the buses that aren't sealed"
+  help         | "HELP"                                        | "list the commands"
+  quit         | "QUIT"                                        | "close this console"
 }
 
 pub type Request = query(Query) | change(Change) | help | quit
 
-pub type Query = find_family(Name) | find_pilgrim(Passport) | hall | queue(district: Name)
+pub type Query =
+  | find_family(Name)
+  | find_pilgrim(Passport)
+  | hall
+  | queue(district: Name)
+  | show(bus: Name)
+  | buses
 
 pub type Change =
   | set_hotel(name: Name, hotel: Hotel)
@@ -31,6 +43,8 @@ pub type Change =
   | missing(Passport)
   | amend(Family)
   | remove(family: Name)
+  | open(Bus)
+  | cancel(bus: Name)
 
 pub fn parse(bytes: [u8]) -> Request {
   verb = parse_verb(bytes) else fail Refusal(:unknown, "no such command, try HELP")
@@ -56,6 +70,10 @@ pub fn parse(bytes: [u8]) -> Request {
     (:amend, [_, _, _, _]) if members is some(list) =>
       :change(:amend(parse_family(words[1..], list)))
     (:remove, [name]) => :change(:remove(parse_name(name)))
+    (:open, [_, _, _, _, _, ..]) => :change(:open(parse_bus(words[1..])))
+    (:cancel, [name]) => :change(:cancel(parse_name(name)))
+    (:show, [name]) => :query(:show(parse_name(name)))
+    (:buses, []) => :query(:buses)
     (:help, []) => :help
     (:quit, []) => :quit
     else => fail Refusal(:usage, verb.usage)
@@ -65,6 +83,17 @@ pub fn parse(bytes: [u8]) -> Request {
 pub fn parse_verb(line: [u8]) -> Verb? {
   word = try line.words().first()
   Verb.from_name((try word.utf8()).lower_ascii())
+}
+
+fn parse_bus(words: [Str]) -> Bus {
+  [name, seats, wheelchairs, bags, ..] = words else panic("the caller matched these words")
+  capacity = Room {
+    seats: parse_number(seats, "seats", 1, max_places),
+    wheelchairs: parse_number(wheelchairs, "wheelchairs", 0, max_places),
+    bags: parse_number(bags, "bags", 0, max_luggage),
+  }
+
+  Bus(parse_name(name), capacity, words[4..].map(word => parse_name(word)))
 }
 
 fn parse_family(words: [Str], members: Str) -> Family {

@@ -2,6 +2,7 @@
 import ./names { Name }
 import ./protocol { Query }
 import ./room
+import ./sheets
 import ./state { State }
 import ./views { first_lines, listing, pilgrim_text, waiting_text }
 
@@ -11,6 +12,8 @@ pub fn answer(state: State, query: Query, now: Moment) -> Text {
     :find_pilgrim(passport) => find(state, state.family_of(passport), now)
     :hall => hall_summary(state)
     :queue(district) => queue(state, district, now)
+    :show(name) => sheets.sheet(state, state.bus(name), now)
+    :buses => unsealed_buses(state)
   }
 }
 
@@ -51,4 +54,10 @@ fn queue(state: State, district: Name, now: Moment) -> Text {
     "OK {families.size.with_noun("family", "families")} for {district}",
     first_lines(families, family => waiting_text(family, now)),
   )
+}
+
+fn unsealed_buses(state: State) -> Text {
+  lines =
+    state.buses.all_with_key(it => it.status, "unsealed").map(row => sheets.heading(row.value()))
+  listing("OK {lines.size} unsealed, {state.buses.size() - lines.size} sealed", lines)
 }

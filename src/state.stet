@@ -1,6 +1,7 @@
 // The stored data, and the rules that every change to it has to follow.
 import server/saved_state
 import server/store
+import ./bus { Bus }
 import ./family { Family }
 import ./hotel { Hotel }
 import ./names { Name, Passport }
@@ -21,9 +22,16 @@ pub HallIndexes is store.Indexes<Name, Family> {
   }
 }
 
+pub data BusIndexes { status: store.Index<Text> }
+
+pub BusIndexes is store.Indexes<Name, Bus> {
+  fn add_keys(edit self, _name: Name, _bus: Bus) { @status.add("unsealed") }
+}
+
 pub data State {
   hotels: store.Table<Name, Hotel, store.InMemory, HotelIndexes> = store.Table(),
   hall: store.Table<Name, Family, store.InMemory, HallIndexes> = store.Table(),
+  buses: store.Table<Name, Bus, store.InMemory, BusIndexes> = store.Table(),
   last_turn: Int = 0,
 }
 
@@ -60,4 +68,8 @@ pub fn State.check_district(self, district: Name) {
   if @hotels.count_by(it => it.district, district) == 0 {
     fail Refusal(:not_found, "no hotel is in district {district}")
   }
+}
+
+pub fn State.bus(self, name: Name) -> Bus {
+  @buses.get(name) else fail Refusal(:not_found, "there's no bus {name}")
 }

@@ -1,0 +1,32 @@
+import ./desk { Desk, busy_desk, families_in }
+
+test "an open bus is offered the complete families of its districts that fit" {
+  var desk = busy_desk([])
+  expect desk.send("OPEN b1 4 1 10 ajyad") == """
+    OK B1 to AJYAD is open, with room for 4 seats, 1 wheelchair, 10 bags
+      proposed KHAN of LAHORE for SAFWA (1 seat, 1 wheelchair, 3 bags): ready for 0 min
+      proposed SHAH of LAHORE for NOOR (2 seats, 0 wheelchairs, 2 bags): ready for 0 min
+    """
+
+  reply = desk.send("OPEN b2 9 0 10 aziziyah ajyad AZIZIYAH")
+  expect families_in(reply) == "SARI SHAH ABDI ZAID"
+}
+
+test "a proposal follows the hall" {
+  var desk = busy_desk(["OPEN b1 20 0 20 ajyad", "ARRIVED ng2", "MISSING so1"])
+  expect families_in(desk.send("SHOW b1")) == "SHAH ZAID BELLO"
+
+  desk.run(["HOTEL noor misfalah 94"])
+  expect families_in(desk.send("SHOW b1")) == "ZAID BELLO"
+}
+
+test "a bus needs a name of its own and known districts, and can be canceled" {
+  var desk = Desk(["OPEN b1 4 1 10 ajyad"])
+  expect desk.refusal("OPEN B1 4 1 10 ajyad") == "exists"
+  expect desk.refusal("OPEN b2 4 1 10 ajyad mina") == "not_found"
+  expect desk.refusal("OPEN b2 0 1 10 ajyad") == "usage"
+  expect desk.send("BUSES").starts_with("OK 1 unsealed, 0 sealed\n  B1 to AJYAD is open")
+
+  desk.run(["CANCEL b1"])
+  expect desk.refusal("SHOW b1") == "not_found"
+}
