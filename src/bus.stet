@@ -1,16 +1,44 @@
 // One departure. Other modules can't write its fields, and each method makes its own checks.
 import server/store
-import ./names { Name }
+import ./family { Family }
+import ./hotel { Hotel }
+import ./names { Name, Passport }
+import ./reply { Refusal }
 import ./room { Room }
 
 pub const max_places = 200
 pub const max_luggage = 2_000
 
+pub type Stage =
+  | open      // Nobody has been called to it.
+  | boarding  // It takes only check-ins and swaps.
+  | counted   // A head count has agreed with its list.
+
+// A family on a bus's list, with its hotel as that stood when the family was called.
+pub data Party { family: Family, hotel: Hotel, checked_in: List<Passport> = [] }
+
+pub fn Party.is_aboard(self) -> Bool {
+  @family.members.all(member => @checked_in.has(member.passport))
+}
+
 pub type Bus {
   pub readonly name: Name,
   pub readonly capacity: Room,
   pub readonly districts: List<Name>,  // It fills from the first before it takes any for the next.
+  pub readonly stage: Stage = :open,
+  pub readonly parties: List<Party> = [],
 }
+  // At no stage is a bus beyond its seats, its wheelchair places or its luggage room.
+  claim @parties.sum(party => party.family.members.count(one => not one.uses_wheelchair))
+    <= @capacity.seats
+  claim @parties.sum(party => party.family.members.count(one => one.uses_wheelchair))
+    <= @capacity.wheelchairs
+  claim @parties.sum(party => party.family.bags) <= @capacity.bags
+
+  // Once boarding is over, every member of every family on the list has checked in.
+  claim @stage is :boarding or every party in @parties {
+    every member in party.family.members { party.checked_in.has(member.passport) }
+  }
 
 pub Bus is store.Row
 
@@ -18,4 +46,73 @@ pub fn Bus.new(name: Name, capacity: Room, districts: [Name]) -> Bus {
   Bus { name, capacity, districts: Set.of(districts).keys() }
 }
 
-pub fn Bus.free_room(self) -> Room { @capacity }
+pub fn Bus.free_room(self) -> Room {
+  @capacity.minus(room.total(@parties.map(party => party.family.needs())))
+}
+
+pub fn Bus.listed_count(self) -> Int { @parties.sum(party => party.family.members.size) }
+
+// Returns the passengers who have yet to check in.
+pub fn Bus.absent(self) -> List<Passport> {
+  var absent = List<Passport>()
+  for party in @parties {
+    for member in party.family.members {
+      if not party.checked_in.has(member.passport) { absent.push(member.passport) }
+    }
+  }
+
+  absent
+}
+
+pub fn Bus.wrong_stage(self) -> Refusal { Refusal(:stage, "{@name} is {@stage.name}") }
+
+// A counted bus may board again, to take latecomers. It then needs a new head count.
+pub fn Bus.start_boarding(edit self) { @stage = :boarding }
+
+pub fn Bus.add(edit self, family: Family, hotel: Hotel) {
+  // A boarding bus takes any complete family that it has room for, and takes all of it.
+  claim succeeds
+    == (old @stage is :boarding
+      and family.is_complete()
+      and family.needs().fits_in(old @free_room()))
+  claim if succeeds { @parties == old @parties + [Party { family, hotel }] }
+
+  if @stage is not :boarding { fail @wrong_stage() }
+  if not family.is_complete() {
+    fail Refusal(:incomplete, "not all of {family.name} are through")
+  }
+
+  if not family.needs().fits_in(@free_room()) {
+    fail Refusal(:no_room, "{family.name} doesn't fit on {@name}")
+  }
+
+  @parties.push(Party { family, hotel })
+}
+
+// A second check-in changes nothing.
+pub fn Bus.check_in(edit self, passport: Passport) {
+  if @stage is not :boarding { fail @wrong_stage() }
+  at = @parties.find_where(party => party.family.member(passport) is not none)
+    else fail Refusal(:not_listed, "{passport} isn't on the list of {@name}")
+  @parties[at].checked_in.push_unique(passport)
+}
+
+pub fn Bus.count_heads(edit self, heads: Int) {
+  // Boarding ends exactly when everyone has checked in, and there are as many heads as names.
+  claim succeeds
+    == (old @stage is :boarding
+      and heads == @listed_count()
+      and @parties.all(party => party.is_aboard()))
+  claim @stage == if succeeds { Stage.counted } else { old @stage }
+
+  if @stage is not :boarding { fail @wrong_stage() }
+  if not @parties.all(party => party.is_aboard()) {
+    fail Refusal(:count, "not checked in: {@absent().join(" ")}")
+  }
+
+  if heads != @listed_count() {
+    fail Refusal(:count, "you counted {heads}, but {@listed_count()} checked in")
+  }
+
+  @stage = :counted
+}

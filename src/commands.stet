@@ -3,7 +3,7 @@ import ./dispatch
 import ./hall
 import ./names { Name }
 import ./protocol { Change, Verb }
-import ./sheets { sheet }
+import ./sheets { heading, sheet }
 import ./state { State }
 import ./views { family_text, listing, waiting_text }
 
@@ -46,6 +46,19 @@ pub fn apply(edit state: State, change: Change, now: Moment) -> Text {
     :cancel(name) => {
       dispatch.cancel(edit state, name)
       "OK {name} is canceled"
+    }
+    :board(name) => {
+      dispatch.board(edit state, name)
+      sheet(state, state.bus(name), now)
+    }
+    :check_in(name, passports) => {
+      dispatch.check_in(edit state, name, passports)
+      bus = state.bus(name)
+      "OK {bus.listed_count() - bus.absent().size} of {bus.listed_count()} checked in"
+    }
+    :count(name, heads) => {
+      dispatch.count_heads(edit state, name, heads)
+      "OK {heading(state.bus(name))}"
     }
   }
 }

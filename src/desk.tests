@@ -1,11 +1,12 @@
 // A desk for tests, which handles lines as talk.stet does, with no network or disk.
 import server/saved_state
 import ./commands
+import ./names { Name }
 import ./protocol
 import ./queries
 import ./state { State }
 
-pub data Desk { state: State = State {}, now: Moment = Moment.epoch() }
+pub data Desk { state: State = State {}, now: Moment = Moment.epoch(), boarding: Name? = none }
 
 // Starts with two hotels in AJYAD and one in AZIZIYAH, and then runs `lines`.
 pub fn Desk.new(lines: [Str]) -> Desk {
@@ -56,8 +57,12 @@ pub fn Desk.refusal(edit self, line: Str) -> Text {
   rest.cut(':').0
 }
 
+// Carries on as a new console.
+pub fn Desk.reconnect(edit self) { @boarding = none }
+
 fn Desk.respond(edit self, line: Str) -> Text {
-  match protocol.parse(line) {
+  if @boarding is some(bus) and not @state.is_boarding(bus) { @boarding = none }
+  match protocol.parse(line, @boarding) {
     :query(query) => queries.answer(@state, query, @now)
     :change(change) => {
       var draft = copy @state, tx = saved_state.fake_tx("", @now)
@@ -65,6 +70,7 @@ fn Desk.respond(edit self, line: Str) -> Text {
       saved_state.run_rules(@state, draft, edit tx)
       expect tx.broken_rule is none
       @state = draft
+      if change is :board(bus) { @boarding = bus }
       reply
     }
     else => panic("only a real console takes that")

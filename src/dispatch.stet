@@ -1,7 +1,7 @@
 // Opens buses, and moves families between them and the hall.
 import ./bus { Bus }
 import ./family { Family }
-import ./names { Name }
+import ./names { Name, Passport }
 import ./proposal { Candidate }
 import ./reply { Refusal }
 import ./state { State }
@@ -19,8 +19,39 @@ pub fn open(edit state: State, bus: Bus) {
 }
 
 pub fn cancel(edit state: State, name: Name) {
-  _ = state.bus(name)
+  bus = state.bus(name)
+  if bus.stage is not :open | :counted { fail bus.wrong_stage() }
+  for party in bus.parties { state.hall.insert(party.family.name, party.family) }
   state.buses.remove(name)
+}
+
+// A bus that's already boarding is left alone, so that a console can join it or reconnect to it.
+pub fn board(edit state: State, name: Name) {
+  var bus = state.bus(name)
+  if bus.stage is :boarding { return }
+
+  bus.start_boarding()
+  for family in propose(state, bus) { call(edit state, edit bus, family) }
+  if bus.parties.is_empty() { fail Refusal(:empty, "no ready family fits on {name}") }
+  state.buses.put(name, bus)
+}
+
+// Moves a family from the hall to the bus's list.
+fn call(edit state: State, edit bus: Bus, family: Family) {
+  bus.add(family, state.hotel_of(family))
+  state.hall.remove(family.name)
+}
+
+pub fn check_in(edit state: State, name: Name, passports: [Passport]) {
+  var bus = state.bus(name)
+  for passport in passports { bus.check_in(passport) }
+  state.buses.put(name, bus)
+}
+
+pub fn count_heads(edit state: State, name: Name, heads: Int) {
+  var bus = state.bus(name)
+  bus.count_heads(heads)
+  state.buses.put(name, bus)
 }
 
 // Returns the families that the bus would take now, in the order they're called. This reserves

@@ -31,8 +31,11 @@ pub fn Family.needs(self) -> Room {
   // Everyone needs exactly one place.
   claim result.seats + result.wheelchairs == @members.size
 
-  wheelchairs = @members.count(member => member.uses_wheelchair)
-  Room { seats: @members.size - wheelchairs, wheelchairs, bags: @bags }
+  Room {
+    seats: @members.count(member => not member.uses_wheelchair),
+    wheelchairs: @members.count(member => member.uses_wheelchair),
+    bags: @bags,
+  }
 }
 
 pub fn Family.is_complete(self) -> Bool { @members.all(member => member.arrival is not none) }

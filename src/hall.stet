@@ -23,7 +23,7 @@ pub fn register(edit state: State, family: Family) {
     fail Refusal(:not_found, "there's no hotel {family.hotel}")
   }
 
-  if state.hall.has(family.name) {
+  if state.hall.has(family.name) or state.bus_of(family.name) is not none {
     fail Refusal(:exists, "there's already a family {family.name}")
   }
 

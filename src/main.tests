@@ -13,6 +13,21 @@ fn send(console: Str, line: Str) -> Text {
   write_bytes(console, "{line}\n", 10s).bytes().utf8_lossy().trim_end()
 }
 
+fn run(console: Str, lines: [Str]) {
+  for line in lines { expect send(console, line).starts_with("OK") }
+}
+
+// Leaves one family of two ready, and two open buses that could each take it.
+fn prepare_two_buses() {
+  run("desk", [
+    "HOTEL safwa ajyad 96",
+    "FAMILY khan lahore safwa 1; pk1 Amina; pk2 Said",
+    "READY khan",
+    "OPEN b0 4 0 9 ajyad",
+    "OPEN b1 4 0 9 ajyad",
+  ])
+}
+
 test "each reply ends with an empty line, and blank lines get none" {
   with_server(() => {
     reply = write_bytes("desk", "\r\nhotel Safwa ajyad 96\r\n  \nquit\nHELP\n", 1s)
@@ -72,5 +87,29 @@ test "when two consoles register one pilgrim at once, one succeeds, and that out
     power_loss()
     start([])
     expect send("later", "WHO pk1").starts_with("OK F{winner} ")
+  })
+}
+
+test "when two buses call one family at once, only one gets it" {
+  with_server(() => {
+    prepare_two_buses()
+    replies = simulate(only: [], () => tasks.map_index(2, i => send("door-{i}", "BOARD b{i}")))
+    expect replies.count(reply => reply.contains("family KHAN")) == 1
+    expect replies.count(reply => reply.starts_with("ERR empty")) == 1
+  })
+}
+
+test "two consoles share a bus's boarding, and one head count ends it for both" {
+  with_server(() => {
+    prepare_two_buses()
+    for i in 0..2 { run("door-{i}", ["BOARD b1"]) }
+    expect send("door-1", "HALL").starts_with("ERR mode")
+    run("desk", ["HALL"])
+
+    replies =
+      simulate(only: [], () => tasks.map_index(2, i => send("door-{i}", "CHECKIN pk{i + 1}")))
+    expect replies.sorted() == ["OK 1 of 2 checked in", "OK 2 of 2 checked in"]
+    run("door-0", ["COUNT 2"])
+    run("door-1", ["HALL"])
   })
 }

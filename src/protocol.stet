@@ -19,8 +19,11 @@ pub table Verb | usage: Str                                    | purpose: Str {
   remove       | "REMOVE family"                               | "forget a family that needs no bus"
   open         | "OPEN bus seats wheelchairs bags district..." | "open a bus, and see who is proposed for it"
   cancel       | "CANCEL bus"                                  | "give up a bus, whose families keep their places in line"
-  show         | "SHOW bus"                                    | "show a bus as it stands"
+  show         | "SHOW [bus]"                                  | "show a bus, or in boarding mode your own"
   buses        | "BUSES"                                       | "list the buses that aren't sealed"
+  board        | "BOARD bus"                                   | "call the proposed families, and enter boarding mode"
+  checkin      | "CHECKIN passport..."                         | "in boarding mode, tick off pilgrims at the door"
+  count        | "COUNT heads"                                 | "end boarding mode, if the head count agrees"
   help         | "HELP"                                        | "list the commands"
   quit         | "QUIT"                                        | "close this console"
 }
@@ -45,10 +48,51 @@ pub type Change =
   | remove(family: Name)
   | open(Bus)
   | cancel(bus: Name)
+  | board(bus: Name)
+  | check_in(bus: Name, passports: List<Passport>)
+  | count(bus: Name, heads: Int)
 
-pub fn parse(bytes: [u8]) -> Request {
+// `boarding` is the bus that the console is boarding, if it's in that mode.
+pub fn parse(bytes: [u8], boarding: Name? = none) -> Request {
+  // In boarding mode, the only changes are those made at that bus's door.
+  claim if succeeds and boarding is some(bus) and result is :change(change) {
+    change.is_at_door_of(bus)
+  }
+
   verb = parse_verb(bytes) else fail Refusal(:unknown, "no such command, try HELP")
   line = bytes.utf8() else fail Refusal(:usage, "the line isn't UTF-8")
+  match verb {
+    :help => :help
+    :quit => :quit
+    else => if boarding is some(bus) {
+      parse_at_door(verb, line, bus)
+    } else {
+      parse_at_desk(verb, line)
+    }
+  }
+}
+
+spec fn Change.is_at_door_of(self, bus: Name) -> Bool {
+  match self {
+    :check_in(name, _) | :count(name, _) => name == bus
+    else => false
+  }
+}
+
+fn parse_at_door(verb: Verb, line: Str, bus: Name) -> Request {
+  words = line.words().list()
+  match (verb, words[1..]) {
+    (:checkin, [_, ..]) => :change(:check_in(bus, words[1..].map(word => parse_passport(word))))
+    (:count, [heads]) => :change(:count(bus, parse_number(heads, "heads", 0, 2 * max_places)))
+    (:show, []) => :query(:show(bus))
+    (:show, [name]) if name.equals_no_case_ascii(bus) => :query(:show(bus))
+    (:checkin | :count, _) => fail Refusal(:usage, verb.usage)
+    else =>
+      fail Refusal(:mode, "boarding {bus} takes only check-ins and swaps until a COUNT agrees")
+  }
+}
+
+fn parse_at_desk(verb: Verb, line: Str) -> Request {
   (head, members) = line.cut(';')
   if (members is not none) != (verb is :family | :amend) { fail Refusal(:usage, verb.usage) }
 
@@ -74,8 +118,8 @@ pub fn parse(bytes: [u8]) -> Request {
     (:cancel, [name]) => :change(:cancel(parse_name(name)))
     (:show, [name]) => :query(:show(parse_name(name)))
     (:buses, []) => :query(:buses)
-    (:help, []) => :help
-    (:quit, []) => :quit
+    (:board, [name]) => :change(:board(parse_name(name)))
+    (:checkin | :count, _) => fail Refusal(:mode, "this console isn't boarding a bus, see BOARD")
     else => fail Refusal(:usage, verb.usage)
   }
 }

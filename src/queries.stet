@@ -4,7 +4,7 @@ import ./protocol { Query }
 import ./room
 import ./sheets
 import ./state { State }
-import ./views { first_lines, listing, pilgrim_text, waiting_text }
+import ./views { family_text, first_lines, listing, pilgrim_text, waiting_text }
 
 pub fn answer(state: State, query: Query, now: Moment) -> Text {
   match query {
@@ -18,6 +18,12 @@ pub fn answer(state: State, query: Query, now: Moment) -> Text {
 }
 
 fn find(state: State, name: Name, now: Moment) -> Text {
+  if state.bus_of(name) is some(bus) {
+    party = bus.parties.first_where(one => one.family.name == name) else panic("the index is right")
+    status = "OK {family_text(party.family)}: on {bus.name}, which is {bus.stage.name}"
+    return listing(status, sheets.member_lines(party))
+  }
+
   family = state.waiting_family(name)
   lines = family.members.map(member => {
     "{pilgrim_text(member)}: {if member.arrival is none { "expected" } else { "through" }}"

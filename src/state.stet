@@ -22,12 +22,24 @@ pub HallIndexes is store.Indexes<Name, Family> {
   }
 }
 
-pub data BusIndexes { status: store.Index<Text> }
-
-pub BusIndexes is store.Indexes<Name, Bus> {
-  fn add_keys(edit self, _name: Name, _bus: Bus) { @status.add("unsealed") }
+pub data BusIndexes {
+  status: store.Index<Text>,
+  family: store.Index<Name>,
+  passport: store.Index<Passport>,
 }
 
+// The unique keys make the store refuse a change that puts a family or a pilgrim on two lists.
+pub BusIndexes is store.Indexes<Name, Bus> {
+  fn add_keys(edit self, _name: Name, bus: Bus) {
+    @status.add("unsealed")
+    for party in bus.parties {
+      @family.add_unique(party.family.name)
+      for member in party.family.members { @passport.add_unique(member.passport) }
+    }
+  }
+}
+
+// A family's record is either in the hall or inside one bus.
 pub data State {
   hotels: store.Table<Name, Hotel, store.InMemory, HotelIndexes> = store.Table(),
   hall: store.Table<Name, Family, store.InMemory, HallIndexes> = store.Table(),
@@ -45,8 +57,9 @@ pub State is saved_state.Stored {
 
 // Returns the name of the family that a pilgrim is in, wherever it is.
 pub fn State.find_family_of(self, passport: Passport) -> Name? {
-  (name, _) = try @hall.find(it => it.passport, passport)
-  name
+  if @hall.find(it => it.passport, passport) is some((name, _)) { return name }
+  (_, bus) = try @buses.find(it => it.passport, passport)
+  bus.parties.first_where(party => party.family.member(passport) is not none)?.family.name
 }
 
 pub fn State.family_of(self, passport: Passport) -> Name {
@@ -55,6 +68,7 @@ pub fn State.family_of(self, passport: Passport) -> Name {
 
 // Returns a family that isn't on a bus.
 pub fn State.waiting_family(self, name: Name) -> Family {
+  if @bus_of(name) is some(bus) { fail Refusal(:on_bus, "{name} is on the list of {bus.name}") }
   @hall.get(name) else fail Refusal(:not_found, "there's no family {name}")
 }
 
@@ -72,4 +86,15 @@ pub fn State.check_district(self, district: Name) {
 
 pub fn State.bus(self, name: Name) -> Bus {
   @buses.get(name) else fail Refusal(:not_found, "there's no bus {name}")
+}
+
+pub fn State.bus_of(self, family: Name) -> Bus? {
+  (_, bus) = try @buses.find(it => it.family, family)
+  bus
+}
+
+pub fn State.is_boarding(self, bus: Name) -> Bool { @buses.get(bus)?.stage == :boarding }
+
+pub fn State.hotel_of(self, family: Family) -> Hotel {
+  @hotels.get(family.hotel) else panic("a hotel is never removed")
 }

@@ -4,6 +4,7 @@ import net
 import server/listener
 import server/rules
 import ./commands
+import ./names { Name }
 import ./protocol { Change }
 import ./queries
 import ./reply { Refusal, framed }
@@ -18,7 +19,11 @@ pub const options: listener.Options = listener.Options {
   memory_per_connection: 128 << 10,
 }
 
-type Session { has_sent_command: Bool = false, is_over: Bool = false }
+type Session {
+  boarding: Name? = none,  // The bus that this console is boarding.
+  has_sent_command: Bool = false,
+  is_over: Bool = false,
+}
 
 pub fn handle_connection(edit connection: listener.Connection) {
   var session = Session {}
@@ -38,9 +43,16 @@ fn Session.respond(edit self, line: [u8]) -> Text fails Refusal {
   if protocol.parse_verb(line) is not none { @has_sent_command = true }
   if not @has_sent_command { @is_over = true }
 
-  match protocol.parse(line) {
+  // Boarding mode ends when the bus's head count agrees, whichever console made it.
+  if @boarding is some(bus) and not database.state().is_boarding(bus) { @boarding = none }
+
+  match protocol.parse(line, @boarding) {
     :query(query) => queries.answer(database.state(), query, Clock.now())
-    :change(change) => save(change)
+    :change(change) => {
+      confirmation = save(change)
+      if change is :board(bus) { @boarding = bus }
+      confirmation
+    }
     :help => commands.help()
     :quit => {
       @is_over = true
