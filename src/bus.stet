@@ -27,6 +27,7 @@ pub type Bus {
   pub readonly districts: List<Name>,  // It fills from the first before it takes any for the next.
   pub readonly stage: Stage = :open,
   pub readonly parties: List<Party> = [],
+  pub readonly swapped_off: Set<Name> = Set(),  // These families aren't proposed for it again.
 }
   // At no stage is a bus beyond its seats, its wheelchair places or its luggage room.
   claim @parties.sum(party => party.family.members.count(one => not one.uses_wheelchair))
@@ -78,15 +79,22 @@ pub fn Bus.add(edit self, family: Family, hotel: Hotel) {
   claim if succeeds { @parties == old @parties + [Party { family, hotel }] }
 
   if @stage is not :boarding { fail @wrong_stage() }
-  if not family.is_complete() {
-    fail Refusal(:incomplete, "not all of {family.name} are through")
-  }
+  if not family.is_complete() { fail family.incomplete() }
 
   if not family.needs().fits_in(@free_room()) {
     fail Refusal(:no_room, "{family.name} doesn't fit on {@name}")
   }
 
   @parties.push(Party { family, hotel })
+}
+
+// The whole family gets off, including any who had checked in.
+pub fn Bus.swap_off(edit self, name: Name) -> Family {
+  if @stage is not :boarding { fail @wrong_stage() }
+  at = @parties.find_where(party => party.family.name == name)
+    else fail Refusal(:not_listed, "{name} isn't on the list of {@name}")
+  @swapped_off.add(name)
+  @parties.remove(at).family
 }
 
 // A second check-in changes nothing.

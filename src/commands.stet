@@ -56,6 +56,10 @@ pub fn apply(edit state: State, change: Change, now: Moment) -> Text {
       bus = state.bus(name)
       "OK {bus.listed_count() - bus.absent().size} of {bus.listed_count()} checked in"
     }
+    :swap(name, off, on) => {
+      dispatch.swap(edit state, name, off, on)
+      sheet(state, state.bus(name), now)
+    }
     :count(name, heads) => {
       dispatch.count_heads(edit state, name, heads)
       "OK {heading(state.bus(name))}"

@@ -48,6 +48,37 @@ pub fn check_in(edit state: State, name: Name, passports: [Passport]) {
   state.buses.put(name, bus)
 }
 
+pub type Replacement = next_in_line | family(Name) | nobody
+
+pub fn swap(edit state: State, name: Name, off: Name?, on: Replacement) {
+  var bus = state.bus(name)
+  if bus.stage is not :boarding { fail bus.wrong_stage() }
+  if off is some(leaving) { state.hall.insert(leaving, bus.swap_off(leaving)) }
+
+  match on {
+    :next_in_line => for family in propose(state, bus) { call(edit state, edit bus, family) }
+    :family(joining) => {
+      family = state.waiting_family(joining)
+      check_turn(state, bus, family)
+      call(edit state, edit bus, family)
+    }
+    :nobody => {}
+  }
+
+  state.buses.put(name, bus)
+}
+
+// A dispatcher may name a family, but not one that would jump the queue.
+fn check_turn(state: State, bus: Bus, family: Family) {
+  district = state.hotel_of(family).district
+  position =
+    bus.districts.find(district) else fail Refusal(:district, "{bus.name} doesn't go to {district}")
+  named = as_candidate(family, position) else fail family.incomplete()
+  if proposal.first_overtaken(candidates(state, bus), named, bus.free_room()) is some(other) {
+    fail Refusal(:queue, "{other.family} has waited longer than {family.name}")
+  }
+}
+
 pub fn count_heads(edit state: State, name: Name, heads: Int) {
   var bus = state.bus(name)
   bus.count_heads(heads)
@@ -65,16 +96,17 @@ fn candidates(state: State, bus: Bus) -> List<Candidate> {
   var found = List<Candidate>()
   for position, district in bus.districts {
     for family in state.families_for(district) {
-      ready = family.ready_since() else continue
-      needs = family.needs()
-      found.push(Candidate {
-        family: family.name,
-        needs,
-        rank: proposal.rank(position, needs),
-        turn: ready.turn,
-      })
+      if bus.swapped_off.has(family.name) { continue }
+      if as_candidate(family, position) is some(candidate) { found.push(candidate) }
     }
   }
 
   found
+}
+
+fn as_candidate(family: Family, district_position: Size) -> Candidate? {
+  ready = try family.ready_since()
+  needs = family.needs()
+  rank = proposal.rank(district_position, needs)
+  Candidate { family: family.name, needs, rank, turn: ready.turn }
 }

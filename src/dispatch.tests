@@ -30,3 +30,38 @@ test "a bus needs a name of its own and known districts, and can be canceled" {
   desk.run(["CANCEL b1"])
   expect desk.refusal("SHOW b1") == "not_found"
 }
+
+test "a swap takes a whole family off, and calls the next in line" {
+  var desk = busy_desk(["OPEN b1 2 0 9 ajyad", "BOARD b1", "CHECKIN pk3"])
+  expect families_in(desk.send("SWAP shah")) == "ABDI"
+  expect families_in(desk.send("SWAP abdi")) == "ZAID"
+  expect desk.refusal("CHECKIN pk4") == "not_listed"
+
+  // They keep their places for any other bus.
+  desk.reconnect()
+  expect families_in(desk.send("OPEN b2 9 0 9 ajyad")) == "SHAH ABDI"
+}
+
+test "a family that was swapped off can be named again, and checks in afresh" {
+  var desk = busy_desk(["OPEN b1 2 0 9 ajyad", "BOARD b1", "CHECKIN pk3 pk4", "SWAP shah -"])
+  expect families_in(desk.send("SWAP - shah")) == "SHAH"
+  expect desk.refusal("COUNT 2") == "count"
+}
+
+test "a refused swap leaves the bus as it was" {
+  var desk = busy_desk(["OPEN b1 2 0 9 ajyad", "BOARD b1", "CHECKIN pk3"])
+  before = desk.send("SHOW")
+  expect desk.send("SWAP shah zaid") == "ERR queue: ABDI has waited longer than ZAID"
+  expect desk.refusal("SWAP shah sari") == "district"
+  expect desk.refusal("SWAP shah bello") == "incomplete"
+  expect desk.refusal("SWAP - abdi") == "no_room"
+  expect desk.refusal("SWAP - shah") == "on_bus"
+  expect desk.refusal("SWAP abdi") == "not_listed"
+  expect desk.send("SHOW") == before
+
+  expect families_in(desk.send("SWAP shah abdi")) == "ABDI"
+}
+
+test "a bus that breaks down while boarding is emptied, counted and canceled" {
+  _ = busy_desk(["OPEN b1 2 0 9 ajyad", "BOARD b1", "SWAP shah -", "COUNT 0", "CANCEL b1"])
+}

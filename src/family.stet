@@ -1,5 +1,6 @@
 // A family is the unit that the desk moves. Nothing puts one pilgrim on a bus, or takes one off.
 import ./names { FullName, Name, Passport }
+import ./reply { Refusal }
 import ./room { Room }
 
 pub const max_members = 60
@@ -39,6 +40,8 @@ pub fn Family.needs(self) -> Room {
 }
 
 pub fn Family.is_complete(self) -> Bool { @members.all(member => member.arrival is not none) }
+
+pub fn Family.incomplete(self) -> Refusal { Refusal(:incomplete, "not all of {@name} are through") }
 
 pub fn Family.arrived_count(self) -> Int { @members.count(member => member.arrival is not none) }
 

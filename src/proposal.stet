@@ -61,3 +61,18 @@ pub fn choose(candidates: [Candidate], space: Room) -> List<Candidate> {
 
   taken
 }
+
+// Returns a family that would be wronged if `named` were given the free space.
+pub fn first_overtaken(candidates: [Candidate], named: Candidate, space: Room) -> Candidate? {
+  claim (result is none) == every other in candidates {
+    other.rank > named.rank
+      or other.turn >= named.turn
+      or not has_room(space, [], other.needs, room.nothing)
+  }
+
+  overtaken = candidates.filter(other => {
+    other.rank <= named.rank and other.turn < named.turn and other.needs.fits_in(space)
+  })
+
+  overtaken.min_by(other => other.turn)
+}

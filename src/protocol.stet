@@ -1,5 +1,6 @@
 // Parses a line into a request. Every name and number is checked here.
 import ./bus { Bus, max_luggage, max_places }
+import ./dispatch { Replacement }
 import ./family { Family, Members, Pilgrim, max_bags, max_members }
 import ./hotel { Hotel, max_km }
 import ./names { FullName, Name, Passport }
@@ -23,6 +24,7 @@ pub table Verb | usage: Str                                    | purpose: Str {
   buses        | "BUSES"                                       | "list the buses that aren't sealed"
   board        | "BOARD bus"                                   | "call the proposed families, and enter boarding mode"
   checkin      | "CHECKIN passport..."                         | "in boarding mode, tick off pilgrims at the door"
+  swap         | "SWAP off [on]"                               | "in boarding mode, change one family for another (- is nobody)"
   count        | "COUNT heads"                                 | "end boarding mode, if the head count agrees"
   help         | "HELP"                                        | "list the commands"
   quit         | "QUIT"                                        | "close this console"
@@ -50,6 +52,7 @@ pub type Change =
   | cancel(bus: Name)
   | board(bus: Name)
   | check_in(bus: Name, passports: List<Passport>)
+  | swap(bus: Name, off: Name?, on: Replacement)
   | count(bus: Name, heads: Int)
 
 // `boarding` is the bus that the console is boarding, if it's in that mode.
@@ -74,7 +77,7 @@ pub fn parse(bytes: [u8], boarding: Name? = none) -> Request {
 
 spec fn Change.is_at_door_of(self, bus: Name) -> Bool {
   match self {
-    :check_in(name, _) | :count(name, _) => name == bus
+    :check_in(name, _) | :swap(name, _, _) | :count(name, _) => name == bus
     else => false
   }
 }
@@ -83,10 +86,13 @@ fn parse_at_door(verb: Verb, line: Str, bus: Name) -> Request {
   words = line.words().list()
   match (verb, words[1..]) {
     (:checkin, [_, ..]) => :change(:check_in(bus, words[1..].map(word => parse_passport(word))))
+    (:swap, [off]) => :change(:swap(bus, parse_name_or_dash(off), :next_in_line))
+    (:swap, [off, "-"]) => :change(:swap(bus, parse_name(off), :nobody))
+    (:swap, [off, on]) => :change(:swap(bus, parse_name_or_dash(off), :family(parse_name(on))))
     (:count, [heads]) => :change(:count(bus, parse_number(heads, "heads", 0, 2 * max_places)))
     (:show, []) => :query(:show(bus))
     (:show, [name]) if name.equals_no_case_ascii(bus) => :query(:show(bus))
-    (:checkin | :count, _) => fail Refusal(:usage, verb.usage)
+    (:checkin | :swap | :count, _) => fail Refusal(:usage, verb.usage)
     else =>
       fail Refusal(:mode, "boarding {bus} takes only check-ins and swaps until a COUNT agrees")
   }
@@ -119,7 +125,8 @@ fn parse_at_desk(verb: Verb, line: Str) -> Request {
     (:show, [name]) => :query(:show(parse_name(name)))
     (:buses, []) => :query(:buses)
     (:board, [name]) => :change(:board(parse_name(name)))
-    (:checkin | :count, _) => fail Refusal(:mode, "this console isn't boarding a bus, see BOARD")
+    (:checkin | :swap | :count, _) =>
+      fail Refusal(:mode, "this console isn't boarding a bus, see BOARD")
     else => fail Refusal(:usage, verb.usage)
   }
 }
@@ -182,6 +189,10 @@ fn parse_passport(word: Str) -> Passport {
 fn parse_name(word: Str) -> Name {
   Name.of(word.upper_ascii())
     else fail Refusal(:usage, "a name is 1 to 32 letters, digits and hyphens, with no hyphen first")
+}
+
+fn parse_name_or_dash(word: Str) -> Name? {
+  if word == "-" { none } else { parse_name(word) }
 }
 
 fn parse_number(word: Str, what: Str, low: Int, high: Int) -> Int {

@@ -12,6 +12,8 @@ pub type Reason =
   | not_listed  // The pilgrim or the family isn't on this bus's list.
   | incomplete  // Some of the family aren't through passport control.
   | no_room     // The family doesn't fit on the bus.
+  | district    // The bus doesn't go to the family's district.
+  | queue       // Another family has waited longer for that place.
   | count       // The head count doesn't agree.
   | empty       // The bus would have no passengers.
   | full        // The desk has reached one of its quotas.
