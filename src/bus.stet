@@ -13,6 +13,7 @@ pub type Stage =
   | open      // Nobody has been called to it.
   | boarding  // It takes only check-ins and swaps.
   | counted   // A head count has agreed with its list.
+  | sealed    // Its list is final.
 
 // A family on a bus's list, with its hotel as that stood when the family was called.
 pub data Party { family: Family, hotel: Hotel, checked_in: List<Passport> = [] }
@@ -28,6 +29,7 @@ pub type Bus {
   pub readonly stage: Stage = :open,
   pub readonly parties: List<Party> = [],
   pub readonly swapped_off: Set<Name> = Set(),  // These families aren't proposed for it again.
+  pub readonly sealed_at: Moment? = none,
 }
   // At no stage is a bus beyond its seats, its wheelchair places or its luggage room.
   claim @parties.sum(party => party.family.members.count(one => not one.uses_wheelchair))
@@ -41,15 +43,27 @@ pub type Bus {
     every member in party.family.members { party.checked_in.has(member.passport) }
   }
 
+  claim (@stage is :sealed) == (@sealed_at is not none)
+
+  // A sealed bus never changes, and a boarding one has to be counted before it's sealed.
+  claim every method {
+    if old @stage is :sealed { identical(self, old self) }
+  }
+  claim every method {
+    if old @stage is :boarding { @stage is :boarding | :counted }
+  }
+
 pub Bus is store.Row
 
 pub fn Bus.new(name: Name, capacity: Room, districts: [Name]) -> Bus {
   Bus { name, capacity, districts: Set.of(districts).keys() }
 }
 
-pub fn Bus.free_room(self) -> Room {
-  @capacity.minus(room.total(@parties.map(party => party.family.needs())))
+pub fn room_taken_by(parties: [Party]) -> Room {
+  room.total(parties.map(party => party.family.needs()))
 }
+
+pub fn Bus.free_room(self) -> Room { @capacity.minus(room_taken_by(@parties)) }
 
 pub fn Bus.listed_count(self) -> Int { @parties.sum(party => party.family.members.size) }
 
@@ -68,7 +82,10 @@ pub fn Bus.absent(self) -> List<Passport> {
 pub fn Bus.wrong_stage(self) -> Refusal { Refusal(:stage, "{@name} is {@stage.name}") }
 
 // A counted bus may board again, to take latecomers. It then needs a new head count.
-pub fn Bus.start_boarding(edit self) { @stage = :boarding }
+pub fn Bus.start_boarding(edit self) {
+  if @stage is :sealed { fail @wrong_stage() }
+  @stage = :boarding
+}
 
 pub fn Bus.add(edit self, family: Family, hotel: Hotel) {
   // A boarding bus takes any complete family that it has room for, and takes all of it.
@@ -123,4 +140,14 @@ pub fn Bus.count_heads(edit self, heads: Int) {
   }
 
   @stage = :counted
+}
+
+pub fn Bus.seal(edit self, now: Moment) {
+  claim succeeds == (old @stage is :counted and not @parties.is_empty())
+  claim if succeeds { @stage is :sealed and @parties == old @parties }
+
+  if @stage is not :counted { fail @wrong_stage() }
+  if @parties.is_empty() { fail Refusal(:empty, "{@name} has no passengers") }
+  @stage = :sealed
+  @sealed_at = now
 }

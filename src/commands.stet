@@ -64,6 +64,10 @@ pub fn apply(edit state: State, change: Change, now: Moment) -> Text {
       dispatch.count_heads(edit state, name, heads)
       "OK {heading(state.bus(name))}"
     }
+    :seal(name) => {
+      dispatch.seal(edit state, name, now)
+      sheet(state, state.bus(name), now)
+    }
   }
 }
 

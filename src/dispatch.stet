@@ -85,6 +85,12 @@ pub fn count_heads(edit state: State, name: Name, heads: Int) {
   state.buses.put(name, bus)
 }
 
+pub fn seal(edit state: State, name: Name, now: Moment) {
+  var bus = state.bus(name)
+  bus.seal(now)
+  state.buses.put(name, bus)
+}
+
 // Returns the families that the bus would take now, in the order they're called. This reserves
 // nobody, so an idle bus can't hold up a family that another could take.
 pub fn propose(state: State, bus: Bus) -> List<Family> {

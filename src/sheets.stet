@@ -1,6 +1,7 @@
 // What a dispatcher is shown of a bus.
-import ./bus { Bus, Party }
+import ./bus { Bus, Party, room_taken_by }
 import ./dispatch
+import ./family { Family }
 import ./state { State }
 import ./views { family_text, listing, pilgrim_text, room_text, waiting_text }
 
@@ -10,6 +11,8 @@ pub fn heading(bus: Bus) -> Text {
 }
 
 pub fn sheet(state: State, bus: Bus, now: Moment) -> Text {
+  if bus.sealed_at is some(sealed_at) { return passenger_list(bus, sealed_at) }
+
   proposed = dispatch.propose(state, bus).map(family => "proposed {waiting_text(family, now)}")
   listing("OK {heading(bus)}", bus.parties.flat_map(party => party_lines(party)) + proposed)
 }
@@ -24,4 +27,27 @@ pub fn member_lines(party: Party) -> List<Text> {
   party.family.members.map(member => {
     "[{if party.checked_in.has(member.passport) { "x" } else { " " }}] {pilgrim_text(member)}"
   })
+}
+
+fn passenger_list(bus: Bus, sealed_at: Moment) -> Text {
+  route = bus.parties.sorted_by(party => (party.hotel.km, party.family.hotel[..]))
+  var lines = List<Text>()
+  for index, stop in route.group_by(party => party.family.hotel).values() {
+    Party { family, hotel, .. } = stop[0]
+    load = room_text(room_taken_by(stop))
+    lines.push("stop {index + 1}: {family.hotel} in {hotel.district}, {hotel.km} km ({load})")
+    for party in stop { lines.append(passenger_lines(party.family)) }
+  }
+
+  passengers = bus.listed_count().with_noun("passenger", "passengers")
+  total = room_text(room_taken_by(bus.parties))
+  listing("OK {bus.name} was sealed at {sealed_at} with {passengers} ({total})", lines)
+}
+
+fn passenger_lines(family: Family) -> List<Text> {
+  var lines: List<Text> = [
+    "  family {family.name} of {family.group}, {family.bags.with_noun("bag", "bags")}",
+  ]
+  for member in family.members { lines.push("    {pilgrim_text(member)}") }
+  lines
 }

@@ -31,7 +31,7 @@ pub data BusIndexes {
 // The unique keys make the store refuse a change that puts a family or a pilgrim on two lists.
 pub BusIndexes is store.Indexes<Name, Bus> {
   fn add_keys(edit self, _name: Name, bus: Bus) {
-    @status.add("unsealed")
+    @status.add(if bus.stage is :sealed { "sealed" } else { "unsealed" })
     for party in bus.parties {
       @family.add_unique(party.family.name)
       for member in party.family.members { @passport.add_unique(member.passport) }

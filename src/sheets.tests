@@ -1,0 +1,55 @@
+import ./desk { Desk, busy_desk }
+
+fn counted_desk() -> Desk {
+  busy_desk([
+    "REMOVE abdi",
+    "OPEN b1 6 1 10 ajyad aziziyah",
+    "BOARD b1",
+    "CHECKIN pk1 pk2 pk3 pk4 jo1 jo2 id1",
+    "COUNT 7",
+  ])
+}
+
+test "sealing gives the hotel stops, nearest first, with the passengers for each" {
+  var desk = counted_desk()
+  sealed = desk.send("SEAL b1")
+  expect sealed == """
+    OK B1 was sealed at 1970-01-01T00:00:00.000Z with 7 passengers (6 seats, 1 wheelchair, 8 bags)
+      stop 1: NOOR in AJYAD, 94 km (2 seats, 0 wheelchairs, 2 bags)
+        family SHAH of LAHORE, 2 bags
+          PK3 Ali Shah
+          PK4 Hawa Shah
+      stop 2: SAFWA in AJYAD, 96 km (3 seats, 1 wheelchair, 5 bags)
+        family KHAN of LAHORE, 3 bags
+          PK1 Amina Khan
+          PK2 Said Khan +wheelchair
+        family ZAID of AMMAN, 2 bags
+          JO1 Zaid Nasser
+          JO2 Lina Nasser
+      stop 3: RAWDA in AZIZIYAH, 103 km (1 seat, 0 wheelchairs, 1 bag)
+        family SARI of SOLO, 1 bag
+          ID1 Dewi Sari
+    """
+
+  desk.run(["HOTEL noor misfalah 200"])
+  expect desk.send("SHOW b1") == sealed
+  expect desk.send("BUSES") == "OK 0 unsealed, 1 sealed"
+}
+
+test "a sealed bus is final" {
+  var desk = counted_desk()
+  desk.run(["SEAL b1"])
+  expect desk.send(each("SEAL b1", "BOARD b1", "CANCEL b1")) == "ERR stage: B1 is sealed"
+  expect desk.refusal("FAMILY again solo rawda 1; id1 Dewi Sari") == "exists"
+}
+
+test "a bus can't be sealed without a head count, or without passengers" {
+  var desk = busy_desk(["OPEN b1 2 0 9 ajyad"])
+  expect desk.send("SEAL b1") == "ERR stage: B1 is open"
+  desk.run(["BOARD b1", "CHECKIN pk3 pk4"])
+  expect desk.refusal("SEAL b1") == "mode"
+  desk.reconnect()
+  expect desk.send("SEAL b1") == "ERR stage: B1 is boarding"
+  desk.run(["BOARD b1", "SWAP shah -", "COUNT 0"])
+  expect desk.refusal("SEAL b1") == "empty"
+}
