@@ -67,6 +67,10 @@ pub fn Bus.free_room(self) -> Room { @capacity.minus(room_taken_by(@parties)) }
 
 pub fn Bus.listed_count(self) -> Int { @parties.sum(party => party.family.members.size) }
 
+pub fn Bus.passports(self) -> List<Passport> {
+  @parties.flat_map(party => party.family.members.map(member => member.passport))
+}
+
 // Returns the passengers who have yet to check in.
 pub fn Bus.absent(self) -> List<Passport> {
   var absent = List<Passport>()

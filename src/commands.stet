@@ -9,6 +9,8 @@ import ./views { family_text, listing, waiting_text }
 
 // `state` is a draft that's discarded if the change is refused, so no edit has to be undone.
 pub fn apply(edit state: State, change: Change, now: Moment) -> Text {
+  claim state.keeps_sealed_buses_of(old state)
+
   match change {
     :set_hotel(name, hotel) => {
       hall.set_hotel(edit state, name, hotel)

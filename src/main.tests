@@ -113,3 +113,44 @@ test "two consoles share a bus's boarding, and one head count ends it for both" 
     run("door-1", ["HALL"])
   })
 }
+
+// This runs many times, with a crash, a power cut or a disk fault at each step of the change.
+test "whatever fails, a family ends up in exactly one place, and a confirmed call is kept" {
+  with_server(() => {
+    prepare_two_buses()
+    reply = simulate(() => send("door", "BOARD b1"))
+
+    is_on_bus = send("reader", "SHOW b1").contains("family KHAN")
+    is_in_hall = send("reader", "HALL ajyad").contains("KHAN")
+    expect is_on_bus != is_in_hall
+    if reply.starts_with("OK") { expect is_on_bus }
+    if reply.starts_with("ERR unsaved") { expect is_in_hall }
+  })
+}
+
+test "check-ins and a sealed list outlast power cuts" {
+  with_server(() => {
+    prepare_two_buses()
+    run("first", ["BOARD b1", "CHECKIN pk1"])
+    power_loss()
+    start([])
+
+    run("second", ["BOARD b1", "CHECKIN pk2", "COUNT 2", "SEAL b1"])
+    list = send("second", "SHOW b1")
+    power_loss()
+    start([])
+    expect list.starts_with("OK B1 was sealed") and send("third", "SHOW b1") == list
+  })
+}
+
+test "when one console seals a bus as another cancels it, only one succeeds" {
+  with_server(() => {
+    prepare_two_buses()
+    run("desk", ["BOARD b1", "CHECKIN pk1 pk2", "COUNT 2"])
+    replies =
+      simulate(only: [], () => tasks.map(["SEAL", "CANCEL"], verb => send(verb, "{verb} b1")))
+    was_sealed = replies[0].starts_with("OK")
+    expect replies[1].starts_with("OK") != was_sealed
+    expect send("desk", "FIND khan").contains("on B1, which is sealed") == was_sealed
+  })
+}

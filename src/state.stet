@@ -52,7 +52,54 @@ pub State is store.Tables
 pub const database = saved_state.Database<State>.new()
 
 pub State is saved_state.Stored {
-  fn rules(_before: State, _after: State, edit _tx: saved_state.Tx) {}
+  fn rules(before: State, after: State, edit tx: saved_state.Tx) {
+    lists_are_final = after.buses.all_old_rows(before.buses, bus => bus.stage is not :sealed)
+    kept_lists_final = tx.keeps_rule("a sealed bus is never changed or removed", lists_are_final)
+    proved require kept_lists_final
+
+    tx.guard_rule("nobody is both in the hall and on a bus", is_each_in_one_place(before, after))
+
+    moves_are_whole = after.buses.all_changes(before.buses, (_, was, now) => {
+      are_accounted_for(now, was, before) and are_accounted_for(was, now, after)
+    })
+
+    tx.guard_rule("a family moves between the hall and a bus whole", moves_are_whole)
+  }
+}
+
+pub spec fn State.keeps_sealed_buses_of(self, before: State) -> Bool {
+  every name: Name {
+    if before.buses.row(name) is some(bus) and bus.stage is :sealed {
+      identical(@buses.row(name), before.buses.row(name))
+    }
+  }
+}
+
+fn is_each_in_one_place(before: State, after: State) -> Bool {
+  none_on_a_bus = after.hall.all_new_values(
+    before.hall,
+    family => family.members,
+    members => {
+      members.all(member => after.buses.count_by(it => it.passport, member.passport) == 0)
+    },
+  )
+  none_in_the_hall = after.buses.all_new_values(
+    before.buses,
+    bus => bus.passports(),
+    passports => {
+      passports.all(passport => after.hall.count_by(it => it.passport, passport) == 0)
+    },
+  )
+  none_on_a_bus and none_in_the_hall
+}
+
+// Whether each family on `bus` is found, just as it is, on `other` or in the hall of `state`.
+fn are_accounted_for(bus: Bus?, other: Bus?, state: State) -> Bool {
+  listed = bus else return true
+  listed.parties.all(party => {
+    (other is some(known) and known.parties.any(one => one.family == party.family))
+      or state.hall.get(party.family.name) == party.family
+  })
 }
 
 // Returns the name of the family that a pilgrim is in, wherever it is.
