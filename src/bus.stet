@@ -28,7 +28,8 @@ pub type Bus {
   pub readonly districts: List<Name>,  // It fills from the first before it takes any for the next.
   pub readonly stage: Stage = :open,
   pub readonly parties: List<Party> = [],
-  pub readonly swapped_off: Set<Name> = Set(),  // These families aren't proposed for it again.
+  pub readonly swapped_off: Set<Name> = Set(),    // These families aren't proposed for it again.
+  pub readonly first_counted_at: Moment? = none,  // When its passengers began to wait.
   pub readonly sealed_at: Moment? = none,
 }
   // At no stage is a bus beyond its seats, its wheelchair places or its luggage room.
@@ -126,7 +127,7 @@ pub fn Bus.check_in(edit self, passport: Passport) {
   @parties[at].checked_in.push_unique(passport)
 }
 
-pub fn Bus.count_heads(edit self, heads: Int) {
+pub fn Bus.count_heads(edit self, heads: Int, now: Moment) {
   // Boarding ends exactly when everyone has checked in, and there are as many heads as names.
   claim succeeds
     == (old @stage is :boarding
@@ -144,6 +145,7 @@ pub fn Bus.count_heads(edit self, heads: Int) {
   }
 
   @stage = :counted
+  @first_counted_at = if @parties.is_empty() { none } else { @first_counted_at else now }
 }
 
 pub fn Bus.seal(edit self, now: Moment) {

@@ -2,8 +2,9 @@
 import ./dispatch
 import ./hall
 import ./names { Name }
+import ./prospects { Prospects }
 import ./protocol { Change, Verb }
-import ./sheets { heading, sheet }
+import ./sheets { advice_line, heading, prospect_lines, sheet }
 import ./state { State }
 import ./views { family_text, listing, waiting_text }
 
@@ -63,14 +64,25 @@ pub fn apply(edit state: State, change: Change, now: Moment) -> Text {
       sheet(state, state.bus(name), now)
     }
     :count(name, heads) => {
-      dispatch.count_heads(edit state, name, heads)
-      "OK {heading(state.bus(name))}"
+      dispatch.count_heads(edit state, name, heads, now)
+      bus = state.bus(name)
+      listing("OK {heading(bus)}", prospect_lines(Prospects(state, bus, now), now))
     }
-    :seal(name) => {
-      dispatch.seal(edit state, name, now)
-      sheet(state, state.bus(name), now)
-    }
+    :seal(name, overrules_advice) => seal(edit state, name, overrules_advice, now)
   }
+}
+
+// A bus that's held gets no passenger list, so that only final lists are ever handed out.
+fn seal(edit state: State, name: Name, overrules_advice: Bool, now: Moment) -> Text {
+  prospects = Prospects(state, state.bus(name), now)
+  if prospects.should_wait() and not overrules_advice {
+    lines = prospect_lines(prospects, now)
+    return listing("WAIT {name} isn't sealed. To seal it anyway, say SEAL {name} NOW", lines)
+  }
+
+  dispatch.seal(edit state, name, now)
+  advice = prospects.advice else panic("a counted bus with passengers has advice")
+  listing(sheet(state, state.bus(name), now), [advice_line(advice)])
 }
 
 // Says how each of these families now stands.

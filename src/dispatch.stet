@@ -79,9 +79,9 @@ fn check_turn(state: State, bus: Bus, family: Family) {
   }
 }
 
-pub fn count_heads(edit state: State, name: Name, heads: Int) {
+pub fn count_heads(edit state: State, name: Name, heads: Int, now: Moment) {
   var bus = state.bus(name)
-  bus.count_heads(heads)
+  bus.count_heads(heads, now)
   state.buses.put(name, bus)
 }
 

@@ -6,6 +6,7 @@ test "an open bus is offered the complete families of its districts that fit" {
     OK B1 to AJYAD is open, with room for 4 seats, 1 wheelchair, 10 bags
       proposed KHAN of LAHORE for SAFWA (1 seat, 1 wheelchair, 3 bags): ready for 0 min
       proposed SHAH of LAHORE for NOOR (2 seats, 0 wheelchairs, 2 bags): ready for 0 min
+      straggler BELLO of KANO for SAFWA (2 seats, 0 wheelchairs, 2 bags): 1 of 2 through
     """
 
   reply = desk.send("OPEN b2 9 0 10 aziziyah ajyad AZIZIYAH")

@@ -66,6 +66,7 @@ pub fn report_arrival(edit state: State, passport: Passport, now: Moment) -> Nam
   if family.member(passport)?.arrival is none {
     state.last_turn += 1
     family.set_arrival(passport, Arrival { turn: state.last_turn, at: now })
+    state.latest_arrivals.put(family.group, now)
     state.hall.put(name, family)
   }
 

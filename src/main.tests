@@ -1,6 +1,8 @@
 // These tests run the real main on a simulated network, disk and clock.
 import tasks
-import server/scenarios { checkpoint, power_loss, send_sigterm, set_disk_fault, start, write_bytes }
+import server/scenarios {
+  checkpoint, power_loss, send_sigterm, set_disk_fault, start, wait, write_bytes,
+}
 
 with scenarios
 
@@ -152,5 +154,15 @@ test "when one console seals a bus as another cancels it, only one succeeds" {
     was_sealed = replies[0].starts_with("OK")
     expect replies[1].starts_with("OK") != was_sealed
     expect send("desk", "FIND khan").contains("on B1, which is sealed") == was_sealed
+  })
+}
+
+test "the advice follows the server's clock" {
+  with_server(() => {
+    prepare_two_buses()
+    run("desk", ["FAMILY shah lahore safwa 1; pk3 Ali", "BOARD b1", "CHECKIN pk1 pk2", "COUNT 2"])
+    expect send("desk", "SEAL b1").starts_with("WAIT")
+    wait(15m)
+    run("desk", ["SEAL b1"])
   })
 }

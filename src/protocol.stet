@@ -26,7 +26,7 @@ pub table Verb | usage: Str                                    | purpose: Str {
   checkin      | "CHECKIN passport..."                         | "in boarding mode, tick off pilgrims at the door"
   swap         | "SWAP off [on]"                               | "in boarding mode, change one family for another (- is nobody)"
   count        | "COUNT heads"                                 | "end boarding mode, if the head count agrees"
-  seal         | "SEAL bus"                                    | "close a counted bus, and print its stops and passengers"
+  seal         | "SEAL bus [NOW]"                              | "print a counted bus's final list (NOW overrules advice to wait)"
   help         | "HELP"                                        | "list the commands"
   quit         | "QUIT"                                        | "close this console"
 }
@@ -55,7 +55,7 @@ pub type Change =
   | check_in(bus: Name, passports: List<Passport>)
   | swap(bus: Name, off: Name?, on: Replacement)
   | count(bus: Name, heads: Int)
-  | seal(bus: Name)
+  | seal(bus: Name, overrules_advice: Bool)
 
 // `boarding` is the bus that the console is boarding, if it's in that mode.
 pub fn parse(bytes: [u8], boarding: Name? = none) -> Request {
@@ -126,7 +126,9 @@ fn parse_at_desk(verb: Verb, line: Str) -> Request {
     (:cancel, [name]) => :change(:cancel(parse_name(name)))
     (:show, [name]) => :query(:show(parse_name(name)))
     (:buses, []) => :query(:buses)
-    (:seal, [name]) => :change(:seal(parse_name(name)))
+    (:seal, [name]) => :change(:seal(parse_name(name), false))
+    (:seal, [name, word]) if word.equals_no_case_ascii("now") =>
+      :change(:seal(parse_name(name), true))
     (:board, [name]) => :change(:board(parse_name(name)))
     (:checkin | :swap | :count, _) =>
       fail Refusal(:mode, "this console isn't boarding a bus, see BOARD")

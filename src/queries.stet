@@ -6,6 +6,8 @@ import ./sheets
 import ./state { State }
 import ./views { family_text, first_lines, listing, pilgrim_text, waiting_text }
 
+const max_families_shown = 200
+
 pub fn answer(state: State, query: Query, now: Moment) -> Text {
   match query {
     :find_family(name) => find(state, name, now)
@@ -58,7 +60,7 @@ fn queue(state: State, district: Name, now: Moment) -> Text {
   )
   listing(
     "OK {families.size.with_noun("family", "families")} for {district}",
-    first_lines(families, family => waiting_text(family, now)),
+    first_lines(families, max_families_shown, family => waiting_text(family, now)),
   )
 }
 

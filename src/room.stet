@@ -12,6 +12,8 @@ pub fn total(needs: [Room]) -> Room {
 
 pub const nothing = Room { seats: 0, wheelchairs: 0, bags: 0 }
 
+pub fn Room.places(self) -> Size { @seats + @wheelchairs }
+
 pub fn Room.fits_in(self, space: Room) -> Bool {
   @seats <= space.seats and @wheelchairs <= space.wheelchairs and @bags <= space.bags
 }

@@ -1,9 +1,12 @@
 // What a dispatcher is shown of a bus.
+import ./advice { Advice }
 import ./bus { Bus, Party, room_taken_by }
-import ./dispatch
 import ./family { Family }
+import ./prospects { Prospects }
 import ./state { State }
-import ./views { family_text, listing, pilgrim_text, room_text, waiting_text }
+import ./views { family_text, first_lines, listing, pilgrim_text, room_text, waiting_text }
+
+const max_stragglers_shown = 10
 
 pub fn heading(bus: Bus) -> Text {
   districts = bus.districts.join(", ")
@@ -13,8 +16,28 @@ pub fn heading(bus: Bus) -> Text {
 pub fn sheet(state: State, bus: Bus, now: Moment) -> Text {
   if bus.sealed_at is some(sealed_at) { return passenger_list(bus, sealed_at) }
 
-  proposed = dispatch.propose(state, bus).map(family => "proposed {waiting_text(family, now)}")
-  listing("OK {heading(bus)}", bus.parties.flat_map(party => party_lines(party)) + proposed)
+  listed = bus.parties.flat_map(party => party_lines(party))
+  listing("OK {heading(bus)}", listed + prospect_lines(Prospects(state, bus, now), now))
+}
+
+pub fn prospect_lines(prospects: Prospects, now: Moment) -> List<Text> {
+  var lines = prospects.proposed.map(family => "proposed {waiting_text(family, now)}")
+  lines += first_lines(
+    prospects.stragglers,
+    max_stragglers_shown,
+    family => "straggler {waiting_text(family, now)}",
+  )
+  if prospects.advice is some(advice) { lines.push(advice_line(advice)) }
+  lines
+}
+
+pub fn advice_line(advice: Advice) -> Text {
+  match advice {
+    :board_more => "advice: wait, and BOARD again for the proposed families"
+    :wait(at_most) =>
+      "advice: wait up to {at_most.micros().ceil_div(60_000_000)} min for stragglers"
+    :go(reason) => "advice: go, since {reason.wording}"
+  }
 }
 
 fn party_lines(party: Party) -> List<Text> {

@@ -29,10 +29,11 @@ test "sealing gives the hotel stops, nearest first, with the passengers for each
       stop 3: RAWDA in AZIZIYAH, 103 km (1 seat, 0 wheelchairs, 1 bag)
         family SARI of SOLO, 1 bag
           ID1 Dewi Sari
+      advice: go, since every place is taken
     """
 
   desk.run(["HOTEL noor misfalah 200"])
-  expect desk.send("SHOW b1") == sealed
+  expect desk.send("SHOW b1") == sealed.cut_last('\n').0
   expect desk.send("BUSES") == "OK 0 unsealed, 1 sealed"
 }
 

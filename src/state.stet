@@ -44,6 +44,7 @@ pub data State {
   hotels: store.Table<Name, Hotel, store.InMemory, HotelIndexes> = store.Table(),
   hall: store.Table<Name, Family, store.InMemory, HallIndexes> = store.Table(),
   buses: store.Table<Name, Bus, store.InMemory, BusIndexes> = store.Table(),
+  latest_arrivals: store.Table<Name, Moment> = store.Table(),  // By tour group.
   last_turn: Int = 0,
 }
 

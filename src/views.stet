@@ -3,8 +3,6 @@ import ./family { Family, Pilgrim }
 import ./elapsed { time_since }
 import ./room { Room }
 
-const max_listed = 200
-
 pub fn listing(status: Str, lines: [Text]) -> Text {
   var text: Text = status
   for line in lines { text.add("\n  {line}") }
@@ -12,9 +10,9 @@ pub fn listing(status: Str, lines: [Text]) -> Text {
 }
 
 // Returns a line for each of the first items of a list that may be very long.
-pub fn first_lines<T>(items: [T], line: fn(T) -> Text) -> List<Text> {
-  var lines = items.first_items(max_listed).map(item => line(item))
-  if items.size > max_listed { lines.push("and {items.size - max_listed} more") }
+pub fn first_lines<T>(items: [T], limit: Size, line: fn(T) -> Text) -> List<Text> {
+  var lines = items.first_items(limit).map(item => line(item))
+  if items.size > limit { lines.push("and {items.size - limit} more") }
   lines
 }
 
