@@ -7,6 +7,7 @@ import system
 import tasks
 import server/listener
 import server/saved_state
+import ./access { Access }
 import ./state { database }
 import ./talk
 
@@ -15,13 +16,13 @@ data Options is cli.Cli {
   data: cli.File?,      // the folder for the desk's records (data by default)
 }
 
-fn serve(address: net.Address) {
+fn serve(address: net.Address, policy: Access) {
   has_listened = listener.serve(
     address.host,
     address.port,
     talk.options,
     port => Console.line("listening on {address.line_with_port(port)}"),
-    connection => talk.handle_connection(edit connection),
+    connection => talk.handle_connection(edit connection, policy),
     talk.send_goodbye,
   )
   if not has_listened { tasks.quit(1) }
@@ -30,8 +31,9 @@ fn serve(address: net.Address) {
 fn main() {
   system.private_file_modes()  // The records hold names and passport numbers.
   options = cli.read<Options>("boarding-desk")
+  policy = access.from_settings()
   folder: Path = options.data?.path() else "data"
   with saved_state.Store = database.open_in(folder) {
-    database.upkeep().run(() => serve(options.listen))
+    database.upkeep().run(() => serve(options.listen, policy))
   }
 }

@@ -166,3 +166,16 @@ test "the advice follows the server's clock" {
     run("desk", ["SEAL b1"])
   })
 }
+
+test "with tokens, nothing runs until a console has signed in" {
+  token = "0123456789abcdef0123456789abcdef"
+  scenarios.run(main, settings: ["--listen", "127.0.0.1:8090", "TOKENS=huda:{token}"], () => {
+    for console, first_line in ["HALL", "LOGIN wrong", "HOTEL safwa ajyad 96"] {
+      reply = write_bytes("stranger-{console}", "{first_line}\nHOTEL safwa ajyad 96\n", 1s)
+      expect reply.bytes().starts_with("ERR denied") and reply.is_closed()
+    }
+
+    expect send("desk", "LOGIN {token}") == "OK welcome, huda"
+    expect send("desk", "HALL ajyad") == "ERR not_found: no hotel is in district AJYAD"
+  })
+}

@@ -27,11 +27,12 @@ pub table Verb | usage: Str                                    | purpose: Str {
   swap         | "SWAP off [on]"                               | "in boarding mode, change one family for another (- is nobody)"
   count        | "COUNT heads"                                 | "end boarding mode, if the head count agrees"
   seal         | "SEAL bus [NOW]"                              | "print a counted bus's final list (NOW overrules advice to wait)"
+  login        | "LOGIN token"                                 | "sign in, if the desk has tokens"
   help         | "HELP"                                        | "list the commands"
   quit         | "QUIT"                                        | "close this console"
 }
 
-pub type Request = query(Query) | change(Change) | help | quit
+pub type Request = query(Query) | change(Change) | log_in(token: Text) | help | quit
 
 pub type Query =
   | find_family(Name)
@@ -67,6 +68,10 @@ pub fn parse(bytes: [u8], boarding: Name? = none) -> Request {
   verb = parse_verb(bytes) else fail Refusal(:unknown, "no such command, try HELP")
   line = bytes.utf8() else fail Refusal(:usage, "the line isn't UTF-8")
   match verb {
+    :login => {
+      [_, token] = line.words().list() else fail Refusal(:usage, verb.usage)
+      :log_in(token)
+    }
     :help => :help
     :quit => :quit
     else => if boarding is some(bus) {

@@ -4,6 +4,7 @@
 pub type Reason =
   | unknown     // There's no such command.
   | usage       // The command is malformed, or a value is out of range.
+  | denied      // The console hasn't signed in.
   | not_found   // Nothing has that name or passport.
   | exists      // Something already has that name or passport.
   | mode        // The console is in boarding mode, or needs to be.

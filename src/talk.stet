@@ -3,6 +3,7 @@ import error
 import net
 import server/listener
 import server/rules
+import ./access { Access }
 import ./commands
 import ./names { Name }
 import ./protocol { Change }
@@ -20,21 +21,37 @@ pub const options: listener.Options = listener.Options {
 }
 
 type Session {
+  is_admitted: Bool,
   boarding: Name? = none,  // The bus that this console is boarding.
   has_sent_command: Bool = false,
   is_over: Bool = false,
 }
 
-pub fn handle_connection(edit connection: listener.Connection) {
-  var session = Session {}
+pub fn handle_connection(edit connection: listener.Connection, access: Access) {
+  var session = Session { is_admitted: access.admits_without_login(connection.address()) }
   while not session.is_over {
     connection.mark_idle()  // A shutdown doesn't wait for a console that is between requests.
     line = connection.read_line(max_line_size)
     if line.trim().is_empty() { continue }
 
-    answer = session.respond(line) catch refusal { refusal.reply() }
+    answer = if session.is_admitted {
+      session.respond(line) catch refusal { refusal.reply() }
+    } else {
+      session.admit(line, access, connection.socket) catch refusal { refusal.reply() }
+    }
+
     connection.send(framed(answer))
   }
+}
+
+// A console gets one try at signing in.
+fn Session.admit(edit self, line: [u8], access: Access, socket: net.Conn) -> Text fails Refusal {
+  @is_over = true
+  request = protocol.parse(line)
+  :log_in(token) = request else fail Refusal(:denied, "begin with LOGIN token")
+  name = access.log_in(socket, token)
+  self = Session { is_admitted: true, has_sent_command: true }
+  "OK welcome, {name}"
 }
 
 fn Session.respond(edit self, line: [u8]) -> Text fails Refusal {
@@ -53,6 +70,7 @@ fn Session.respond(edit self, line: [u8]) -> Text fails Refusal {
       if change is :board(bus) { @boarding = bus }
       confirmation
     }
+    :log_in(_) => fail Refusal(:mode, "this console is already admitted")
     :help => commands.help()
     :quit => {
       @is_over = true
