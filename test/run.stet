@@ -1,0 +1,99 @@
+// Runs the built server with a full hall, the largest families and buses, and many consoles at
+// once.
+import exec
+import net
+import settings
+import tasks
+import server/listener
+
+const consoles = 100
+const families_per_console = 500  // Together they fill the hall.
+const doors = 8
+
+unique type Client { socket: net.Conn, connection: listener.Connection }
+
+fn Client.new(port: net.Port) -> Client {
+  socket = net.connect("127.0.0.1", port)
+  connection = listener.wrap_outgoing(socket.id(), 60s)
+  Client { socket, connection }
+}
+
+// Returns the reply's lines, the first of which has to begin with `status`.
+fn Client.ask(edit self, request: Str, status: Str = "OK") -> List<Text> {
+  @connection.send("{request}\n")
+  var lines = List<Text>()
+  loop {
+    line = @connection.read_line(100_000).utf8_lossy()
+    if line.is_empty() { break }
+    lines.push(line)
+  }
+
+  if not lines[0].starts_with(status) { panic("{request} got {lines[0]}") }
+  lines
+}
+
+// Takes the largest bus from opening to sealing, and returns the passports on its passenger list.
+fn Client.send_off(edit self, bus: Str) -> List<Text> {
+  _ = @ask("OPEN {bus} 200 200 2000 ajyad")
+  called = @ask("BOARD {bus}").filter_map(line => passport_after("    [ ] ", line))
+  _ = @ask("CHECKIN {called.join(" ")}")
+  _ = @ask("COUNT {called.size}")
+  @ask("SEAL {bus}").filter_map(line => passport_after("      ", line))
+}
+
+fn passport_after(prefix: Str, line: Str) -> Text? { (try line.strip_prefix(prefix)).cut(' ').0 }
+
+fn try_largest_families(edit desk: Client) {
+  for family in 0..7 {
+    var line = "FAMILY large-{family} tour safwa 300"
+    for member in 0..60 {
+      flag = if member % 2 == 0 { " +wheelchair" } else { "" }
+      line.add("; {(family * 60 + member).zero_pad(20)} {"n".repeat(200)}{flag}")
+    }
+
+    _ = desk.ask(line)
+    _ = desk.ask("READY large-{family}")
+  }
+
+  if desk.send_off("large-1").size != 360 { panic("six of the families fit") }
+  if desk.send_off("large-2").size != 60 { panic("the seventh takes the next bus") }
+}
+
+fn fill_hall(port: net.Port) {
+  _ = tasks.map_index(consoles, console => {
+    var client = Client(port)
+    for i in 0..families_per_console {
+      id = console * families_per_console + i
+      _ = client.ask("FAMILY f{id} tour-{console} safwa 2; a{id} Amina; b{id} Bilal")
+      _ = client.ask("READY f{id}")
+    }
+  })
+}
+
+fn main() {
+  program = Env.get("PROGRAM") else panic("PROGRAM isn't set")
+  port = settings.port("PORT") else panic("PORT isn't set")
+  command = exec.any_program(program, ["--listen", "127.0.0.1:{port}"])
+  :started(server) = exec.start(command, exec.Start { output: :pipe, error: :inherit })
+    else panic("the server didn't start")
+  if Exec.stream(server, :output)?.next() is none { panic("the server didn't start") }
+
+  var desk = Client(port)
+  _ = desk.ask("HOTEL safwa ajyad 96")
+  try_largest_families(edit desk)
+
+  fill_hall(port)
+  _ = desk.ask("FAMILY extra tour safwa 1; x1 Extra", "ERR full")
+  if desk.ask("HALL ajyad").last() != "  and 49800 more" { panic("the queue isn't cut short") }
+
+  lists = tasks.map_index(doors, door => {
+    var client = Client(port)
+    client.send_off("b{door}")
+  })
+
+  passengers = lists.flat_map(list => copy list)
+  if passengers.size != doors * 200 { panic("a bus isn't exactly full") }
+  if Set.of(passengers).size != passengers.size { panic("somebody is on two lists") }
+
+  if exec.stop(server, :term, 30s) is not :exited(0) { panic("the server didn't stop cleanly") }
+}
