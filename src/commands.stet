@@ -19,7 +19,7 @@ pub fn apply(edit state: State, change: Change, now: Moment) -> Text {
     }
     :register(family) => {
       hall.register(edit state, family)
-      "OK {family_text(family)}"
+      "OK {family_text(family.summary())}"
     }
     :amend(family) => {
       hall.amend(edit state, family)
@@ -87,7 +87,10 @@ fn seal(edit state: State, name: Name, overrules_advice: Bool, now: Moment) -> T
 
 // Says how each of these families now stands.
 fn noted(state: State, names: [Name], now: Moment) -> Text {
-  listing("OK noted", Set.of(names).map(name => waiting_text(state.waiting_family(name), now)))
+  listing(
+    "OK noted",
+    Set.of(names).map(name => waiting_text(state.waiting_family(name).summary(), now)),
+  )
 }
 
 pub fn help() -> Text {

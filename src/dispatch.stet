@@ -1,6 +1,6 @@
 // Opens buses, and moves families between them and the hall.
 import ./bus { Bus }
-import ./family { Family }
+import ./family { Family, Summary }
 import ./names { Name, Passport }
 import ./proposal { Candidate }
 import ./reply { Refusal }
@@ -73,7 +73,7 @@ fn check_turn(state: State, bus: Bus, family: Family) {
   district = state.hotel_of(family).district
   position =
     bus.districts.find(district) else fail Refusal(:district, "{bus.name} doesn't go to {district}")
-  named = as_candidate(family, position) else fail family.incomplete()
+  named = as_candidate(family.summary(), position) else fail family.incomplete()
   if proposal.first_overtaken(candidates(state, bus), named, bus.free_room()) is some(other) {
     fail Refusal(:queue, "{other.family} has waited longer than {family.name}")
   }
@@ -110,9 +110,9 @@ fn candidates(state: State, bus: Bus) -> List<Candidate> {
   found
 }
 
-fn as_candidate(family: Family, district_position: Size) -> Candidate? {
-  ready = try family.ready_since()
-  needs = family.needs()
+fn as_candidate(family: Summary, district_position: Size) -> Candidate? {
+  ready = try family.ready_since
+  needs = family.needs
   rank = proposal.rank(district_position, needs)
   Candidate { family: family.name, needs, rank, turn: ready.turn }
 }

@@ -43,8 +43,6 @@ pub fn Family.is_complete(self) -> Bool { @members.all(member => member.arrival 
 
 pub fn Family.incomplete(self) -> Refusal { Refusal(:incomplete, "not all of {@name} are through") }
 
-pub fn Family.arrived_count(self) -> Int { @members.count(member => member.arrival is not none) }
-
 // A family's wait begins when its last member is through passport control.
 pub fn Family.ready_since(self) -> Arrival? {
   claim (result is not none) == @is_complete()
@@ -57,7 +55,29 @@ pub fn Family.member(self, passport: Passport) -> Pilgrim? {
   @members.first_where(member => member.passport == passport)
 }
 
-pub fn Family.set_arrival(edit self, passport: Passport, arrival: Arrival?) {
-  at = @members.find_where(member => member.passport == passport) else panic("not a member")
-  @members[at].arrival = arrival
+pub fn Family.set_arrivals(edit self, passports: [Passport], arrival: Arrival?) {
+  // allow(slow-guard): a family has at most 60 passports to compare
+  @members =
+    @members.map(one => if passports.has(one.passport) { Pilgrim { ..one, arrival } } else { one })
+}
+
+// A family without its members' details, which is cheap to gather for a whole district.
+pub data Summary {
+  name: Name,
+  group: Name,
+  hotel: Name,
+  needs: Room,
+  still_to_come: Size,
+  ready_since: Arrival?,
+}
+
+pub fn Family.summary(self) -> Summary {
+  Summary {
+    name: @name,
+    group: @group,
+    hotel: @hotel,
+    needs: @needs(),
+    still_to_come: @members.count(member => member.arrival is none),
+    ready_since: @ready_since(),
+  }
 }

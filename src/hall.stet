@@ -45,7 +45,7 @@ pub fn amend(edit state: State, take family: Family) {
   earlier = state.waiting_family(family.name)
   for member in earlier.members {
     if family.member(member.passport) is not none {
-      family.set_arrival(member.passport, member.arrival)
+      family.set_arrivals([member.passport], member.arrival)
     }
   }
 
@@ -58,31 +58,34 @@ pub fn remove(edit state: State, name: Name) {
   state.hall.remove(name)
 }
 
-// Returns the name of the pilgrim's family. A second report changes nothing, so it can't cost a
-// family its place.
+// Returns the name of the pilgrim's family.
 pub fn report_arrival(edit state: State, passport: Passport, now: Moment) -> Name {
   name = state.family_of(passport)
-  var family = state.waiting_family(name)
-  if family.member(passport)?.arrival is none {
-    state.last_turn += 1
-    family.set_arrival(passport, Arrival { turn: state.last_turn, at: now })
-    state.latest_arrivals.put(family.group, now)
-    state.hall.put(name, family)
-  }
-
+  record_arrivals(edit state, state.waiting_family(name), [passport], now)
   name
 }
 
 pub fn report_family(edit state: State, name: Name, now: Moment) {
   family = state.waiting_family(name)
-  for member in family.members { _ = report_arrival(edit state, member.passport, now) }
+  record_arrivals(edit state, family, family.members.map(member => member.passport), now)
+}
+
+// A second report of a pilgrim changes nothing, so it can't cost the family its place.
+fn record_arrivals(edit state: State, take family: Family, passports: [Passport], now: Moment) {
+  newcomers = passports.filter(passport => family.member(passport)?.arrival is none)
+  if newcomers.is_empty() { return }
+
+  state.last_turn += 1
+  family.set_arrivals(newcomers, Arrival { turn: state.last_turn, at: now })
+  state.latest_arrivals.put(family.group, now)
+  state.hall.put(family.name, family)
 }
 
 // Returns the name of the pilgrim's family, which is no longer complete.
 pub fn report_missing(edit state: State, passport: Passport) -> Name {
   name = state.family_of(passport)
   var family = state.waiting_family(name)
-  family.set_arrival(passport, none)
+  family.set_arrivals([passport], none)
   state.hall.put(name, family)
   name
 }

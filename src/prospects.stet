@@ -3,14 +3,14 @@ import ./advice { Advice, Outlook, quiet_after }
 import ./bus { Bus }
 import ./dispatch
 import ./elapsed { time_since }
-import ./family { Family }
+import ./family { Summary }
 import ./state { State }
 
 // There's advice only for a bus that could be sealed.
-pub data Prospects { proposed: List<Family>, stragglers: List<Family>, advice: Advice? }
+pub data Prospects { proposed: List<Summary>, stragglers: List<Summary>, advice: Advice? }
 
 pub fn Prospects.new(state: State, bus: Bus, now: Moment) -> Prospects {
-  proposed = dispatch.propose(state, bus)
+  proposed = dispatch.propose(state, bus).map(family => family.summary())
   stragglers = find_stragglers(state, bus, now)
   var verdict: Advice? = none
   if bus.stage is :counted and bus.first_counted_at is some(counted_at) {
@@ -30,17 +30,17 @@ pub fn Prospects.should_wait(self) -> Bool { @advice is some(:board_more | :wait
 
 // Returns the incomplete families that would each fit, and whose groups are still coming through.
 // Those with the fewest members to come are first.
-fn find_stragglers(state: State, bus: Bus, now: Moment) -> List<Family> {
+fn find_stragglers(state: State, bus: Bus, now: Moment) -> List<Summary> {
   free_room = bus.free_room()
   var families = bus.districts.flat_map(district => state.families_for(district))
   families.retain(family => {
-    not family.is_complete()
+    family.still_to_come > 0
       and not bus.swapped_off.has(family.name)
-      and family.needs().fits_in(free_room)
+      and family.needs.fits_in(free_room)
       and state.latest_arrivals.get(family.group) is some(latest)
       and time_since(latest, now) < quiet_after
   })
 
-  families.sort_by(family => family.members.size - family.arrived_count())
+  families.sort_by(family => family.still_to_come)
   families
 }

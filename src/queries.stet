@@ -22,7 +22,7 @@ pub fn answer(state: State, query: Query, now: Moment) -> Text {
 fn find(state: State, name: Name, now: Moment) -> Text {
   if state.bus_of(name) is some(bus) {
     party = bus.parties.first_where(one => one.family.name == name) else panic("the index is right")
-    status = "OK {family_text(party.family)}: on {bus.name}, which is {bus.stage.name}"
+    status = "OK {family_text(party.family.summary())}: on {bus.name}, which is {bus.stage.name}"
     return listing(status, sheets.member_lines(party))
   }
 
@@ -31,7 +31,7 @@ fn find(state: State, name: Name, now: Moment) -> Text {
     "{pilgrim_text(member)}: {if member.arrival is none { "expected" } else { "through" }}"
   })
 
-  listing("OK {waiting_text(family, now)}", lines)
+  listing("OK {waiting_text(family.summary(), now)}", lines)
 }
 
 fn hall_summary(state: State) -> Text {
@@ -40,11 +40,9 @@ fn hall_summary(state: State) -> Text {
     families = state.families_for(district)
     if families.is_empty() { continue }
 
-    ready =
-      families.filter_map(family => if family.is_complete() { some(family.needs()) } else { none })
-    lines.push(
-      "{district}: {ready.size} ready ({views.room_text(room.total(ready))}), {families.size - ready.size} incomplete"
-    )
+    ready = families.filter(family => family.still_to_come == 0)
+    needs = views.room_text(room.total(ready.map(family => family.needs)))
+    lines.push("{district}: {ready.size} ready ({needs}), {families.size - ready.size} incomplete")
   }
 
   listing("OK {state.hall.size().with_noun("family", "families")} without a bus", lines)
@@ -55,9 +53,7 @@ fn hall_summary(state: State) -> Text {
 fn queue(state: State, district: Name, now: Moment) -> Text {
   state.check_district(district)
   var families = state.families_for(district)
-  families.sort_by(
-    family => (family.members.size - family.arrived_count(), family.ready_since()?.turn else 0)
-  )
+  families.sort_by(family => (family.still_to_come, family.ready_since?.turn else 0))
   listing(
     "OK {families.size.with_noun("family", "families")} for {district}",
     first_lines(families, max_families_shown, family => waiting_text(family, now)),

@@ -41,7 +41,7 @@ pub fn advice_line(advice: Advice) -> Text {
 }
 
 fn party_lines(party: Party) -> List<Text> {
-  var lines: List<Text> = ["family {family_text(party.family)}"]
+  var lines: List<Text> = ["family {family_text(party.family.summary())}"]
   for line in member_lines(party) { lines.push("  {line}") }
   lines
 }

@@ -2,7 +2,7 @@
 import server/saved_state
 import server/store
 import ./bus { Bus }
-import ./family { Family }
+import ./family { Family, Summary }
 import ./hotel { Hotel }
 import ./names { Name, Passport }
 import ./reply { Refusal }
@@ -121,9 +121,10 @@ pub fn State.waiting_family(self, name: Name) -> Family {
 }
 
 // Returns the families without a bus whose hotels are in a district, complete or not.
-pub fn State.families_for(self, district: Name) -> List<Family> {
+pub fn State.families_for(self, district: Name) -> List<Summary> {
   hotels = @hotels.all_with_key(it => it.district, district).keys()
-  hotels.flat_map(hotel => @hall.all_with_key(it => it.hotel, hotel).values())
+  names = hotels.flat_map(hotel => @hall.all_with_key(it => it.hotel, hotel).keys())
+  names.map(name => @hall.read(name, family => family.summary()) else panic("the index is right"))
 }
 
 pub fn State.check_district(self, district: Name) {

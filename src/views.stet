@@ -1,5 +1,5 @@
 // The wording of what a dispatcher reads.
-import ./family { Family, Pilgrim }
+import ./family { Pilgrim, Summary }
 import ./elapsed { time_since }
 import ./room { Room }
 
@@ -22,13 +22,14 @@ pub fn room_text(room: Room) -> Text {
   "{seats}, {wheelchairs}, {room.bags.with_noun("bag", "bags")}"
 }
 
-pub fn family_text(family: Family) -> Text {
-  "{family.name} of {family.group} for {family.hotel} ({room_text(family.needs())})"
+pub fn family_text(family: Summary) -> Text {
+  "{family.name} of {family.group} for {family.hotel} ({room_text(family.needs)})"
 }
 
-pub fn waiting_text(family: Family, now: Moment) -> Text {
-  ready = family.ready_since()
-    else return "{family_text(family)}: {family.arrived_count()} of {family.members.size} through"
+pub fn waiting_text(family: Summary, now: Moment) -> Text {
+  size = family.needs.places()
+  ready = family.ready_since
+    else return "{family_text(family)}: {size - family.still_to_come} of {size} through"
   "{family_text(family)}: ready for {time_since(ready.at, now).seconds() / 60} min"
 }
 
