@@ -28,3 +28,7 @@ test "a family has 60 members at most" {
 test "nothing after a command's name makes the parser panic" (verb: Verb, rest: List<u8>) {
   _ = parse(concat([verb.name, " ", rest])) catch _ { return }
 }
+
+test "a Persian name may hold a zero-width non-joiner" {
+  expect parse("FAMILY alizadeh tehran safwa 1; ir1 علی\u{200c}زاده") is :change(_)
+}
