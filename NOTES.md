@@ -4,6 +4,8 @@
 - **When do two families suit a bus equally well?** Taken to be when both fit the room that's left, their hotels are in the same district, and both or neither need a wheelchair place. A bus takes its districts in the order given, and in each it takes wheelchair families first, since those places are scarce.
 - **Is advice to wait any use once a bus is sealed?** Taken to be no. So when the advice is to wait, SEAL gives it and leaves the bus unsealed, and `SEAL bus NOW` overrules it.
 - **Is boarding mode the bus's or the console's?** Taken to be both. Other consoles go on reporting arrivals and working on other buses.
+- **When does a family's wait begin?** Taken to be when its last member is reported through, in the order of the reports.
+- **How long should passenger lists be kept?** They're kept for good, and a passport that has traveled can't be registered again. So each season needs a new data folder.
 - **Does a wheelchair user take a seat too?** Taken to be no: one wheelchair place, and no seat.
 
 ## Rules that must always hold
@@ -14,3 +16,19 @@
 5. A boarding bus takes only check-ins and swaps, until a head count agrees with its list.
 6. A sealed passenger list never changes.
 7. Nothing that the desk has confirmed is lost, even if the power fails.
+
+## Other rules
+- Commands, names and passports ignore case. A name is up to 32 letters, digits and hyphens, and a passport up to 20 letters and digits. Where two countries' numbers clash, put the country's code in front.
+- A person's name is up to 200 bytes in any script. It can't hold `;`, `+` or the word "wheelchair", so that a mistyped flag is noticed.
+- Each family and each departure needs a name of its own, even after it has left.
+- A proposal reserves nobody. BOARD calls whoever is proposed at that moment, and is refused if the list would be empty.
+- A repeated report or check-in changes nothing. A family with a MISSING member goes to the back of the line when that member is reported again.
+- A family that's swapped off, or whose bus is canceled, keeps its place in line and loses its check-ins. One that's swapped off isn't proposed for that bus again, but can be named in a swap.
+- A named swap is refused if another family fits, has waited longer and suits the bus at least as well.
+- A dropped connection leaves its bus boarding. To give up a boarding bus, swap everyone off for `-`, COUNT 0 and CANCEL.
+- Boarding a counted bus again takes a new head count, and doesn't restart its wait.
+- Correcting a hotel doesn't affect the families that are already on a bus.
+- Setting the clock back can lengthen the advice to wait, but never reorders the line.
+- HALL lists a district's first 200 families, and a bus shows its first 10 stragglers.
+- The quotas are 10,000 hotels, 50,000 families without a bus and 1,000 unsealed buses. A family has up to 60 members and 1,000 bags, a bus up to 200 seats, 200 wheelchair places and 2,000 bags, and a hotel is up to 2,000 km away.
+- A console is closed after two idle hours, a line of over 16,384 bytes, a failed sign-in, or a first line that isn't a command.

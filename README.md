@@ -1,3 +1,87 @@
 # Pilgrim Bus Boarding Desk
 
-A TCP console that forms arriving pilgrims into busloads. Connect, and type HELP.
+A TCP console that forms arriving pilgrims into busloads by hotel. It keeps families together, and says when a half-full bus should stop waiting. Any number of dispatchers can share it, and each change is on disk before it's confirmed.
+
+    stet build
+    tmp/main --listen 127.0.0.1:7300 --data data
+
+Connect with any line client, such as `nc 127.0.0.1 7300`. Only this machine is served, unless you set `TOKENS=name:token,...` with long random tokens. Then every console has to begin with `LOGIN token`. There's no encryption, so use a trusted network or a tunnel.
+
+## One bus
+What the dispatcher types is marked with `>`.
+
+    > HOTEL safwa ajyad 96
+    OK SAFWA is in AJYAD, 96 km away
+    > FAMILY khan lahore safwa 3; PK1 Amina Khan; PK2 Said Khan +wheelchair
+    OK KHAN of LAHORE for SAFWA (1 seat, 1 wheelchair, 3 bags)
+    > FAMILY shah lahore safwa 2; PK3 Ali Shah; PK4 Hawa Shah
+    OK SHAH of LAHORE for SAFWA (2 seats, 0 wheelchairs, 2 bags)
+    > ARRIVED PK1 PK2 PK3
+    OK noted
+      KHAN of LAHORE for SAFWA (1 seat, 1 wheelchair, 3 bags): ready for 0 min
+      SHAH of LAHORE for SAFWA (2 seats, 0 wheelchairs, 2 bags): 1 of 2 through
+    > OPEN b1 3 1 8 ajyad
+    OK B1 to AJYAD is open, with room for 3 seats, 1 wheelchair, 8 bags
+      proposed KHAN of LAHORE for SAFWA (1 seat, 1 wheelchair, 3 bags): ready for 0 min
+      straggler SHAH of LAHORE for SAFWA (2 seats, 0 wheelchairs, 2 bags): 1 of 2 through
+    > BOARD b1
+    OK B1 to AJYAD is boarding, with room for 2 seats, 0 wheelchairs, 5 bags
+      family KHAN of LAHORE for SAFWA (1 seat, 1 wheelchair, 3 bags)
+        [ ] PK1 Amina Khan
+        [ ] PK2 Said Khan +wheelchair
+      straggler SHAH of LAHORE for SAFWA (2 seats, 0 wheelchairs, 2 bags): 1 of 2 through
+    > CHECKIN PK1 PK2
+    OK 2 of 2 checked in
+    > COUNT 2
+    OK B1 to AJYAD is counted, with room for 2 seats, 0 wheelchairs, 5 bags
+      straggler SHAH of LAHORE for SAFWA (2 seats, 0 wheelchairs, 2 bags): 1 of 2 through
+      advice: wait up to 30 min for stragglers
+    > SEAL b1 NOW
+    OK B1 was sealed at 2027-01-08T02:38:38.733Z with 2 passengers (1 seat, 1 wheelchair, 3 bags)
+      stop 1: SAFWA in AJYAD, 96 km (1 seat, 1 wheelchair, 3 bags)
+        family KHAN of LAHORE, 3 bags
+          PK1 Amina Khan
+          PK2 Said Khan +wheelchair
+      advice: wait up to 30 min for stragglers
+
+## Commands
+| At the desk | |
+|-|-|
+| `HOTEL hotel district km` | Add or correct a hotel. Stops are made nearest first. |
+| `FAMILY family group hotel bags; passport full name [+wheelchair]; ...` | Register a whole family of a tour group. |
+| `AMEND ...`, `REMOVE family` | Correct a family, written as for FAMILY, or forget it. It can't be on a bus. |
+| `ARRIVED passport...`, `READY family...` | Report pilgrims, or whole families, as through passport control. |
+| `MISSING passport` | Take a report back. |
+| `HALL [district]`, `FIND family`, `WHO passport` | See who is waiting, or where somebody is. |
+| `OPEN bus seats wheelchairs bags district...` | Open a bus, and see who is proposed. |
+| `SHOW bus`, `BUSES` | See one bus, or all that aren't sealed. |
+| `BOARD bus` | Call the proposed families, and enter boarding mode. If the bus is already boarding, just join it. |
+| `SEAL bus [NOW]` | Print a counted bus's final list. NOW overrules advice to wait. |
+| `CANCEL bus` | Give up an open or a counted bus. |
+
+| In boarding mode | |
+|-|-|
+| `CHECKIN passport...` | Tick pilgrims off at the door. |
+| `SWAP off [on]` | Take a family off, and call the named one, or else the next in line. `-` stands for nobody. |
+| `COUNT heads` | End the mode, if everyone has checked in and the number agrees. |
+| `SHOW` | See this bus. |
+
+HELP and QUIT work in both. A reply is a line that begins with `OK`, `WAIT`, `ERR reason:` or `BYE`, then any indented lines, and then an empty one. src/reply.stet lists the reasons. A refused command changes nothing, except that after `ERR unsure` the change may have been saved.
+
+## Who boards, and when to go
+A bus takes its districts in the order given. In each it takes the families that need a wheelchair place and then the others, longest wait first. A family that doesn't fit is passed over, and keeps its place for the next bus.
+
+From its first head count, a bus waits at most an hour times the share of its places that are empty, so 30 minutes when it's half full. It waits only for a family that would fit: a ready one, or a *straggler*, which is an incomplete one whose tour group has had an arrival in the last 15 minutes.
+
+## How sure it is
+**Proved**
+- No bus ever lists more than its seats, its wheelchair places or its luggage room.
+- A bus is sealed only after a head count, and a count agrees exactly when every member of every listed family has checked in and the number matches.
+- No command changes or removes a sealed bus. This takes the store library on trust.
+- Given the ranked families that are waiting, a proposal leaves out none that would still fit, and none that could have had the place of an equal who came later. Gathering and ranking them is only tested.
+- A line that's read in boarding mode can only ask for a check-in, a swap or a count on that bus, or for something that changes no record. Entering and leaving the mode is only tested.
+- The advice never holds passengers for over an hour, for over 30 minutes in a bus that's at least half full, or for nobody. Finding the stragglers and timing the wait are only tested.
+
+**Checked on every change,** which isn't saved if it breaks one: no family or passport is on two buses, nobody is both on a bus and in the hall, and a family gets on or off whole.
+
+**Only tested:** the rest, including the printed lists, that a named swap keeps to the queue, sign-in, consoles that race, and crashes and power cuts. Random shifts are compared with a plain model, and test/run.stet runs the built server with 50,000 families waiting.
