@@ -53,6 +53,14 @@ pub type Bus {
   claim every method {
     if old @stage is :boarding { @stage is :boarding | :counted }
   }
+  claim every method {
+    if @stage is :sealed { old @stage is :counted | :sealed }
+  }
+
+  // Only a head count makes a bus counted.
+  claim every method except [count_heads] {
+    if @stage is :counted { old @stage is :counted }
+  }
 
 pub Bus is store.Row
 
@@ -121,6 +129,13 @@ pub fn Bus.swap_off(edit self, name: Name) -> Family {
 
 // A second check-in changes nothing.
 pub fn Bus.check_in(edit self, passport: Passport) {
+  // Nobody else is ticked off.
+  claim @parties.size == old @parties.size and every i, party in @parties {
+    every ticked in party.checked_in {
+      ticked == passport or (old @parties)[i].checked_in.has(ticked)
+    }
+  }
+
   if @stage is not :boarding { fail @wrong_stage() }
   at = @parties.find_where(party => party.family.member(passport) is not none)
     else fail Refusal(:not_listed, "{passport} isn't on the list of {@name}")

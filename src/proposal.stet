@@ -27,7 +27,11 @@ spec fn has_room(space: Room, chosen: [Candidate], extra: Room, freed: Room) -> 
 // Goes down the line, and takes each family that still fits. One that doesn't fit keeps its place
 // for the next bus.
 pub fn choose(candidates: [Candidate], space: Room) -> List<Candidate> {
-  // The chosen were all waiting, and they fit together.
+  // The chosen were all waiting, none is taken twice, and they fit together.
+  claim every one in candidates {
+    result.count(each => each == one) <= candidates.count(each => each == one)
+  }
+
   claim every chosen in result { candidates.has(chosen) }
   claim has_room(space, result, room.nothing, room.nothing)
 
@@ -52,7 +56,11 @@ pub fn choose(candidates: [Candidate], space: Room) -> List<Candidate> {
 
   line = candidates.sorted_by(one => (one.rank, one.turn))
   var taken = List<Candidate>(), free = space
-  for candidate in line {
+  for at, candidate in line {
+    invariant every one in candidates {
+      taken.count(each => each == one) <= line[..at].count(each => each == one)
+    }
+
     if candidate.needs.fits_in(free) {
       free = free.minus(candidate.needs)
       taken.push(candidate)
