@@ -32,6 +32,20 @@ pub fn busy_desk(lines: [Str]) -> Desk {
   desk
 }
 
+// These leave B1 counted and half full with SHAH. KHAN was swapped off it, and SARI isn't through.
+pub const khan_swapped_off: List<Str> = [
+  "HOTEL safwa ajyad 96",
+  "FAMILY khan lahore safwa 2; PK1 Amina Khan; PK2 Said Khan",
+  "FAMILY shah lahore safwa 2; PK3 Ali Shah; PK4 Hawa Shah",
+  "FAMILY sari solo safwa 2; ID1 Dewi Sari; ID2 Agus Sari",
+  "READY khan shah",
+  "OPEN b1 4 0 9 ajyad",
+  "BOARD b1",
+  "SWAP khan -",
+  "CHECKIN PK3 PK4",
+  "COUNT 2",
+]
+
 // Returns the names of the families that a bus's sheet shows, in order.
 pub fn families_in(sheet: Str) -> Text {
   var names = List<Text>()

@@ -1,4 +1,4 @@
-import ./desk { Desk, busy_desk, families_in }
+import ./desk { Desk, busy_desk, families_in, khan_swapped_off }
 
 test "an open bus is offered the complete families of its districts that fit" {
   var desk = busy_desk([])
@@ -65,4 +65,72 @@ test "a refused swap leaves the bus as it was" {
 
 test "a bus that breaks down while boarding is emptied, counted and canceled" {
   _ = busy_desk(["OPEN b1 2 0 9 ajyad", "BOARD b1", "SWAP shah -", "COUNT 0", "CANCEL b1"])
+}
+
+test "a bus waits for a swapped-off family that lost a member, and proposes it once it's whole" {
+  var desk = Desk(khan_swapped_off)
+  desk.run(["MISSING PK2"])
+  expect desk.send("SHOW b1") == """
+    OK B1 to AJYAD is counted, with room for 2 seats, 0 wheelchairs, 7 bags
+      family SHAH of LAHORE for SAFWA (2 seats, 0 wheelchairs, 2 bags)
+        [x] PK3 Ali Shah
+        [x] PK4 Hawa Shah
+      straggler KHAN of LAHORE for SAFWA (2 seats, 0 wheelchairs, 2 bags): 1 of 2 through
+      advice: wait up to 30 min for stragglers
+    """
+
+  desk.run(["ARRIVED PK2"])
+  expect desk.send("SEAL b1") == """
+    WAIT B1 isn't sealed. To seal it anyway, say SEAL B1 NOW
+      proposed KHAN of LAHORE for SAFWA (2 seats, 0 wheelchairs, 2 bags): ready for 0 min
+      advice: wait, and BOARD again for the proposed families
+    """
+}
+
+test "a named swap can't jump a swapped-off family that's whole again" {
+  var desk = Desk(khan_swapped_off)
+  desk.run(["MISSING PK2", "BOARD b1"])
+  desk.reconnect()
+  desk.run(["ARRIVED PK2", "READY sari", "BOARD b1"])
+  expect desk.send("SWAP - sari") == "ERR queue: KHAN has waited longer than SARI"
+}
+
+test "a family owes nothing to the swaps of a removed one with its name" {
+  var desk = Desk(khan_swapped_off)
+  desk.run([
+    "REMOVE khan",
+    "FAMILY khan multan safwa 2; PK8 Omar Khan; PK9 Zara Khan",
+    "READY khan sari",
+  ])
+  sheet = desk.send("SHOW b1")
+  expect families_in(sheet) == "SHAH KHAN" and sheet.contains("proposed KHAN of MULTAN")
+}
+
+test "an amendment that adds somebody who isn't through ends a swap" {
+  var desk = Desk(khan_swapped_off)
+  desk.run(["AMEND khan lahore safwa 2; PK1 Amina Khan; PK7 Said Khan", "ARRIVED PK7"])
+  expect desk.send("SHOW b1").contains("proposed KHAN")
+}
+
+test "a swapped-off family that's made whole by dropping its missing member is proposed" {
+  var desk = Desk(khan_swapped_off)
+  desk.run(["MISSING PK2", "READY sari", "AMEND khan lahore safwa 2; PK1 Amina Khan"])
+  expect families_in(desk.send("SHOW b1")) == "SHAH KHAN"
+}
+
+test "a swapped-off family that stays complete stays set aside" {
+  var desk = Desk(khan_swapped_off)
+  desk.run(["READY khan", "AMEND khan lahore safwa 3; PK1 Amina Khan; PK2 Said Khan", "READY sari"])
+  expect families_in(desk.send("SHOW b1")) == "SHAH SARI"
+}
+
+test "nothing that happens to a swapped-off family changes a sealed list" {
+  var desk = Desk(khan_swapped_off)
+  desk.run(["SEAL b1"])
+  list = desk.send("SHOW b1")
+  expect families_in(list) == "SHAH"
+  for line in ["MISSING PK2", "ARRIVED PK2", "REMOVE khan"] {
+    desk.run([line])
+    expect desk.send("SHOW b1") == list
+  }
 }

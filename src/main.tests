@@ -3,6 +3,7 @@ import tasks
 import server/scenarios {
   checkpoint, power_loss, send_sigterm, set_disk_fault, start, wait, write_bytes,
 }
+import ./desk { families_in, khan_swapped_off }
 
 with scenarios
 
@@ -142,6 +143,34 @@ test "check-ins and a sealed list outlast power cuts" {
     power_loss()
     start([])
     expect list.starts_with("OK B1 was sealed") and send("third", "SHOW b1") == list
+  })
+}
+
+test "the end of a swap outlasts a power cut, and so does a fresh swap" {
+  with_server(() => {
+    run("first", khan_swapped_off)
+    run("first", ["MISSING PK2", "ARRIVED PK2", "READY sari"])
+    power_loss()
+    start([])
+
+    expect families_in(send("second", "BOARD b1")) == "SHAH KHAN"
+    expect families_in(send("second", "SWAP khan")) == "SHAH SARI"
+    power_loss()
+    start([])
+
+    run("third", ["BOARD b1"])
+    expect families_in(send("third", "SWAP sari")) == "SHAH"
+  })
+}
+
+test "when a lost member is found as another console seals the bus, it waits either way" {
+  with_server(() => {
+    run("desk", khan_swapped_off)
+    run("desk", ["MISSING PK2"])
+    replies =
+      simulate(only: [], () => tasks.map(["SEAL b1", "ARRIVED PK2"], line => send(line, line)))
+    expect replies[0].starts_with("WAIT") and replies[1].starts_with("OK")
+    expect families_in(send("desk", "BOARD b1")) == "SHAH KHAN"
   })
 }
 
