@@ -10,9 +10,10 @@ const bus_count = 3
 data ModelFamily {
   district: Int,
   needs: [Int; 3],  // seats, wheelchairs and bags
-  is_through: List<Bool>,
   is_checked_in: Bool = false,
 }
+
+fn ModelFamily.size(self) -> Int { @needs[0] + @needs[1] }
 
 type ModelStage = open | boarding | counted | sealed
 
@@ -21,53 +22,87 @@ data ModelBus {
   space: [Int; 3],
   stage: ModelStage = :open,
   listed: List<Int> = [],
-  swapped_off: List<Int> = [],
+  set_aside: List<Int> = [],  // Swapped off, and complete ever since.
 }
 
 data Model {
   families: List<ModelFamily> = [],
   buses: List<ModelBus> = [],
-  line: List<Int> = [],  // The complete families, in the order in which they became so.
+  through: List<(Int, Int)> = [],  // Each family and member, in the order they were reported.
+  has_anyone_arrived: Bool = false,
+  swaps_ended: Int = 0,
+}
+
+fn Model.to_come(self, f: Int) -> Int { @families[f].size() - @through.count(one => one.0 == f) }
+
+// Returns the complete families, in the order in which their last members were reported.
+fn Model.line(self) -> List<Int> {
+  latest_first = Set.of(@through.reversed().map(one => one.0)).keys()
+  latest_first.reversed().filter(f => @to_come(f) == 0)
 }
 
 fn Model.is_listed(self, f: Int) -> Bool { @buses.any(bus => bus.listed.has(f)) }
 
-fn Model.heads(self, b: Int) -> Int { @buses[b].listed.sum(f => @families[f].is_through.size) }
+fn Model.heads(self, b: Int) -> Int { @buses[b].listed.sum(f => @families[f].size()) }
+
+// Whether the family is in the hall, for one of the bus's districts, and would fit.
+fn Model.could_take(self, b: Int, f: Int) -> Bool {
+  (family, bus) = (@families[f], @buses[b])
+  fits = [0, 1, 2].all(
+    kind => bus.listed.sum(g => @families[g].needs[kind]) + family.needs[kind] <= bus.space[kind]
+  )
+  fits and bus.districts.has(family.district) and not @is_listed(f)
+}
+
+fn Model.can_call(self, b: Int, f: Int) -> Bool {
+  @could_take(b, f) and not @buses[b].set_aside.has(f)
+}
+
+// The lower this is, the better the family suits the bus.
+fn Model.preference(self, b: Int, f: Int) -> (Bool, Bool) {
+  (@families[f].district != @buses[b].districts[0], @families[f].needs[1] == 0)
+}
 
 fn Model.fill(edit self, b: Int) {
-  for district in copy @buses[b].districts {
-    for wants_wheelchair in [true, false] {
-      for f in copy @line {
-        (family, bus) = (@families[f], @buses[b])
-        fits = [0, 1, 2].all(
-          kind => bus.listed.sum(g => @families[g].needs[kind]) + family.needs[kind]
-            <= bus.space[kind]
-        )
-        suits = family.district == district and (family.needs[1] > 0) == wants_wheelchair
-        if fits and suits and not @is_listed(f) and not bus.swapped_off.has(f) {
-          @buses[b].listed.push(f)
-        }
-      }
-    }
+  for f in @line().sorted_by(g => @preference(b, g)) {
+    if @can_call(b, f) { @buses[b].listed.push(f) }
   }
+}
+
+fn Model.can_name(self, b: Int, f: Int) -> Bool {
+  line = @line()
+  place = line.find(f) else return false
+  @could_take(b, f)
+    and not line[..place].any(g => @can_call(b, g) and @preference(b, g) <= @preference(b, f))
+}
+
+// All the families are in one tour group, and no time passes.
+fn Model.stragglers(self, b: Int) -> List<Int> {
+  List
+    .filled_by(family_count, f => f)
+    .filter(f => @has_anyone_arrived and @to_come(f) > 0 and @could_take(b, f))
+}
+
+// A swap sets a family aside only for as long as it stays complete, whatever ends that.
+fn Model.end_swaps(edit self) {
+  complete = @line()
+  @swaps_ended += @buses.sum(bus => bus.set_aside.count(f => not complete.has(f)))
+  for edit bus in @buses { bus.set_aside.retain(f => complete.has(f)) }
 }
 
 data Shift { rng: random.Rng, desk: Desk, model: Model = Model {} }
 
-fn Shift.add_family(edit self, f: Int) {
+// Draws a family's details, and sends them with FAMILY or AMEND.
+fn Shift.describe_family(edit self, verb: Str, f: Int) -> ModelFamily {
   (district, size, bags) = (@rng.below(2), 1 + @rng.below(3), @rng.below(4))
   wheelchairs = if @rng.below(4) == 0 { 1 } else { 0 }
-  var line = "FAMILY f{f} tour {["safwa", "rawda"][district]} {bags}"
+  var line = "{verb} f{f} tour {["safwa", "rawda"][district]} {bags}"
   for m in 0..size {
     line.add("; f{f}m{m} Name{if m < wheelchairs { " +wheelchair" } else { "" }}")
   }
 
   @desk.run([line])
-  @model.families.push(ModelFamily {
-    district,
-    needs: [size - wheelchairs, wheelchairs, bags],
-    is_through: List.filled(size, false),
-  })
+  ModelFamily { district, needs: [size - wheelchairs, wheelchairs, bags] }
 }
 
 fn Shift.open_bus(edit self, b: Int) -> ModelBus {
@@ -86,16 +121,30 @@ fn Shift.attempt(edit self, line: Str, should_accept: Bool) -> Bool {
 }
 
 fn Shift.report(edit self, f: Int, is_through: Bool) {
-  m = @rng.below(@model.families[f].is_through.size)
+  m = @rng.below(@model.families[f].size())
   verb = if is_through { "ARRIVED" } else { "MISSING" }
   if not @attempt("{verb} f{f}m{m}", not @model.is_listed(f)) { return }
 
-  @model.families[f].is_through[m] = is_through
-  if @model.families[f].is_through.has(false) {
-    @model.line.retain(g => g != f)
+  if is_through {
+    @model.through.push_unique((f, m))
+    @model.has_anyone_arrived = true
   } else {
-    @model.line.push_unique(f)
+    @model.through.retain(one => one != (f, m))
   }
+}
+
+fn Shift.amend(edit self, f: Int) {
+  if @model.is_listed(f) { return }
+  family = @describe_family("AMEND", f)
+  @model.through.retain(((g, m)) => g != f or m < family.size())
+  @model.families[f] = family
+}
+
+// Removes the family, and registers another under its name.
+fn Shift.replace_family(edit self, f: Int) {
+  if not @attempt("REMOVE f{f}", not @model.is_listed(f)) { return }
+  @model.through.retain(one => one.0 != f)
+  @model.families[f] = @describe_family("FAMILY", f)
 }
 
 fn Shift.board(edit self, b: Int) -> Bool {
@@ -107,18 +156,21 @@ fn Shift.board(edit self, b: Int) -> Bool {
 }
 
 fn Shift.work_at_door(edit self, b: Int) {
+  named = @rng.below(family_count)
+  if @attempt("SWAP - f{named}", @model.can_name(b, named)) { @model.buses[b].listed.push(named) }
+
   for f in copy @model.buses[b].listed {
     match @rng.below(6) {
       0 => {
         @desk.run(["SWAP f{f}"])
         @model.families[f].is_checked_in = false
         @model.buses[b].listed.retain(g => g != f)
-        @model.buses[b].swapped_off.push(f)
+        @model.buses[b].set_aside.push(f)
         @model.fill(b)
       }
       1 => {}
       else => {
-        for m in 0..@model.families[f].is_through.size { @desk.run(["CHECKIN f{f}m{m}"]) }
+        for m in 0..@model.families[f].size() { @desk.run(["CHECKIN f{f}m{m}"]) }
         @model.families[f].is_checked_in = true
       }
     }
@@ -133,8 +185,8 @@ fn Shift.step(edit self) {
   @desk.reconnect()
   (f, b) = (@rng.below(family_count), @rng.below(bus_count))
   stage = @model.buses[b].stage
-  match @rng.below(20) {
-    0 => @report(f, false)
+  match @rng.below(25) {
+    0 | 6 => @report(f, false)
     1..=3 => if @board(b) { @work_at_door(b) }
     4 => if @attempt("SEAL b{b} NOW", stage is :counted and @model.heads(b) > 0) {
       @model.buses[b].stage = :sealed
@@ -143,14 +195,19 @@ fn Shift.step(edit self) {
       for g in copy @model.buses[b].listed { @model.families[g].is_checked_in = false }
       @model.buses[b] = @open_bus(b)
     }
+    7..=9 => @amend(f)
+    10 => @replace_family(f)
     else => @report(f, true)
   }
+
+  @model.end_swaps()
 }
 
 fn Shift.compare(edit self) {
   @desk.reconnect()
   for b in 0..bus_count {
-    shown = families_in(@desk.send("SHOW b{b}"))
+    sheet = @desk.send("SHOW b{b}")
+    shown = families_in(sheet)
     var filled = copy @model
     is_sealed = filled.buses[b].stage is :sealed
     if not is_sealed { filled.fill(b) }
@@ -161,16 +218,29 @@ fn Shift.compare(edit self) {
       expect shown.words().list().sorted().join(" ") == expected.sorted().join(" ")
     } else {
       expect shown == expected.join(" ")
+
+      stragglers = @model.stragglers(b)
+      expect sheet.count("  straggler ") == min(stragglers.size, 10)
+      expect stragglers.count(f => sheet.contains("  straggler F{f} ")) == min(stragglers.size, 10)
+
+      // No bus is told to go while somebody who could be on it is ready or on the way.
+      can_seal = @model.buses[b].stage is :counted and @model.heads(b) > 0
+      is_anyone_coming = filled.heads(b) > @model.heads(b) or not stragglers.is_empty()
+      expect sheet.contains("advice: wait") == (can_seal and is_anyone_coming)
     }
   }
 }
 
 test "every bus lists and is offered the families that the model says" {
   set_time_limit(120s)
-  var sealed_count = 0
+  var sealed_count = 0, swaps_ended = 0
   for seed in 0..40 {
     var shift = Shift { rng: random.new(u64(seed)), desk: Desk([]) }
-    for f in 0..family_count { shift.add_family(f) }
+    for f in 0..family_count {
+      family = shift.describe_family("FAMILY", f)
+      shift.model.families.push(family)
+    }
+
     for b in 0..bus_count {
       bus = shift.open_bus(b)
       shift.model.buses.push(bus)
@@ -182,7 +252,8 @@ test "every bus lists and is offered the families that the model says" {
     }
 
     sealed_count += shift.model.buses.count(bus => bus.stage is :sealed)
+    swaps_ended += shift.model.swaps_ended
   }
 
-  expect sealed_count >= 20  // The shifts get far enough to matter.
+  expect sealed_count >= 20 and swaps_ended >= 20  // The shifts get far enough to matter.
 }
