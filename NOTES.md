@@ -1,10 +1,11 @@
 # Notes
 
 ## Open questions
-- **When do two families suit a bus equally well?** Taken to be when both fit the room that's left, their hotels are in the same district, and both or neither need a wheelchair place. A bus takes its districts in the order given, and in each it takes wheelchair families first, since those places are scarce.
+- **When do two families suit a bus equally well?** Taken to be when both fit the room that's left, their hotels are in the same district, and both or neither need a wheelchair place. A family doesn't suit a bus while a swap sets it aside. A bus takes its districts in the order given, and in each it takes wheelchair families first, since those places are scarce.
 - **Is advice to wait any use once a bus is sealed?** Taken to be no. So when the advice is to wait, SEAL gives it and leaves the bus unsealed, and `SEAL bus NOW` overrules it.
 - **Is boarding mode the bus's or the console's?** Taken to be both. Other consoles go on reporting arrivals and working on other buses.
 - **When does a family's wait begin?** Taken to be when its last member is reported through, in the order of the reports.
+- **What of a family that was already whole again in an older data folder?** Such a folder doesn't say when a swap was made, so a swapped-off family that's complete there is taken to have stayed so. It can be named in a swap.
 - **How long should passenger lists be kept?** They're kept for good, and a passport that has traveled can't be registered again. So each season needs a new data folder.
 - **Does a wheelchair user take a seat too?** Taken to be no: one wheelchair place, and no seat.
 
@@ -23,7 +24,8 @@
 - Each family and each departure needs a name of its own, even after it has left.
 - A proposal reserves nobody. BOARD calls whoever is proposed at that moment, and is refused if the list would be empty.
 - A repeated report or check-in changes nothing. A family with a MISSING member goes to the back of the line when that member is reported again.
-- A family that's swapped off, or whose bus is canceled, keeps its place in line and loses its check-ins. One that's swapped off isn't proposed for that bus again, but can be named in a swap.
+- A family that's swapped off, or whose bus is canceled, keeps its place in line and loses its check-ins.
+- A family that's made complete by an AMEND that drops its missing members waits from the last arrival of those who stay. Its earlier swaps stay ended.
 - A named swap is refused if another family fits, has waited longer and suits the bus at least as well.
 - A dropped connection leaves its bus boarding. To give up a boarding bus, swap everyone off for `-`, COUNT 0 and CANCEL.
 - Boarding a counted bus again takes a new head count, and doesn't restart its wait.

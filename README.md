@@ -71,6 +71,8 @@ HELP and QUIT work in both. A reply is a line that begins with `OK`, `WAIT`, `ER
 ## Who boards, and when to go
 A bus takes its districts in the order given. In each it takes the families that need a wheelchair place and then the others, longest wait first. A family that doesn't fit is passed over, and keeps its place for the next bus.
 
+A family that's swapped off is *set aside*: that bus doesn't propose it, though a swap can name it. This lasts only while the family stays complete. Once MISSING or AMEND makes it incomplete, every bus treats it as any other family, until it's swapped off afresh. A new family with a removed one's name isn't set aside.
+
 From its first head count, a bus waits at most an hour times the share of its places that are empty, so 30 minutes when it's half full. It waits only for a family that would fit: a ready one, or a *straggler*, which is an incomplete one whose tour group has had an arrival in the last 15 minutes.
 
 ## How sure it is
@@ -84,4 +86,4 @@ From its first head count, a bus waits at most an hour times the share of its pl
 
 **Checked on every change,** which isn't saved if it breaks one: no family or passport is on two buses, nobody is both on a bus and in the hall, and a family gets on or off whole.
 
-**Only tested:** the rest, including the printed lists, that a named swap keeps to the queue, sign-in, consoles that race, and crashes and power cuts. Random shifts are compared with a plain model, and test/run.stet runs the built server with 50,000 families waiting.
+**Only tested:** the rest, including the printed lists, that a named swap keeps to the queue, how long a swap sets a family aside, sign-in, consoles that race, and crashes and power cuts. Random shifts are compared with a plain model, and test/run.stet runs the built server with 50,000 families waiting.

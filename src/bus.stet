@@ -1,6 +1,7 @@
 // One departure. Other modules can't write its fields, and each method makes its own checks.
 import server/store
-import ./family { Family }
+import ./bus_v1 { BusV1 }
+import ./family { Family, Summary }
 import ./hotel { Hotel }
 import ./names { Name, Passport }
 import ./reply { Refusal }
@@ -28,8 +29,8 @@ pub type Bus {
   pub readonly districts: List<Name>,  // It fills from the first before it takes any for the next.
   pub readonly stage: Stage = :open,
   pub readonly parties: List<Party> = [],
-  pub readonly swapped_off: Set<Name> = Set(),    // These families aren't proposed for it again.
-  pub readonly first_counted_at: Moment? = none,  // When its passengers began to wait.
+  pub readonly swapped_off: Map<Name, Int> = Map(),  // Each family's spell at its latest swap.
+  pub readonly first_counted_at: Moment? = none,     // When its passengers began to wait.
   pub readonly sealed_at: Moment? = none,
 }
   // At no stage is a bus beyond its seats, its wheelchair places or its luggage room.
@@ -62,7 +63,23 @@ pub type Bus {
     if @stage is :counted { old @stage is :counted }
   }
 
-pub Bus is store.Row
+pub Bus is store.Row {
+  version = 2
+
+  // A family that was saved without a spell is read as being in spell 0.
+  fn upgrade(take old: BusV1) -> Bus {
+    Bus {
+      name: old.name,
+      capacity: old.capacity,
+      districts: old.districts,
+      stage: old.stage,
+      parties: old.parties,
+      swapped_off: Map.of(old.swapped_off.keys(), name => (name, 0)),
+      first_counted_at: old.first_counted_at,
+      sealed_at: old.sealed_at,
+    }
+  }
+}
 
 pub fn Bus.new(name: Name, capacity: Room, districts: [Name]) -> Bus {
   Bus { name, capacity, districts: Set.of(districts).keys() }
@@ -90,6 +107,11 @@ pub fn Bus.absent(self) -> List<Passport> {
   }
 
   absent
+}
+
+// A swap keeps a family out of this bus's proposals for as long as the family stays complete.
+pub fn Bus.sets_aside(self, family: Summary) -> Bool {
+  family.still_to_come == 0 and @swapped_off.get(family.name) == family.spell
 }
 
 pub fn Bus.wrong_stage(self) -> Refusal { Refusal(:stage, "{@name} is {@stage.name}") }
@@ -123,7 +145,7 @@ pub fn Bus.swap_off(edit self, name: Name) -> Family {
   if @stage is not :boarding { fail @wrong_stage() }
   at = @parties.find_where(party => party.family.name == name)
     else fail Refusal(:not_listed, "{name} isn't on the list of {@name}")
-  @swapped_off.add(name)
+  @swapped_off[name] = @parties[at].family.spell
   @parties.remove(at).family
 }
 

@@ -102,7 +102,7 @@ fn candidates(state: State, bus: Bus) -> List<Candidate> {
   var found = List<Candidate>()
   for position, district in bus.districts {
     for family in state.families_for(district) {
-      if bus.swapped_off.has(family.name) { continue }
+      if bus.sets_aside(family) { continue }
       if as_candidate(family, position) is some(candidate) { found.push(candidate) }
     }
   }

@@ -20,7 +20,17 @@ pub data Pilgrim {
 pub type Members = List<Pilgrim> where 1 <= it.size <= max_members and have_own_passports(it)
 pub type Bags = Int where 0 <= it <= max_bags
 
-pub data Family { name: Name, group: Name, hotel: Name, bags: Bags, members: Members }
+pub data Family {
+  name: Name,
+  group: Name,
+  hotel: Name,
+  bags: Bags,
+  members: Members,
+
+  // Tells one spell of being complete from another, and means nothing between them. It's the turn
+  // in which the spell began, so no later one has it, even in a new family with this name.
+  spell: Int = 0,
+}
 
 fn have_own_passports(members: [Pilgrim]) -> Bool {
   every i in 0..members.size {
@@ -69,6 +79,7 @@ pub data Summary {
   needs: Room,
   still_to_come: Size,
   ready_since: Arrival?,
+  spell: Int,
 }
 
 pub fn Family.summary(self) -> Summary {
@@ -79,5 +90,6 @@ pub fn Family.summary(self) -> Summary {
     needs: @needs(),
     still_to_come: @members.count(member => member.arrival is none),
     ready_since: @ready_since(),
+    spell: @spell,
   }
 }

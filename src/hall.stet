@@ -49,6 +49,8 @@ pub fn amend(edit state: State, take family: Family) {
     }
   }
 
+  // Dropping the members who aren't through can complete a family, just as an arrival can.
+  family.spell = if earlier.is_complete() { earlier.spell } else { next_turn(edit state) }
   state.hall.remove(family.name)
   register(edit state, family)
 }
@@ -75,10 +77,16 @@ fn record_arrivals(edit state: State, take family: Family, passports: [Passport]
   newcomers = passports.filter(passport => family.member(passport)?.arrival is none)
   if newcomers.is_empty() { return }
 
-  state.last_turn += 1
-  family.set_arrivals(newcomers, Arrival { turn: state.last_turn, at: now })
+  turn = next_turn(edit state)
+  family.set_arrivals(newcomers, Arrival { turn, at: now })
+  family.spell = turn
   state.latest_arrivals.put(family.group, now)
   state.hall.put(family.name, family)
+}
+
+fn next_turn(edit state: State) -> Int {
+  state.last_turn += 1
+  state.last_turn
 }
 
 // Returns the name of the pilgrim's family, which is no longer complete.

@@ -35,7 +35,6 @@ fn find_stragglers(state: State, bus: Bus, now: Moment) -> List<Summary> {
   var families = bus.districts.flat_map(district => state.families_for(district))
   families.retain(family => {
     family.still_to_come > 0
-      and not bus.swapped_off.has(family.name)
       and family.needs.fits_in(free_room)
       and state.latest_arrivals.get(family.group) is some(latest)
       and time_since(latest, now) < quiet_after
