@@ -84,6 +84,6 @@ From its first head count, a bus waits at most an hour times the share of its pl
 - A line that's read in boarding mode can only ask for a check-in, a swap or a count on that bus, or for something that changes no record. Entering and leaving the mode is only tested.
 - The advice never holds passengers for over an hour, for over 30 minutes in a bus that's at least half full, or for nobody. Finding the stragglers and timing the wait are only tested.
 
-**Checked on every change,** which isn't saved if it breaks one: no family or passport is on two buses, nobody is both on a bus and in the hall, and a family gets on or off whole.
+**Checked on every change,** which isn't saved if it breaks one: no family or passport is on two buses, nobody is both on a bus and in the hall, a family gets on or off whole, and one that becomes complete again is told apart from one that stayed so.
 
 **Only tested:** the rest, including the printed lists, that a named swap keeps to the queue, how long a swap sets a family aside, sign-in, consoles that race, and crashes and power cuts. Random shifts are compared with a plain model, and test/run.stet runs the built server with 50,000 families waiting.

@@ -65,6 +65,19 @@ pub State is saved_state.Stored {
     })
 
     tx.guard_rule("a family moves between the hall and a bus whole", moves_are_whole)
+
+    // Otherwise an ended swap would hold again, or a standing one would end.
+    spells_are_right = after.hall.all_changes(before.hall, (_, was, now) => {
+      (some(earlier), some(family)) = (was, now) else return true
+      if not family.is_complete() { return true }
+      if earlier.is_complete() {
+        family.spell == earlier.spell
+      } else {
+        family.spell > before.last_turn
+      }
+    })
+
+    tx.guard_rule("a family begins a new spell exactly when it becomes complete", spells_are_right)
   }
 }
 

@@ -2,7 +2,7 @@
 import ./desk { busy_desk }
 
 // Returns whether the rules allow this edit, when SHAH is on sealed bus B1, ABDI is on boarding bus
-// B2, and ZAID is in the hall.
+// B2, and ZAID and half of BELLO are in the hall.
 fn is_allowed(make_edit: fn(edit State) fails Refusal) -> Bool {
   before = busy_desk([
     "OPEN b1 2 0 9 ajyad",
@@ -66,5 +66,16 @@ test "a family gets off whole" {
   expect is_whole == is_allowed(state => {
     family = take_off_b2(edit state)
     state.hall.insert("ABDI", if is_whole { family } else { first_half(family) })
+  })
+}
+
+test "a family begins a new spell if it becomes complete, and not if it stays so" {
+  name: Name = each("BELLO", "ZAID")
+  has_new_spell = each(true, false)
+  expect (has_new_spell == (name == "BELLO")) == is_allowed(state => {
+    var family = first_half(state.waiting_family(name))
+    state.last_turn += 1
+    if has_new_spell { family.spell = state.last_turn }
+    state.hall.put(name, family)
   })
 }
