@@ -60,6 +60,14 @@ pub State is saved_state.Stored {
 
     tx.guard_rule("nobody is both in the hall and on a bus", is_each_in_one_place(before, after))
 
+    // A unique key only keeps two rows apart, so one bus could repeat it.
+    lists_have_no_repeats = after.buses.all_new_values(
+      before.buses,
+      bus => bus.passports(),
+      passports => Set.of(passports).size == passports.size,
+    )
+    tx.guard_rule("nobody is on one list twice", lists_have_no_repeats)
+
     moves_are_whole = after.buses.all_changes(before.buses, (_, was, now) => {
       are_accounted_for(now, was, before) and are_accounted_for(was, now, after)
     })

@@ -1,5 +1,10 @@
-// These tests break each rule in `State.rules` on purpose, which the commands never do.
+// These tests break each rule about the saved data on purpose, which the commands never do.
+import error
+import server/rules
+import server/scenarios
+import ./commands
 import ./desk { busy_desk }
+import ./protocol
 
 // Returns whether the rules allow this edit, when SHAH is on sealed bus B1, ABDI is on boarding bus
 // B2, and ZAID and half of BELLO are in the hall.
@@ -21,10 +26,11 @@ fn is_allowed(make_edit: fn(edit State) fails Refusal) -> Bool {
   tx.broken_rule is none
 }
 
-fn list_on_b2(edit state: State, family: Family) {
-  var bus = state.bus("B2")
+fn list_on(edit state: State, name: Name, family: Family) {
+  var bus = state.bus(name)
+  bus.start_boarding()
   bus.add(family, state.hotel_of(family))
-  state.buses.put("B2", bus)
+  state.buses.put(name, bus)
 }
 
 fn take_off_b2(edit state: State) -> Family {
@@ -44,9 +50,16 @@ test "a sealed bus can't be removed, even if its families go back to the hall" {
 }
 
 test "a family can't be both in the hall and on a bus" {
-  expect not is_allowed(state => list_on_b2(edit state, state.waiting_family("ZAID")))
+  expect not is_allowed(state => list_on(edit state, "B2", state.waiting_family("ZAID")))
   expect not is_allowed(state => {
     state.hall.insert("OTHER", Family { ..state.bus("B1").parties[0].family, name: "OTHER" })
+  })
+}
+
+test "a pilgrim on a sealed list can't be put on another, under any family's name" {
+  name: Name = each("SHAH", "OTHER")
+  expect not is_allowed(state => {
+    list_on(edit state, "B2", Family { ..state.bus("B1").parties[0].family, name })
   })
 }
 
@@ -55,7 +68,7 @@ test "a family gets on whole" {
   expect is_whole == is_allowed(state => {
     family = state.waiting_family("ZAID")
     state.hall.remove("ZAID")
-    list_on_b2(edit state, if is_whole { family } else { first_half(family) })
+    list_on(edit state, "B2", if is_whole { family } else { first_half(family) })
   })
 }
 
@@ -78,4 +91,65 @@ test "a family begins a new spell if it becomes complete, and not if it stays so
     if has_new_spell { family.spell = state.last_turn }
     state.hall.put(name, family)
   })
+}
+
+// The store checks unique keys as it saves, so the tests below need a real one. This leaves SHAH in
+// its hall, and B1 and B2 open.
+fn fill_store() {
+  for line in [
+    "HOTEL safwa ajyad 96",
+    "FAMILY shah lahore safwa 2; pk3 Ali; pk4 Hawa",
+    "READY shah",
+    "OPEN b1 9 0 9 ajyad",
+    "OPEN b2 9 0 9 ajyad",
+  ] {
+    :change(change) = protocol.parse(line) else panic("each line is a change")
+    save(state => { _ = commands.apply(edit state, change, Moment.epoch()) })
+  }
+}
+
+fn save(make_edit: pure fn(edit State) fails Refusal) {
+  database.change(rules.no_caller(), (state, tx) => {
+    tx.skip_proof()
+    make_edit(edit state)
+  })
+}
+
+fn call_shah_to(buses: [Name]) {
+  save(state => {
+    family = state.waiting_family("SHAH")
+    state.hall.remove("SHAH")
+    for bus in buses { list_on(edit state, bus, family) }
+  })
+}
+
+test "a change that puts one pilgrim on two buses, or twice on one, isn't saved" with scenarios {
+  with saved_state.Store = database.open_in("data") {
+    fill_store()
+    expect call_shah_to(["B1", "B2"]) fails error.Error { status: 409, .. }
+    expect call_shah_to(["B1", "B1"]) fails error.Error { status: 500, .. }
+    expect database.state().hall.has("SHAH") and database.state().bus_of("SHAH") is none
+
+    call_shah_to(["B2"])
+    expect database.state().bus("B2").passports() == ["PK3", "PK4"]
+  }
+}
+
+test "a change that puts one pilgrim in two families isn't saved" with scenarios {
+  with saved_state.Store = database.open_in("data") {
+    fill_store()
+    other = Family { ..first_half(database.state().waiting_family("SHAH")), name: "OTHER" }
+    expect save(state => state.hall.insert("OTHER", other)) fails error.Error { status: 409, .. }
+  }
+}
+
+test "a passport and a family's name are each enough to clash with another bus" {
+  state = busy_desk(["OPEN b2 9 0 9 ajyad", "OPEN b1 2 0 9 ajyad", "BOARD b1"]).state
+  (shah, zaid) = (state.bus("B1").parties[0].family, state.waiting_family("ZAID"))
+  for family in [zaid, Family { ..zaid, name: shah.name }, Family { ..shah, name: zaid.name }] {
+    var bus = state.bus("B2")
+    bus.start_boarding()
+    bus.add(family, state.hotel_of(family))
+    expect state.buses.has_conflict("B2", bus) == (family != zaid)
+  }
 }
