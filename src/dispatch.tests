@@ -134,3 +134,16 @@ test "nothing that happens to a swapped-off family changes a sealed list" {
     expect desk.send("SHOW b1") == list
   }
 }
+
+test "1,000 buses can be unsealed at once, and sealing or canceling one makes room for another" {
+  var desk = busy_desk(["OPEN b0 2 0 9 ajyad", "OPEN b1 2 0 9 ajyad", "BOARD b0"])
+  desk.reconnect()
+  desk.run(["BOARD b1", "CHECKIN so1 so2", "COUNT 2"])
+  capacity = desk.state.bus("B0").capacity
+  for i in 2..1_000 { open(edit desk.state, Bus("B{i}", capacity, ["AJYAD"])) }
+  expect desk.send("OPEN extra 2 0 9 ajyad")
+    == "ERR full: 1000 buses are already waiting to be sealed"
+
+  desk.run([each("SEAL b1", "CANCEL b1", "CANCEL b2"), "OPEN extra 2 0 9 ajyad"])
+  expect desk.refusal("OPEN another 2 0 9 ajyad") == "full"
+}

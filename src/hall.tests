@@ -89,3 +89,14 @@ test "a removed family frees its name and its passports" {
   expect desk.refusal("REMOVE khan") == "not_found"
   desk.run([khan])
 }
+
+test "the desk takes 10,000 hotels, and can then still correct one" {
+  var desk = Desk([])
+  for i in 3..10_000 {
+    set_hotel(edit desk.state, "H{i}", Hotel { district: "MINA", km: 1 })
+  }
+
+  expect desk.send("HOTEL extra arafat 1") == "ERR full: the desk already has 10000 hotels"
+  expect desk.refusal("HALL arafat") == "not_found"
+  desk.run(["HOTEL safwa arafat 1", "HALL arafat"])
+}
