@@ -19,6 +19,15 @@ pub fn set_hotel(edit state: State, name: Name, hotel: Hotel) {
 
 // A family is registered whole, so that it can't board before the rest of it has been typed in.
 pub fn register(edit state: State, family: Family) {
+  check_details(state, family)
+  if state.hall.size() >= max_families_in_hall {
+    fail Refusal(:full, "{max_families_in_hall} families are already without a bus")
+  }
+
+  state.hall.insert(family.name, family)
+}
+
+fn check_details(state: State, family: Family) {
   if not state.hotels.has(family.hotel) {
     fail Refusal(:not_found, "there's no hotel {family.hotel}")
   }
@@ -32,12 +41,6 @@ pub fn register(edit state: State, family: Family) {
       fail Refusal(:exists, "{member.passport} is already in family {other}")
     }
   }
-
-  if state.hall.size() >= max_families_in_hall {
-    fail Refusal(:full, "{max_families_in_hall} families are already without a bus")
-  }
-
-  state.hall.insert(family.name, family)
 }
 
 // Replaces a family's details. Members who stay keep their arrivals, and so the family its place.
@@ -52,7 +55,8 @@ pub fn amend(edit state: State, take family: Family) {
   // Dropping the members who aren't through can complete a family, just as an arrival can.
   family.spell = if earlier.is_complete() { earlier.spell } else { next_turn(edit state) }
   state.hall.remove(family.name)
-  register(edit state, family)
+  check_details(state, family)
+  state.hall.insert(family.name, family)
 }
 
 pub fn remove(edit state: State, name: Name) {

@@ -70,6 +70,19 @@ fn fill_hall(port: net.Port) {
   })
 }
 
+// A family that gets off a bus is never refused, so it can take the hall past its quota.
+fn try_overfull_hall(edit desk: Client, port: net.Port) {
+  var door = Client(port)
+  _ = door.ask("OPEN broken 2 0 2 ajyad")
+  called = door.ask("BOARD broken")[1].words().list()[1]
+  _ = desk.ask("FAMILY extra tour safwa 1; x1 Extra")
+  _ = door.ask("SWAP {called} -")
+
+  _ = desk.ask("HALL", "OK 50,001 families")
+  _ = desk.ask("FAMILY another tour safwa 1; x2 Another", "ERR full")
+  _ = desk.ask("AMEND extra tomorrow safwa 1; x1 Extra +wheelchair")
+}
+
 fn main() {
   program = Env.get("PROGRAM") else panic("PROGRAM isn't set")
   port = settings.port("PORT") else panic("PORT isn't set")
@@ -85,6 +98,7 @@ fn main() {
   fill_hall(port)
   _ = desk.ask("FAMILY extra tour safwa 1; x1 Extra", "ERR full")
   if desk.ask("HALL ajyad").last() != "  and 49800 more" { panic("the queue isn't cut short") }
+  try_overfull_hall(edit desk, port)
 
   lists = tasks.map_index(doors, door => {
     var client = Client(port)
