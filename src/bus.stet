@@ -16,7 +16,7 @@ pub type Stage =
   | counted   // A head count has agreed with its list.
   | sealed    // Its list is final.
 
-// A family on a bus's list, with its hotel as that stood when the family was called.
+// A family on a bus's list, with its hotel as that stood when it became one of the bus's stops.
 pub data Party { family: Family, hotel: Hotel, checked_in: List<Passport> = [] }
 
 pub fn Party.is_aboard(self) -> Bool {
@@ -95,6 +95,11 @@ pub fn Bus.listed_count(self) -> Int { @parties.sum(party => party.family.member
 
 pub fn Bus.passports(self) -> List<Passport> {
   @parties.flat_map(party => party.family.members.map(member => member.passport))
+}
+
+// Returns a hotel as the bus has it, if anyone on the list is going there.
+pub fn Bus.stop_at(self, hotel: Name) -> Hotel? {
+  @parties.first_where(party => party.family.hotel == hotel)?.hotel
 }
 
 // Returns the passengers who have yet to check in.

@@ -38,7 +38,7 @@ pub fn board(edit state: State, name: Name) {
 
 // Moves a family from the hall to the bus's list.
 fn call(edit state: State, edit bus: Bus, family: Family) {
-  bus.add(family, state.hotel_of(family))
+  bus.add(family, bus.stop_at(family.hotel) else state.hotel_of(family))
   state.hall.remove(family.name)
 }
 

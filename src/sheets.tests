@@ -54,3 +54,20 @@ test "a bus can't be sealed without a head count, or without passengers" {
   desk.run(["BOARD b1", "SWAP shah -", "COUNT 0"])
   expect desk.refusal("SEAL b1") == "empty"
 }
+
+test "correcting a hotel doesn't move the stop of those aboard, even if a latecomer joins them" {
+  var desk = busy_desk([
+    "REMOVE abdi",
+    "OPEN b1 6 0 9 ajyad aziziyah",
+    "MISSING id1",
+    "BOARD b1",
+    "CHECKIN pk3 pk4 jo1 jo2",
+    "COUNT 4",
+  ])
+  desk.run(["HOTEL safwa aziziyah {each(5, 200)}", "READY bello"])
+  desk.run(["BOARD b1", "CHECKIN ng1 ng2", "COUNT 6"])
+  expect desk.send("SEAL b1").lines().filter(line => line.starts_with("  stop")) == [
+    "  stop 1: NOOR in AJYAD, 94 km (2 seats, 0 wheelchairs, 2 bags)",
+    "  stop 2: SAFWA in AJYAD, 96 km (4 seats, 0 wheelchairs, 4 bags)",
+  ]
+}
