@@ -26,7 +26,7 @@
 - A repeated report or check-in changes nothing. A family with a MISSING member goes to the back of the line when that member is reported again.
 - A family that's swapped off, or whose bus is canceled, keeps its place in line and loses its check-ins.
 - A family that's made complete by an AMEND that drops its missing members waits from the last arrival of those who stay. Its earlier swaps stay ended.
-- A named swap is refused if another family fits, has waited longer and suits the bus at least as well.
+- A named swap is refused if another family fits, has waited longer and suits the bus at least as well. A family can't be swapped for itself.
 - A dropped connection leaves its bus boarding. To give up a boarding bus, swap everyone off for `-`, COUNT 0 and CANCEL.
 - Boarding a counted bus again takes a new head count, and doesn't restart its wait.
 - Correcting a hotel doesn't affect the families that are already on a bus. One that joins them for that hotel shares their stop as it was.

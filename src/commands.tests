@@ -5,15 +5,23 @@ import ./desk { Desk, families_in }
 
 const family_count = 12
 const bus_count = 3
+const hotel_count = 5
+const district_names: List<Str> = ["AJYAD", "AZIZIYAH"]
 
-// Family f has the passports F{f}M0, F{f}M1 and so on. A district is 0 or 1.
+data ModelHotel { district: Int, km: Int }
+
+// Family f has the passports F{f}M0, F{f}M1 and so on, with any wheelchair user first.
 data ModelFamily {
-  district: Int,
+  hotel: Int,
   needs: [Int; 3],  // seats, wheelchairs and bags
   is_checked_in: Bool = false,
 }
 
 fn ModelFamily.size(self) -> Int { @needs[0] + @needs[1] }
+
+fn ModelFamily.member_text(self, f: Int, m: Int) -> Text {
+  "F{f}M{m} Name{if m < @needs[1] { " +wheelchair" } else { "" }}"
+}
 
 type ModelStage = open | boarding | counted | sealed
 
@@ -22,10 +30,12 @@ data ModelBus {
   space: [Int; 3],
   stage: ModelStage = :open,
   listed: List<Int> = [],
-  set_aside: List<Int> = [],  // Swapped off, and complete ever since.
+  set_aside: List<Int> = [],            // Swapped off, and complete ever since.
+  stops: Map<Int, ModelHotel> = Map(),  // Each hotel, as it stood when it became a stop.
 }
 
 data Model {
+  hotels: List<ModelHotel> = [],
   families: List<ModelFamily> = [],
   buses: List<ModelBus> = [],
   through: List<(Int, Int)> = [],  // Each family and member, in the order they were reported.
@@ -41,6 +51,8 @@ fn Model.line(self) -> List<Int> {
   latest_first.reversed().filter(f => @to_come(f) == 0)
 }
 
+fn Model.district(self, f: Int) -> Int { @hotels[@families[f].hotel].district }
+
 fn Model.is_listed(self, f: Int) -> Bool { @buses.any(bus => bus.listed.has(f)) }
 
 fn Model.heads(self, b: Int) -> Int { @buses[b].listed.sum(f => @families[f].size()) }
@@ -51,7 +63,7 @@ fn Model.could_take(self, b: Int, f: Int) -> Bool {
   fits = [0, 1, 2].all(
     kind => bus.listed.sum(g => @families[g].needs[kind]) + family.needs[kind] <= bus.space[kind]
   )
-  fits and bus.districts.has(family.district) and not @is_listed(f)
+  fits and bus.districts.has(@district(f)) and not @is_listed(f)
 }
 
 fn Model.can_call(self, b: Int, f: Int) -> Bool {
@@ -60,12 +72,24 @@ fn Model.can_call(self, b: Int, f: Int) -> Bool {
 
 // The lower this is, the better the family suits the bus.
 fn Model.preference(self, b: Int, f: Int) -> (Bool, Bool) {
-  (@families[f].district != @buses[b].districts[0], @families[f].needs[1] == 0)
+  (@district(f) != @buses[b].districts[0], @families[f].needs[1] == 0)
+}
+
+fn Model.put_on(edit self, b: Int, f: Int) {
+  h = @families[f].hotel
+  if not @buses[b].listed.any(g => @families[g].hotel == h) { @buses[b].stops[h] = @hotels[h] }
+  @buses[b].listed.push(f)
+}
+
+fn Model.take_off(edit self, b: Int, f: Int) {
+  @families[f].is_checked_in = false
+  @buses[b].listed.retain(g => g != f)
+  @buses[b].set_aside.push(f)
 }
 
 fn Model.fill(edit self, b: Int) {
   for f in @line().sorted_by(g => @preference(b, g)) {
-    if @can_call(b, f) { @buses[b].listed.push(f) }
+    if @can_call(b, f) { @put_on(b, f) }
   }
 }
 
@@ -90,26 +114,59 @@ fn Model.end_swaps(edit self) {
   for edit bus in @buses { bus.set_aside.retain(f => complete.has(f)) }
 }
 
-data Shift { rng: random.Rng, desk: Desk, model: Model = Model {} }
+fn amount(count: Int, noun: Str) -> Text { "{count} {noun}{if count == 1 { "" } else { "s" }}" }
+
+fn Model.load_text(self, families: [Int]) -> Text {
+  nouns = ["seat", "wheelchair", "bag"]
+  [0, 1, 2].map(kind => amount(families.sum(f => @families[f].needs[kind]), nouns[kind])).join(", ")
+}
+
+// Returns a sealed bus's list, from just after the time on its first line.
+fn Model.passenger_list(self, b: Int) -> Text {
+  bus = @buses[b]
+  var text = "{amount(@heads(b), "passenger")} ({@load_text(bus.listed)})"
+  hotels = Set.of(bus.listed.map(f => @families[f].hotel)).keys()
+  for index, h in hotels.sorted_by(each => (bus.stops[each].km, each)) {
+    guests = bus.listed.filter(f => @families[f].hotel == h)
+    place = "H{h} in {district_names[bus.stops[h].district]}, {bus.stops[h].km} km"
+    text.add("\n  stop {index + 1}: {place} ({@load_text(guests)})")
+    for f in guests {
+      family = @families[f]
+      text.add("\n    family F{f} of TOUR, {amount(family.needs[2], "bag")}")
+      for m in 0..family.size() { text.add("\n      {family.member_text(f, m)}") }
+    }
+  }
+
+  text
+}
+
+type Situation = exchange | exchange_out_of_turn | three_stops | shared_stop
+
+data Shift { rng: random.Rng, desk: Desk, model: Model = Model {}, reached: Set<Situation> = Set() }
+
+// With few distances to draw from, hotels often tie.
+fn Shift.describe_hotel(edit self, h: Int) -> ModelHotel {
+  hotel = ModelHotel { district: @rng.below(2), km: [9, 95, 100][@rng.below(3)] }
+  @desk.run(["HOTEL h{h} {district_names[hotel.district]} {hotel.km}"])
+  hotel
+}
 
 // Draws a family's details, and sends them with FAMILY or AMEND.
 fn Shift.describe_family(edit self, verb: Str, f: Int) -> ModelFamily {
-  (district, size, bags) = (@rng.below(2), 1 + @rng.below(3), @rng.below(4))
+  (hotel, size, bags) = (@rng.below(hotel_count), 1 + @rng.below(3), @rng.below(4))
   wheelchairs = if @rng.below(4) == 0 { 1 } else { 0 }
-  var line = "{verb} f{f} tour {["safwa", "rawda"][district]} {bags}"
-  for m in 0..size {
-    line.add("; f{f}m{m} Name{if m < wheelchairs { " +wheelchair" } else { "" }}")
-  }
-
+  family = ModelFamily { hotel, needs: [size - wheelchairs, wheelchairs, bags] }
+  var line = "{verb} f{f} tour h{hotel} {bags}"
+  for m in 0..size { line.add("; {family.member_text(f, m)}") }
   @desk.run([line])
-  ModelFamily { district, needs: [size - wheelchairs, wheelchairs, bags] }
+  family
 }
 
 fn Shift.open_bus(edit self, b: Int) -> ModelBus {
-  space: [Int; 3] = [1 + @rng.below(7), @rng.below(3), @rng.below(10)]
+  space: [Int; 3] = [1 + @rng.below(9), @rng.below(3), @rng.below(12)]
   first = @rng.below(2)
   districts: List<Int> = if @rng.below(2) == 0 { [first] } else { [first, 1 - first] }
-  names = districts.map(district => ["ajyad", "aziziyah"][district]).join(" ")
+  names = districts.map(district => district_names[district]).join(" ")
   @desk.run(["OPEN b{b} {space[0]} {space[1]} {space[2]} {names}"])
   ModelBus { districts, space }
 }
@@ -155,25 +212,54 @@ fn Shift.board(edit self, b: Int) -> Bool {
   @attempt("BOARD b{b}", can_board)
 }
 
-fn Shift.work_at_door(edit self, b: Int) {
-  named = @rng.below(family_count)
-  if @attempt("SWAP - f{named}", @model.can_name(b, named)) { @model.buses[b].listed.push(named) }
+// Names a family, with or without taking another off. It's mostly one that's ready in the hall.
+fn Shift.swap_by_name(edit self, b: Int, off: Int?) {
+  var swapped = copy @model
+  if off is some(f) { swapped.take_off(b, f) }
+  ready = swapped.line().filter(f => not swapped.is_listed(f))
+  named = ready.get(@rng.below(ready.size + 1)) else @rng.below(family_count)
+  line = "SWAP {if off is some(f) { "f{f}" } else { "-" }} f{named}"
 
+  if off == named {
+    expect @desk.refusal(line) == "on_bus"
+  } else if swapped.can_name(b, named) {
+    @desk.run([line])
+    swapped.put_on(b, named)
+    @model = swapped
+    if off is not none { @reached.add(:exchange) }
+  } else {
+    would_jump = ready.has(named) and swapped.could_take(b, named)
+    expect @desk.send(line).starts_with(if would_jump { "ERR queue" } else { "ERR" })
+    if would_jump and off is not none { @reached.add(:exchange_out_of_turn) }
+  }
+}
+
+fn Shift.work_at_door(edit self, b: Int) {
+  @swap_by_name(b, none)
   for f in copy @model.buses[b].listed {
-    match @rng.below(6) {
-      0 => {
+    match @rng.below(12) {
+      0 | 1 => {
         @desk.run(["SWAP f{f}"])
-        @model.families[f].is_checked_in = false
-        @model.buses[b].listed.retain(g => g != f)
-        @model.buses[b].set_aside.push(f)
+        @model.take_off(b, f)
         @model.fill(b)
       }
-      1 => {}
-      else => {
-        for m in 0..@model.families[f].size() { @desk.run(["CHECKIN f{f}m{m}"]) }
-        @model.families[f].is_checked_in = true
+      2 => {
+        @desk.run(["SWAP f{f} -"])
+        @model.take_off(b, f)
       }
+      3 => {
+        @desk.run(["SWAP -"])
+        @model.fill(b)
+      }
+      4 | 5 => @swap_by_name(b, f)
+      else => {}
     }
+  }
+
+  for f in copy @model.buses[b].listed {
+    if @rng.below(8) == 0 { continue }
+    for m in 0..@model.families[f].size() { @desk.run(["CHECKIN f{f}m{m}"]) }
+    @model.families[f].is_checked_in = true
   }
 
   extra_heads = @rng.below(2)
@@ -185,7 +271,7 @@ fn Shift.step(edit self) {
   @desk.reconnect()
   (f, b) = (@rng.below(family_count), @rng.below(bus_count))
   stage = @model.buses[b].stage
-  match @rng.below(25) {
+  match @rng.below(27) {
     0 | 6 => @report(f, false)
     1..=3 => if @board(b) { @work_at_door(b) }
     4 => if @attempt("SEAL b{b} NOW", stage is :counted and @model.heads(b) > 0) {
@@ -197,6 +283,11 @@ fn Shift.step(edit self) {
     }
     7..=9 => @amend(f)
     10 => @replace_family(f)
+    11 | 12 => {
+      h = @rng.below(hotel_count)
+      hotel = @describe_hotel(h)
+      @model.hotels[h] = hotel
+    }
     else => @report(f, true)
   }
 
@@ -213,9 +304,10 @@ fn Shift.compare(edit self) {
     if not is_sealed { filled.fill(b) }
     expected = filled.buses[b].listed.map(f => "F{f}")
 
-    // A sealed list is in the order of its stops.
     if is_sealed {
-      expect shown.words().list().sorted().join(" ") == expected.sorted().join(" ")
+      expect sheet.cut_text(" with ").1 == @model.passenger_list(b)
+      if sheet.contains("stop 3") { @reached.add(:three_stops) }
+      if sheet.count("  family ") > sheet.count("  stop ") { @reached.add(:shared_stop) }
     } else {
       expect shown == expected.join(" ")
 
@@ -233,9 +325,14 @@ fn Shift.compare(edit self) {
 
 test "every bus lists and is offered the families that the model says" {
   set_time_limit(120s)
-  var sealed_count = 0, swaps_ended = 0
-  for seed in 0..40 {
+  var sealed_count = 0, swaps_ended = 0, reached = Map<Situation, Int>()
+  for seed in 0..60 {
     var shift = Shift { rng: random.new(u64(seed)), desk: Desk([]) }
+    for h in 0..hotel_count {
+      hotel = shift.describe_hotel(h)
+      shift.model.hotels.push(hotel)
+    }
+
     for f in 0..family_count {
       family = shift.describe_family("FAMILY", f)
       shift.model.families.push(family)
@@ -246,6 +343,12 @@ test "every bus lists and is offered the families that the model says" {
       shift.model.buses.push(bus)
     }
 
+    // Every other shift begins with a crowded hall.
+    for _ in 0..40 * (seed % 2) {
+      f = shift.rng.below(family_count)
+      shift.report(f, true)
+    }
+
     for _ in 0..200 {
       shift.step()
       shift.compare()
@@ -253,7 +356,10 @@ test "every bus lists and is offered the families that the model says" {
 
     sealed_count += shift.model.buses.count(bus => bus.stage is :sealed)
     swaps_ended += shift.model.swaps_ended
+    for situation in shift.reached { reached.increment(situation) }
   }
 
-  expect sealed_count >= 20 and swaps_ended >= 20  // The shifts get far enough to matter.
+  // The shifts get far enough to matter.
+  expect sealed_count >= 20 and swaps_ended >= 20
+  for situation in Situation.all { expect (reached.get(situation) else 0) >= 3 }
 }
