@@ -30,6 +30,7 @@
 - A dropped connection leaves its bus boarding. To give up a boarding bus, swap everyone off for `-`, COUNT 0 and CANCEL.
 - Boarding a counted bus again takes a new head count, and doesn't restart its wait.
 - Correcting a hotel doesn't affect the families that are already on a bus. One that joins them for that hotel shares their stop as it was.
+- An arrival counts for the tour group that its family had at the time, even after MISSING or AMEND.
 - Setting the clock back can lengthen the advice to wait, but never reorders the line.
 - HALL lists a district's first 200 families, and a bus shows its first 10 stragglers.
 - The quotas are 10,000 hotels, 50,000 families without a bus and 1,000 unsealed buses. A full hall still takes a family back from a bus, and an AMEND. A family has up to 60 members and 1,000 bags, a bus up to 200 seats, 200 wheelchair places and 2,000 bags, and a hotel is up to 2,000 km away.

@@ -6,12 +6,14 @@ import ./desk { Desk, families_in }
 const family_count = 12
 const bus_count = 3
 const hotel_count = 5
+const group_count = 3
 const district_names: List<Str> = ["AJYAD", "AZIZIYAH"]
 
 data ModelHotel { district: Int, km: Int }
 
 // Family f has the passports F{f}M0, F{f}M1 and so on, with any wheelchair user first.
 data ModelFamily {
+  group: Int,
   hotel: Int,
   needs: [Int; 3],  // seats, wheelchairs and bags
   is_checked_in: Bool = false,
@@ -32,22 +34,29 @@ data ModelBus {
   listed: List<Int> = [],
   set_aside: List<Int> = [],            // Swapped off, and complete ever since.
   stops: Map<Int, ModelHotel> = Map(),  // Each hotel, as it stood when it became a stop.
+  waiting_since: Int? = none,
 }
+
+// The model's times are in seconds.
+data Report { family: Int, member: Int, at: Int }
 
 data Model {
   hotels: List<ModelHotel> = [],
   families: List<ModelFamily> = [],
   buses: List<ModelBus> = [],
-  through: List<(Int, Int)> = [],  // Each family and member, in the order they were reported.
-  has_anyone_arrived: Bool = false,
+  through: List<Report> = [],              // In the order they were made.
+  last_heard_from: Map<Int, Int> = Map(),  // The time of each tour group's latest report.
+  now: Int = 0,
   swaps_ended: Int = 0,
 }
 
-fn Model.to_come(self, f: Int) -> Int { @families[f].size() - @through.count(one => one.0 == f) }
+fn Model.to_come(self, f: Int) -> Int {
+  @families[f].size() - @through.count(one => one.family == f)
+}
 
 // Returns the complete families, in the order in which their last members were reported.
 fn Model.line(self) -> List<Int> {
-  latest_first = Set.of(@through.reversed().map(one => one.0)).keys()
+  latest_first = Set.of(@through.reversed().map(one => one.family)).keys()
   latest_first.reversed().filter(f => @to_come(f) == 0)
 }
 
@@ -100,11 +109,35 @@ fn Model.can_name(self, b: Int, f: Int) -> Bool {
     and not line[..place].any(g => @can_call(b, g) and @preference(b, g) <= @preference(b, f))
 }
 
-// All the families are in one tour group, and no time passes.
+fn Model.since(self, time: Int) -> Int { max(@now - time, 0) }
+
+// Returns the incomplete families that the bus could take.
+fn Model.expected_by(self, b: Int) -> List<Int> {
+  List.filled_by(family_count, f => f).filter(f => @to_come(f) > 0 and @could_take(b, f))
+}
+
 fn Model.stragglers(self, b: Int) -> List<Int> {
-  List
-    .filled_by(family_count, f => f)
-    .filter(f => @has_anyone_arrived and @to_come(f) > 0 and @could_take(b, f))
+  @expected_by(b).filter(f => {
+    @last_heard_from.get(@families[f].group) is some(time) and @since(time) < 15 * 60
+  })
+}
+
+fn Model.advice(self, b: Int) -> Text? {
+  bus = @buses[b]
+  if bus.stage is not :counted or bus.listed.is_empty() { return none }
+
+  places = bus.space[0] + bus.space[1]
+  if @heads(b) == places { return "go, since every place is taken" }
+
+  // This counts off minutes until the wait's share of an hour reaches the empty share of the bus.
+  waited = @since(bus.waiting_since else panic("it was counted with passengers"))
+  var minutes = 0
+  while (waited + 60 * minutes) * places < 3_600 * (places - @heads(b)) { minutes += 1 }
+
+  if minutes == 0 { return "go, since its passengers have waited long enough" }
+  if @line().any(f => @can_call(b, f)) { return "wait, and BOARD again for the proposed families" }
+  if @stragglers(b).is_empty() { return "go, since nobody who would fit is on the way" }
+  "wait up to {minutes} min for stragglers"
 }
 
 // A swap sets a family aside only for as long as it stays complete, whatever ends that.
@@ -121,6 +154,17 @@ fn Model.load_text(self, families: [Int]) -> Text {
   [0, 1, 2].map(kind => amount(families.sum(f => @families[f].needs[kind]), nouns[kind])).join(", ")
 }
 
+fn Model.waiting_text(self, f: Int) -> Text {
+  (family, reports) = (@families[f], @through.filter(one => one.family == f))
+  status = if @to_come(f) == 0 {
+    "ready for {@since(reports[reports.size - 1].at) / 60} min"
+  } else {
+    "{reports.size} of {family.size()} through"
+  }
+
+  "F{f} of G{family.group} for H{family.hotel} ({@load_text([f])}): {status}"
+}
+
 // Returns a sealed bus's list, from just after the time on its first line.
 fn Model.passenger_list(self, b: Int) -> Text {
   bus = @buses[b]
@@ -132,7 +176,7 @@ fn Model.passenger_list(self, b: Int) -> Text {
     text.add("\n  stop {index + 1}: {place} ({@load_text(guests)})")
     for f in guests {
       family = @families[f]
-      text.add("\n    family F{f} of TOUR, {amount(family.needs[2], "bag")}")
+      text.add("\n    family F{f} of G{family.group}, {amount(family.needs[2], "bag")}")
       for m in 0..family.size() { text.add("\n      {family.member_text(f, m)}") }
     }
   }
@@ -140,7 +184,17 @@ fn Model.passenger_list(self, b: Int) -> Text {
   text
 }
 
-type Situation = exchange | exchange_out_of_turn | three_stops | shared_stop
+type Situation =
+  | exchange
+  | exchange_out_of_turn
+  | three_stops
+  | shared_stop
+  | held_bus
+  | full_bus
+  | time_is_up
+  | ready_family
+  | straggler
+  | quiet_group
 
 data Shift { rng: random.Rng, desk: Desk, model: Model = Model {}, reached: Set<Situation> = Set() }
 
@@ -155,8 +209,13 @@ fn Shift.describe_hotel(edit self, h: Int) -> ModelHotel {
 fn Shift.describe_family(edit self, verb: Str, f: Int) -> ModelFamily {
   (hotel, size, bags) = (@rng.below(hotel_count), 1 + @rng.below(3), @rng.below(4))
   wheelchairs = if @rng.below(4) == 0 { 1 } else { 0 }
-  family = ModelFamily { hotel, needs: [size - wheelchairs, wheelchairs, bags] }
-  var line = "{verb} f{f} tour h{hotel} {bags}"
+  family = ModelFamily {
+    group: @rng.below(group_count),
+    hotel,
+    needs: [size - wheelchairs, wheelchairs, bags],
+  }
+
+  var line = "{verb} f{f} g{family.group} h{hotel} {bags}"
   for m in 0..size { line.add("; {family.member_text(f, m)}") }
   @desk.run([line])
   family
@@ -182,25 +241,31 @@ fn Shift.report(edit self, f: Int, is_through: Bool) {
   verb = if is_through { "ARRIVED" } else { "MISSING" }
   if not @attempt("{verb} f{f}m{m}", not @model.is_listed(f)) { return }
 
-  if is_through {
-    @model.through.push_unique((f, m))
-    @model.has_anyone_arrived = true
-  } else {
-    @model.through.retain(one => one != (f, m))
+  if not is_through {
+    @model.through.retain(one => one.family != f or one.member != m)
+  } else if not @model.through.any(one => one.family == f and one.member == m) {
+    @model.through.push(Report { family: f, member: m, at: @model.now })
+    @model.last_heard_from[@model.families[f].group] = @model.now
   }
+}
+
+// These steps often end a wait at a limit, or a second short of it. The last sets the clock back.
+fn Shift.pass_time(edit self) {
+  @model.now += [1, 59, 60, 300, 300, 300, 600, 899, 900, -300][@rng.below(10)]
+  @desk.now = Moment.from_seconds(@model.now)
 }
 
 fn Shift.amend(edit self, f: Int) {
   if @model.is_listed(f) { return }
   family = @describe_family("AMEND", f)
-  @model.through.retain(((g, m)) => g != f or m < family.size())
+  @model.through.retain(one => one.family != f or one.member < family.size())
   @model.families[f] = family
 }
 
 // Removes the family, and registers another under its name.
 fn Shift.replace_family(edit self, f: Int) {
   if not @attempt("REMOVE f{f}", not @model.is_listed(f)) { return }
-  @model.through.retain(one => one.0 != f)
+  @model.through.retain(one => one.family != f)
   @model.families[f] = @describe_family("FAMILY", f)
 }
 
@@ -264,19 +329,45 @@ fn Shift.work_at_door(edit self, b: Int) {
 
   extra_heads = @rng.below(2)
   agrees = extra_heads == 0 and @model.buses[b].listed.all(f => @model.families[f].is_checked_in)
-  if @attempt("COUNT {@model.heads(b) + extra_heads}", agrees) { @model.buses[b].stage = :counted }
+  if @attempt("COUNT {@model.heads(b) + extra_heads}", agrees) {
+    now = @model.now
+    edit bus = @model.buses[b]
+    bus.stage = :counted
+    if bus.waiting_since is none { bus.waiting_since = now }
+    if bus.listed.is_empty() { bus.waiting_since = none }
+  }
 }
+
+fn Shift.seal(edit self, b: Int) {
+  insists = @rng.below(2) == 0
+  reply = @desk.send("SEAL b{b}{if insists { " NOW" } else { "" }}")
+  advice = @model.advice(b)
+  expect advice_in(reply) == advice
+
+  status = match advice {
+    none => "ERR"
+    some(words) => if insists or words.starts_with("go") { "OK" } else { "WAIT" }
+  }
+
+  expect reply.starts_with(status)
+  if status == "OK" {
+    expect reply.contains(" with {@model.passenger_list(b)}\n  advice: ")
+    @model.buses[b].stage = :sealed
+  }
+
+  if status == "WAIT" { @reached.add(:held_bus) }
+}
+
+fn advice_in(reply: Str) -> Text? { try reply.cut_text("\n  advice: ").1 }
 
 fn Shift.step(edit self) {
   @desk.reconnect()
   (f, b) = (@rng.below(family_count), @rng.below(bus_count))
   stage = @model.buses[b].stage
-  match @rng.below(27) {
+  match @rng.below(31) {
     0 | 6 => @report(f, false)
     1..=3 => if @board(b) { @work_at_door(b) }
-    4 => if @attempt("SEAL b{b} NOW", stage is :counted and @model.heads(b) > 0) {
-      @model.buses[b].stage = :sealed
-    }
+    4 => @seal(b)
     5 => if @attempt("CANCEL b{b}", stage is :open | :counted) {
       for g in copy @model.buses[b].listed { @model.families[g].is_checked_in = false }
       @model.buses[b] = @open_bus(b)
@@ -288,6 +379,7 @@ fn Shift.step(edit self) {
       hotel = @describe_hotel(h)
       @model.hotels[h] = hotel
     }
+    13..=16 => @pass_time()
     else => @report(f, true)
   }
 
@@ -298,32 +390,58 @@ fn Shift.compare(edit self) {
   @desk.reconnect()
   for b in 0..bus_count {
     sheet = @desk.send("SHOW b{b}")
-    shown = families_in(sheet)
-    var filled = copy @model
-    is_sealed = filled.buses[b].stage is :sealed
-    if not is_sealed { filled.fill(b) }
-    expected = filled.buses[b].listed.map(f => "F{f}")
-
-    if is_sealed {
+    if @model.buses[b].stage is :sealed {
       expect sheet.cut_text(" with ").1 == @model.passenger_list(b)
       if sheet.contains("stop 3") { @reached.add(:three_stops) }
       if sheet.count("  family ") > sheet.count("  stop ") { @reached.add(:shared_stop) }
     } else {
-      expect shown == expected.join(" ")
-
-      stragglers = @model.stragglers(b)
-      expect sheet.count("  straggler ") == min(stragglers.size, 10)
-      expect stragglers.count(f => sheet.contains("  straggler F{f} ")) == min(stragglers.size, 10)
-
-      // No bus is told to go while somebody who could be on it is ready or on the way.
-      can_seal = @model.buses[b].stage is :counted and @model.heads(b) > 0
-      is_anyone_coming = filled.heads(b) > @model.heads(b) or not stragglers.is_empty()
-      expect sheet.contains("advice: wait") == (can_seal and is_anyone_coming)
+      @compare_families(b, sheet)
+      @compare_advice(b, sheet)
     }
   }
 }
 
-test "every bus lists and is offered the families that the model says" {
+fn Shift.compare_families(self, b: Int, sheet: Str) {
+  var filled = copy @model
+  filled.fill(b)
+  expect families_in(sheet) == filled.buses[b].listed.map(f => "F{f}").join(" ")
+
+  proposed = filled.buses[b].listed[@model.buses[b].listed.size..]
+  expect lines_of("proposed", sheet) == proposed.map(f => @model.waiting_text(f))
+
+  // The ten with the fewest members to come are shown, and ties may be in any order.
+  stragglers = @model.stragglers(b)
+  shown = lines_of("straggler", sheet).map(line => {
+    stragglers.first_where(f => @model.waiting_text(f) == line) else panic("{line} is no straggler")
+  })
+
+  fewest = stragglers.map(f => @model.to_come(f)).sorted()
+  expect shown.map(f => @model.to_come(f)) == fewest.first_items(10)
+  expect Set.of(shown).size == shown.size
+}
+
+fn lines_of(kind: Str, sheet: Str) -> List<Text> {
+  var found = List<Text>()
+  for line in sheet.lines() {
+    if line.strip_prefix("  {kind} ") is some(rest) { found.push(rest) }
+  }
+
+  found
+}
+
+fn Shift.compare_advice(edit self, b: Int, sheet: Str) {
+  expect advice_in(sheet) == @model.advice(b)
+
+  if sheet.contains("every place is taken") { @reached.add(:full_bus) }
+  if sheet.contains("BOARD again") { @reached.add(:ready_family) }
+  if sheet.contains("for stragglers") { @reached.add(:straggler) }
+  if sheet.contains("long enough") and sheet.contains("  straggler ") { @reached.add(:time_is_up) }
+  if sheet.contains("nobody") and not @model.expected_by(b).is_empty() {
+    @reached.add(:quiet_group)
+  }
+}
+
+test "every bus has the list, the offers and the advice that the model says" {
   set_time_limit(120s)
   var sealed_count = 0, swaps_ended = 0, reached = Map<Situation, Int>()
   for seed in 0..60 {
@@ -349,7 +467,7 @@ test "every bus lists and is offered the families that the model says" {
       shift.report(f, true)
     }
 
-    for _ in 0..200 {
+    for _ in 0..250 {
       shift.step()
       shift.compare()
     }
