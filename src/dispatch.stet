@@ -4,11 +4,14 @@ import ./family { Family, Summary }
 import ./names { Name, Passport }
 import ./proposal { Candidate }
 import ./reply { Refusal }
-import ./state { State }
+import ./state { State, saving_a_list }
 
 const max_unsealed_buses = 1_000
 
 pub fn open(edit state: State, bus: Bus) {
+  require bus.parties.is_empty()
+  claim if succeeds and (old state).has_everyone_once() { state.has_everyone_once() }
+
   if state.buses.has(bus.name) { fail Refusal(:exists, "there's already a bus {bus.name}") }
   for district in bus.districts { state.check_district(district) }
   if state.buses.count_by(it => it.status, "unsealed") >= max_unsealed_buses {
@@ -19,30 +22,75 @@ pub fn open(edit state: State, bus: Bus) {
 }
 
 pub fn cancel(edit state: State, name: Name) {
+  claim if succeeds and (old state).has_everyone_once() { state.has_everyone_once() }
+
   bus = state.bus(name)
   if bus.stage is not :open | :counted { fail bus.wrong_stage() }
-  for party in bus.parties { state.hall.insert(party.family.name, party.family) }
+  for at, party in bus.parties {
+    invariant if (old state).has_everyone_once() {
+      state.has_everyone_once_with(name, bus.parties[at..])
+    }
+
+    state.hall.insert(party.family.name, party.family)
+  }
+
   state.buses.remove(name)
 }
 
 // A bus that's already boarding is left alone, so that a console can join it or reconnect to it.
 pub fn board(edit state: State, name: Name) {
+  claim if succeeds and (old state).has_everyone_once() { state.has_everyone_once() }
+
   var bus = state.bus(name)
   if bus.stage is :boarding { return }
 
   bus.start_boarding()
-  for family in propose(state, bus) { call(edit state, edit bus, family) }
+  call_proposed(edit state, edit bus)
   if bus.parties.is_empty() { fail Refusal(:empty, "no ready family fits on {name}") }
   state.buses.put(name, bus)
 }
 
+fn call_proposed(edit state: State, edit bus: Bus) {
+  claim identical(state, State { ..old state, hall: state.hall })
+  claim every key: Name {
+    if succeeds and (old state).has_everyone_once_with(key, old bus.parties) {
+      state.has_everyone_once_with(key, bus.parties)
+    }
+  }
+
+  chosen = proposal.choose(candidates(state, bus), bus.free_room())
+  for one in chosen { call(edit state, edit bus, one.family) }
+}
+
 // Moves a family from the hall to the bus's list.
-fn call(edit state: State, edit bus: Bus, family: Family) {
+fn call(edit state: State, edit bus: Bus, name: Name) {
+  claim identical(state, State { ..old state, hall: state.hall })
+  claim every key: Name {
+    if succeeds and (old state).has_everyone_once_with(key, old bus.parties) {
+      state.has_everyone_once_with(key, bus.parties)
+    }
+  }
+
+  family = state.hall.get(name) else panic("only a family in the hall is called")
   bus.add(family, bus.stop_at(family.hotel) else state.hotel_of(family))
-  state.hall.remove(family.name)
+  state.hall.remove(name)
+}
+
+// Moves a family from the bus's list to the hall.
+fn send_back(edit state: State, edit bus: Bus, name: Name) {
+  claim identical(state, State { ..old state, hall: state.hall })
+  claim every key: Name {
+    if succeeds and (old state).has_everyone_once_with(key, old bus.parties) {
+      state.has_everyone_once_with(key, bus.parties)
+    }
+  }
+
+  state.hall.insert(name, bus.swap_off(name))
 }
 
 pub fn check_in(edit state: State, name: Name, passports: [Passport]) {
+  claim if succeeds and (old state).has_everyone_once() { state.has_everyone_once() }
+
   var bus = state.bus(name)
   for passport in passports { bus.check_in(passport) }
   state.buses.put(name, bus)
@@ -51,21 +99,26 @@ pub fn check_in(edit state: State, name: Name, passports: [Passport]) {
 pub type Replacement = next_in_line | family(Name) | nobody
 
 pub fn swap(edit state: State, name: Name, off: Name?, on: Replacement) {
+  claim if succeeds and (old state).has_everyone_once() { state.has_everyone_once() }
+
   var bus = state.bus(name)
   if bus.stage is not :boarding { fail bus.wrong_stage() }
-  if off is some(leaving) { state.hall.insert(leaving, bus.swap_off(leaving)) }
+  if off is some(leaving) { send_back(edit state, edit bus, leaving) }
 
   match on {
-    :next_in_line => for family in propose(state, bus) { call(edit state, edit bus, family) }
+    :next_in_line => call_proposed(edit state, edit bus)
     :family(joining) => {
-      family = state.waiting_family(joining)
-      check_turn(state, bus, family)
-      call(edit state, edit bus, family)
+      check_turn(state, bus, state.waiting_family(joining))
+      call(edit state, edit bus, joining)
     }
     :nobody => {}
   }
 
+  spec unsaved = state
   state.buses.put(name, bus)
+  prove if (old state).has_everyone_once() { state.has_everyone_once() } by {
+    saving_a_list(unsaved, state, name)
+  }
 }
 
 // A dispatcher may name a family, but not one that would jump the queue.
@@ -80,12 +133,16 @@ fn check_turn(state: State, bus: Bus, family: Family) {
 }
 
 pub fn count_heads(edit state: State, name: Name, heads: Int, now: Moment) {
+  claim if succeeds and (old state).has_everyone_once() { state.has_everyone_once() }
+
   var bus = state.bus(name)
   bus.count_heads(heads, now)
   state.buses.put(name, bus)
 }
 
 pub fn seal(edit state: State, name: Name, now: Moment) {
+  claim if succeeds and (old state).has_everyone_once() { state.has_everyone_once() }
+
   var bus = state.bus(name)
   bus.seal(now)
   state.buses.put(name, bus)

@@ -61,11 +61,30 @@ pub fn Family.ready_since(self) -> Arrival? {
   @members.filter_map(member => member.arrival).max_by(arrival => arrival.turn)
 }
 
+pub spec fn Family.has_passport(self, passport: Passport) -> Bool {
+  any member in @members { member.passport == passport }
+}
+
+// Whether two families have different names, and no passport in common.
+pub spec fn Family.is_apart_from(self, other: Family) -> Bool {
+  @name != other.name and every one in @members {
+    every another in other.members { one.passport != another.passport }
+  }
+}
+
 pub fn Family.member(self, passport: Passport) -> Pilgrim? {
   @members.first_where(member => member.passport == passport)
 }
 
 pub fn Family.set_arrivals(edit self, passports: [Passport], arrival: Arrival?) {
+  claim identical(self, Family { ..old self, members: @members })
+  claim @members.size == old @members.size and every i, member in old @members {
+    identical(
+      @members[i],
+      if passports.has(member.passport) { Pilgrim { ..member, arrival } } else { member },
+    )
+  }
+
   // allow(slow-guard): a family has at most 60 passports to compare
   @members =
     @members.map(one => if passports.has(one.passport) { Pilgrim { ..one, arrival } } else { one })

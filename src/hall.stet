@@ -19,6 +19,8 @@ pub fn set_hotel(edit state: State, name: Name, hotel: Hotel) {
 
 // A family is registered whole, so that it can't board before the rest of it has been typed in.
 pub fn register(edit state: State, family: Family) {
+  claim if succeeds and (old state).has_everyone_once() { state.has_everyone_once() }
+
   check_details(state, family)
   if state.hall.size() >= max_families_in_hall {
     fail Refusal(:full, "{max_families_in_hall} families are already without a bus")
@@ -28,6 +30,13 @@ pub fn register(edit state: State, family: Family) {
 }
 
 fn check_details(state: State, family: Family) {
+  claim if succeeds and state.hall_has_no_repeats() { state.is_out_of_hall(family) }
+  claim if succeeds {
+    every bus: Name {
+      every party in state.list_of(bus) { party.family.is_apart_from(family) }
+    }
+  }
+
   if not state.hotels.has(family.hotel) {
     fail Refusal(:not_found, "there's no hotel {family.hotel}")
   }
@@ -45,6 +54,8 @@ fn check_details(state: State, family: Family) {
 
 // Replaces a family's details. Members who stay keep their arrivals, and so the family its place.
 pub fn amend(edit state: State, take family: Family) {
+  claim if succeeds and (old state).has_everyone_once() { state.has_everyone_once() }
+
   earlier = state.waiting_family(family.name)
   for member in earlier.members {
     if family.member(member.passport) is not none {
@@ -60,18 +71,24 @@ pub fn amend(edit state: State, take family: Family) {
 }
 
 pub fn remove(edit state: State, name: Name) {
+  claim if succeeds and (old state).has_everyone_once() { state.has_everyone_once() }
+
   _ = state.waiting_family(name)
   state.hall.remove(name)
 }
 
 // Returns the name of the pilgrim's family.
 pub fn report_arrival(edit state: State, passport: Passport, now: Moment) -> Name {
+  claim if succeeds and (old state).has_everyone_once() { state.has_everyone_once() }
+
   name = state.family_of(passport)
   record_arrivals(edit state, state.waiting_family(name), [passport], now)
   name
 }
 
 pub fn report_family(edit state: State, name: Name, now: Moment) {
+  claim if succeeds and (old state).has_everyone_once() { state.has_everyone_once() }
+
   family = state.waiting_family(name)
   record_arrivals(edit state, family, family.members.map(member => member.passport), now)
 }
@@ -95,6 +112,8 @@ fn next_turn(edit state: State) -> Int {
 
 // Returns the name of the pilgrim's family, which is no longer complete.
 pub fn report_missing(edit state: State, passport: Passport) -> Name {
+  claim if succeeds and (old state).has_everyone_once() { state.has_everyone_once() }
+
   name = state.family_of(passport)
   var family = state.waiting_family(name)
   family.set_arrivals([passport], none)

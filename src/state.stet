@@ -1,7 +1,9 @@
 // The stored data, and the rules that every change to it has to follow.
+part whereabouts
+
 import server/saved_state
 import server/store
-import ./bus { Bus }
+import ./bus { Bus, Party }
 import ./family { Family, Summary }
 import ./hotel { Hotel }
 import ./names { Name, Passport }
@@ -17,6 +19,14 @@ pub data HallIndexes { passport: store.Index<Passport>, hotel: store.Index<Name>
 
 pub HallIndexes is store.Indexes<Name, Family> {
   fn add_keys(edit self, _name: Name, family: Family) {
+    claim every key: Name {
+      @hotel.has(key) == ((old @hotel).has(key) or key == family.hotel)
+    }
+
+    claim every key: Passport {
+      @passport.has(key) == ((old @passport).has(key) or family.has_passport(key))
+    }
+
     @hotel.add(family.hotel)
     for member in family.members { @passport.add_unique(member.passport) }
   }
@@ -31,10 +41,42 @@ pub data BusIndexes {
 // The unique keys make the store refuse a change that puts a family or a pilgrim on two lists.
 pub BusIndexes is store.Indexes<Name, Bus> {
   fn add_keys(edit self, _name: Name, bus: Bus) {
+    claim every key: Name {
+      @family.has(key)
+        == ((old @family).has(key) or any party in bus.parties { party.family.name == key })
+    }
+
+    claim every key: Passport {
+      @passport.has(key)
+        == ((old @passport).has(key) or any party in bus.parties { party.family.has_passport(key) })
+    }
+
     @status.add(if bus.stage is :sealed { "sealed" } else { "unsealed" })
+
+    // Giving these loops indexes would count as a change to the saved layout.
+    spec var parties_done = 0
     for party in bus.parties {
+      invariant every key: Passport {
+        @passport.has(key)
+          == ((old @passport).has(key)
+            or any i in 0..parties_done { bus.parties[i].family.has_passport(key) })
+      }
+
       @family.add_unique(party.family.name)
-      for member in party.family.members { @passport.add_unique(member.passport) }
+      spec earlier = @passport
+      spec var members_done = 0
+      for member in party.family.members {
+        invariant every key: Passport {
+          @passport.has(key)
+            == (earlier.has(key)
+              or any i in 0..members_done { party.family.members[i].passport == key })
+        }
+
+        @passport.add_unique(member.passport)
+        spec members_done += 1
+      }
+
+      spec parties_done += 1
     }
   }
 }
@@ -86,6 +128,10 @@ pub State is saved_state.Stored {
     })
 
     tx.guard_rule("a family begins a new spell exactly when it becomes complete", spells_are_right)
+
+    if not tx.skips_proof {
+      proved require if before.has_everyone_once() { after.has_everyone_once() }
+    }
   }
 }
 
@@ -126,6 +172,18 @@ fn are_accounted_for(bus: Bus?, other: Bus?, state: State) -> Bool {
 
 // Returns the name of the family that a pilgrim is in, wherever it is.
 pub fn State.find_family_of(self, passport: Passport) -> Name? {
+  claim if result is none {
+    every name: Name {
+      if @hall.row(name) is some(family) { not family.has_passport(passport) }
+    }
+  }
+
+  claim if result is none {
+    every name: Name {
+      every party in @list_of(name) { not party.family.has_passport(passport) }
+    }
+  }
+
   if @hall.find(it => it.passport, passport) is some((name, _)) { return name }
   (_, bus) = try @buses.find(it => it.passport, passport)
   bus.parties.first_where(party => party.family.member(passport) is not none)?.family.name
@@ -159,6 +217,12 @@ pub fn State.bus(self, name: Name) -> Bus {
 }
 
 pub fn State.bus_of(self, family: Name) -> Bus? {
+  claim if result is none {
+    every name: Name {
+      every party in @list_of(name) { party.family.name != family }
+    }
+  }
+
   (_, bus) = try @buses.find(it => it.family, family)
   bus
 }

@@ -1,0 +1,67 @@
+// The terms in which it's proved that everybody is in one place, with the rest of their family.
+// Nothing here runs.
+part of state
+
+pub spec fn State.list_of(self, bus: Name) -> [Party] {
+  if @buses.row(bus) is some(found) { found.parties } else { [] }
+}
+
+// No family or passport is recorded twice, in the hall or on any bus.
+pub spec fn State.has_everyone_once(self) -> Bool {
+  @hall_has_no_repeats() and (every bus: Name { @can_list(@list_of(bus)) }) and @lists_are_apart()
+}
+
+pub spec fn State.hall_has_no_repeats(self) -> Bool {
+  every name: Name {
+    if @hall.row(name) is some(family) {
+      family.name == name and every other_name: Name {
+        if other_name != name and @hall.row(other_name) is some(other) {
+          family.is_apart_from(other)
+        }
+      }
+    }
+  }
+}
+
+pub spec fn State.is_out_of_hall(self, family: Family) -> Bool {
+  every name: Name {
+    if @hall.row(name) is some(waiting) { family.is_apart_from(waiting) }
+  }
+}
+
+// Whether a list has nobody twice, and nobody who is in the hall.
+pub spec fn State.can_list(self, parties: [Party]) -> Bool {
+  every i, party in parties {
+    @is_out_of_hall(party.family)
+      and every j, other in parties { i == j or party.family.is_apart_from(other.family) }
+  }
+}
+
+pub spec fn State.lists_are_apart(self) -> Bool {
+  every bus: Name {
+    every party in @list_of(bus) { @is_on_no_bus_but(bus, party.family) }
+  }
+}
+
+pub spec fn State.is_on_no_bus_but(self, bus: Name, family: Family) -> Bool {
+  every other: Name {
+    other == bus or every party in @list_of(other) { party.family.is_apart_from(family) }
+  }
+}
+
+// The same, partway through a change, where `parties` is about to be saved as a bus's list.
+pub spec fn State.has_everyone_once_with(self, bus: Name, parties: [Party]) -> Bool {
+  @hall_has_no_repeats()
+    and @can_list(parties)
+    and (every other: Name { other == bus or @can_list(@list_of(other)) })
+    and every party in parties { @is_on_no_bus_but(bus, party.family) }
+}
+
+pub proof fn saving_a_list(before: State, after: State, bus: Name) {
+  require before.lists_are_apart() and before.has_everyone_once_with(bus, after.list_of(bus))
+  require identical(after.hall, before.hall) and after.buses.differs_only_at(before.buses, bus)
+
+  claim after.has_everyone_once()
+}
+
+pub proof fn a_new_desk_has_everyone_once() { claim State {}.has_everyone_once() }
