@@ -58,6 +58,13 @@ pub type Bus {
     if @stage is :sealed { old @stage is :counted | :sealed }
   }
 
+  // No family is listed until all of it is through passport control.
+  claim every method {
+    if (old @parties).all(party => party.family.is_complete()) {
+      @parties.all(party => party.family.is_complete())
+    }
+  }
+
   // Only a head count makes a bus counted.
   claim every method except [count_heads] {
     if @stage is :counted { old @stage is :counted }

@@ -10,7 +10,10 @@ import ./views { family_text, listing, waiting_text }
 
 // `state` is a draft that's discarded if the change is refused, so no edit has to be undone.
 pub fn apply(edit state: State, change: Change, now: Moment) -> Text {
-  claim if succeeds and (old state).has_everyone_once() { state.has_everyone_once() }
+  claim if succeeds and (old state).has_everyone_once() {
+    state.has_everyone_once() and state.divides_no_family_of(old state)
+  }
+
   claim state.keeps_sealed_buses_of(old state)
 
   match change {

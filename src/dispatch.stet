@@ -4,13 +4,15 @@ import ./family { Family, Summary }
 import ./names { Name, Passport }
 import ./proposal { Candidate }
 import ./reply { Refusal }
-import ./state { State, saving_a_list }
+import ./state { State }
 
 const max_unsealed_buses = 1_000
 
 pub fn open(edit state: State, bus: Bus) {
   require bus.parties.is_empty()
-  claim if succeeds and (old state).has_everyone_once() { state.has_everyone_once() }
+  claim if succeeds and (old state).has_everyone_once() {
+    state.has_everyone_once() and state.only_trades_with(bus.name, old state)
+  }
 
   if state.buses.has(bus.name) { fail Refusal(:exists, "there's already a bus {bus.name}") }
   for district in bus.districts { state.check_district(district) }
@@ -22,7 +24,9 @@ pub fn open(edit state: State, bus: Bus) {
 }
 
 pub fn cancel(edit state: State, name: Name) {
-  claim if succeeds and (old state).has_everyone_once() { state.has_everyone_once() }
+  claim if succeeds and (old state).has_everyone_once() {
+    state.has_everyone_once() and state.only_trades_with(name, old state)
+  }
 
   bus = state.bus(name)
   if bus.stage is not :open | :counted { fail bus.wrong_stage() }
@@ -39,7 +43,9 @@ pub fn cancel(edit state: State, name: Name) {
 
 // A bus that's already boarding is left alone, so that a console can join it or reconnect to it.
 pub fn board(edit state: State, name: Name) {
-  claim if succeeds and (old state).has_everyone_once() { state.has_everyone_once() }
+  claim if succeeds and (old state).has_everyone_once() {
+    state.has_everyone_once() and state.only_trades_with(name, old state)
+  }
 
   var bus = state.bus(name)
   if bus.stage is :boarding { return }
@@ -47,16 +53,37 @@ pub fn board(edit state: State, name: Name) {
   bus.start_boarding()
   call_proposed(edit state, edit bus)
   if bus.parties.is_empty() { fail Refusal(:empty, "no ready family fits on {name}") }
+  save_list(edit state, name, bus)
+}
+
+fn save_list(edit state: State, name: Name, take bus: Bus) {
+  claim if (old state).lists_are_apart()
+      and (old state).has_everyone_once_with(name, old bus.parties) {
+    state.has_everyone_once()
+  }
+
   state.buses.put(name, bus)
 }
 
-fn call_proposed(edit state: State, edit bus: Bus) {
-  claim identical(state, State { ..old state, hall: state.hall })
-  claim every key: Name {
-    if succeeds and (old state).has_everyone_once_with(key, old bus.parties) {
-      state.has_everyone_once_with(key, bus.parties)
+// Whether whole families have moved between the hall and an unsaved bus, and nothing else has.
+spec fn is_trade(before: State, was: Bus, state: State, bus: Bus) -> Bool {
+  repeats_nobody = every name: Name {
+    if before.has_everyone_once_with(name, was.parties) {
+      state.has_everyone_once_with(name, bus.parties)
     }
   }
+
+  has_same_families = every family: Family {
+    state.has_whole(family, bus.parties) == before.has_whole(family, was.parties)
+  }
+
+  identical(state, State { ..before, hall: state.hall })
+    and repeats_nobody
+    and if before.files_by_name() { state.files_by_name() and has_same_families }
+}
+
+fn call_proposed(edit state: State, edit bus: Bus) {
+  claim if succeeds { is_trade(old state, old bus, state, bus) }
 
   chosen = proposal.choose(candidates(state, bus), bus.free_room())
   for one in chosen { call(edit state, edit bus, one.family) }
@@ -64,12 +91,7 @@ fn call_proposed(edit state: State, edit bus: Bus) {
 
 // Moves a family from the hall to the bus's list.
 fn call(edit state: State, edit bus: Bus, name: Name) {
-  claim identical(state, State { ..old state, hall: state.hall })
-  claim every key: Name {
-    if succeeds and (old state).has_everyone_once_with(key, old bus.parties) {
-      state.has_everyone_once_with(key, bus.parties)
-    }
-  }
+  claim if succeeds { is_trade(old state, old bus, state, bus) }
 
   family = state.hall.get(name) else panic("only a family in the hall is called")
   bus.add(family, bus.stop_at(family.hotel) else state.hotel_of(family))
@@ -78,18 +100,15 @@ fn call(edit state: State, edit bus: Bus, name: Name) {
 
 // Moves a family from the bus's list to the hall.
 fn send_back(edit state: State, edit bus: Bus, name: Name) {
-  claim identical(state, State { ..old state, hall: state.hall })
-  claim every key: Name {
-    if succeeds and (old state).has_everyone_once_with(key, old bus.parties) {
-      state.has_everyone_once_with(key, bus.parties)
-    }
-  }
+  claim if succeeds { is_trade(old state, old bus, state, bus) }
 
   state.hall.insert(name, bus.swap_off(name))
 }
 
 pub fn check_in(edit state: State, name: Name, passports: [Passport]) {
-  claim if succeeds and (old state).has_everyone_once() { state.has_everyone_once() }
+  claim if succeeds and (old state).has_everyone_once() {
+    state.has_everyone_once() and state.only_trades_with(name, old state)
+  }
 
   var bus = state.bus(name)
   for passport in passports { bus.check_in(passport) }
@@ -99,7 +118,9 @@ pub fn check_in(edit state: State, name: Name, passports: [Passport]) {
 pub type Replacement = next_in_line | family(Name) | nobody
 
 pub fn swap(edit state: State, name: Name, off: Name?, on: Replacement) {
-  claim if succeeds and (old state).has_everyone_once() { state.has_everyone_once() }
+  claim if succeeds and (old state).has_everyone_once() {
+    state.has_everyone_once() and state.only_trades_with(name, old state)
+  }
 
   var bus = state.bus(name)
   if bus.stage is not :boarding { fail bus.wrong_stage() }
@@ -114,11 +135,7 @@ pub fn swap(edit state: State, name: Name, off: Name?, on: Replacement) {
     :nobody => {}
   }
 
-  spec unsaved = state
-  state.buses.put(name, bus)
-  prove if (old state).has_everyone_once() { state.has_everyone_once() } by {
-    saving_a_list(unsaved, state, name)
-  }
+  save_list(edit state, name, bus)
 }
 
 // A dispatcher may name a family, but not one that would jump the queue.
@@ -133,7 +150,9 @@ fn check_turn(state: State, bus: Bus, family: Family) {
 }
 
 pub fn count_heads(edit state: State, name: Name, heads: Int, now: Moment) {
-  claim if succeeds and (old state).has_everyone_once() { state.has_everyone_once() }
+  claim if succeeds and (old state).has_everyone_once() {
+    state.has_everyone_once() and state.only_trades_with(name, old state)
+  }
 
   var bus = state.bus(name)
   bus.count_heads(heads, now)
@@ -141,7 +160,9 @@ pub fn count_heads(edit state: State, name: Name, heads: Int, now: Moment) {
 }
 
 pub fn seal(edit state: State, name: Name, now: Moment) {
-  claim if succeeds and (old state).has_everyone_once() { state.has_everyone_once() }
+  claim if succeeds and (old state).has_everyone_once() {
+    state.has_everyone_once() and state.only_trades_with(name, old state)
+  }
 
   var bus = state.bus(name)
   bus.seal(now)

@@ -131,6 +131,7 @@ pub State is saved_state.Stored {
 
     if not tx.skips_proof {
       proved require if before.has_everyone_once() { after.has_everyone_once() }
+      proved require if before.has_everyone_once() { after.divides_no_family_of(before) }
     }
   }
 }

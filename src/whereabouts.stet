@@ -11,10 +11,16 @@ pub spec fn State.has_everyone_once(self) -> Bool {
   @hall_has_no_repeats() and (every bus: Name { @can_list(@list_of(bus)) }) and @lists_are_apart()
 }
 
-pub spec fn State.hall_has_no_repeats(self) -> Bool {
+pub spec fn State.files_by_name(self) -> Bool {
   every name: Name {
+    if @hall.row(name) is some(family) { family.name == name }
+  }
+}
+
+pub spec fn State.hall_has_no_repeats(self) -> Bool {
+  @files_by_name() and every name: Name {
     if @hall.row(name) is some(family) {
-      family.name == name and every other_name: Name {
+      every other_name: Name {
         if other_name != name and @hall.row(other_name) is some(other) {
           family.is_apart_from(other)
         }
@@ -57,11 +63,27 @@ pub spec fn State.has_everyone_once_with(self, bus: Name, parties: [Party]) -> B
     and every party in parties { @is_on_no_bus_but(bus, party.family) }
 }
 
-pub proof fn saving_a_list(before: State, after: State, bus: Name) {
-  require before.lists_are_apart() and before.has_everyone_once_with(bus, after.list_of(bus))
-  require identical(after.hall, before.hall) and after.buses.differs_only_at(before.buses, bus)
+// Whether a family is in the hall or on this list, with just these members.
+pub spec fn State.has_whole(self, family: Family, parties: [Party]) -> Bool {
+  identical(@hall.row(family.name), some(family))
+    or any party in parties { identical(party.family, family) }
+}
 
-  claim after.has_everyone_once()
+// Between them, the hall and one bus have just the families that they had, and no other bus has
+// changed.
+pub spec fn State.only_trades_with(self, bus: Name, before: State) -> Bool {
+  @buses.differs_only_at(before.buses, bus) and every family: Family {
+    @has_whole(family, @list_of(bus)) == before.has_whole(family, before.list_of(bus))
+  }
+}
+
+// A family that got on a bus is all of one that was in the hall, and one that got off is all there
+// now.
+pub spec fn State.divides_no_family_of(self, before: State) -> Bool {
+  every bus: Name {
+    (every party in @list_of(bus) { before.has_whole(party.family, before.list_of(bus)) })
+      and every party in before.list_of(bus) { @has_whole(party.family, @list_of(bus)) }
+  }
 }
 
 pub proof fn a_new_desk_has_everyone_once() { claim State {}.has_everyone_once() }
