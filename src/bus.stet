@@ -96,7 +96,19 @@ pub fn room_taken_by(parties: [Party]) -> Room {
   room.total(parties.map(party => party.family.needs()))
 }
 
-pub fn Bus.free_room(self) -> Room { @capacity.minus(room_taken_by(@parties)) }
+pub spec fn Bus.families(self) -> [Family] { @parties.map(party => party.family) }
+
+pub spec fn Bus.has_free(self, space: Room) -> Bool {
+  space.seats == @capacity.seats - @families().sum(one => one.seats())
+    and space.wheelchairs == @capacity.wheelchairs - @families().sum(one => one.wheelchairs())
+    and space.bags == @capacity.bags - @families().sum(one => one.bags)
+}
+
+pub fn Bus.free_room(self) -> Room {
+  claim @has_free(result)
+
+  @capacity.minus(room_taken_by(@parties))
+}
 
 pub fn Bus.listed_count(self) -> Int { @parties.sum(party => party.family.members.size) }
 

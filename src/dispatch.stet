@@ -1,9 +1,13 @@
 // Opens buses, and moves families between them and the hall.
+part proofs/candidates
+
 import ./bus { Bus }
+import ./fairness
 import ./family { Family, Summary }
 import ./names { Name, Passport }
 import ./proposal { Candidate }
 import ./reply { Refusal }
+import ./room { Room }
 import ./state { State }
 
 const max_unsealed_buses = 1_000
@@ -172,14 +176,62 @@ pub fn seal(edit state: State, name: Name, now: Moment) {
 // Returns the families that the bus would take now, in the order they're called. This reserves
 // nobody, so an idle bus can't hold up a family that another could take.
 pub fn propose(state: State, bus: Bus) -> List<Family> {
-  chosen = proposal.choose(candidates(state, bus), bus.free_room())
-  chosen.map(one => state.hall.get(one.family) else panic("candidates come from the hall"))
+  claim if state.files_by_name() {
+    every i, family in result {
+      fairness.is_next(state, bus, bus.families() + result[..i], family)
+    }
+  }
+
+  claim if state.files_by_name() { fairness.leaves_nobody(state, bus, bus.families() + result) }
+
+  (line, space) = (candidates(state, bus), bus.free_room())
+  chosen = proposal.choose(line, space)
+  called = chosen.map(one => state.hall.get(one.family) else panic("candidates come from the hall"))
+
+  prove if state.files_by_name() { all_stand_for(state, bus, chosen, called) }
+  prove every i, family in called {
+    if state.files_by_name() {
+      fairness.is_next(state, bus, bus.families() + called[..i], family)
+    }
+  } by {
+    is_next_in_line(state, bus, space, line, chosen[..i], called[..i], chosen[i], family)
+  }
+
+  prove if state.files_by_name() {
+    fairness.leaves_nobody(state, bus, bus.families() + called)
+  } by {
+    nobody_is_left(state, bus, space, line, chosen, called)
+  }
+
+  called
 }
 
 fn candidates(state: State, bus: Bus) -> List<Candidate> {
+  claim if state.files_by_name() { are_in_line(state, bus, result) }
+  claim is_whole_line(state, bus, result)
+
   var found = List<Candidate>()
   for position, district in bus.districts {
-    for family in state.families_for(district) {
+    invariant every name: Name {
+      if state.hall.row(name) is some(waiting)
+          and fairness.is_in_line(state, bus, waiting)
+          and (fairness.district_position(state, bus, waiting) else 0) < position {
+        is_among(state, bus, waiting, found)
+      }
+    }
+
+    families = state.families_for(district)
+    for at, family in families {
+      invariant every name: Name {
+        if state.hall.row(name) is some(waiting)
+            and fairness.is_in_line(state, bus, waiting)
+            and fairness.district_position(state, bus, waiting) is some(own)
+            and (own < position
+              or (own == position and any i in 0..at { families[i].is_of(waiting) })) {
+          is_among(state, bus, waiting, found)
+        }
+      }
+
       if bus.sets_aside(family) { continue }
       if as_candidate(family, position) is some(candidate) { found.push(candidate) }
     }

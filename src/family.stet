@@ -38,6 +38,14 @@ fn have_own_passports(members: [Pilgrim]) -> Bool {
   }
 }
 
+pub spec fn Family.seats(self) -> Int { @members.count(one => not one.uses_wheelchair) }
+
+pub spec fn Family.wheelchairs(self) -> Int { @members.count(one => one.uses_wheelchair) }
+
+pub spec fn Family.has_needs(self, needs: Room) -> Bool {
+  needs.seats == @seats() and needs.wheelchairs == @wheelchairs() and needs.bags == @bags
+}
+
 pub fn Family.needs(self) -> Room {
   // Everyone needs exactly one place.
   claim result.seats + result.wheelchairs == @members.size
@@ -53,9 +61,21 @@ pub fn Family.is_complete(self) -> Bool { @members.all(member => member.arrival 
 
 pub fn Family.incomplete(self) -> Refusal { Refusal(:incomplete, "not all of {@name} are through") }
 
+pub spec fn Family.was_through_by(self, turn: Int) -> Bool {
+  every member in @members { member.arrival is some(arrival) and arrival.turn <= turn }
+}
+
+pub spec fn Family.has_waited_from(self, turn: Int) -> Bool {
+  @was_through_by(turn)
+    and any member in @members { member.arrival is some(arrival) and arrival.turn == turn }
+}
+
 // A family's wait begins when its last member is through passport control.
 pub fn Family.ready_since(self) -> Arrival? {
   claim (result is not none) == @is_complete()
+  claim if result is some(latest) {
+    @has_waited_from(latest.turn) and any member in @members { member.arrival == latest }
+  }
 
   if not @is_complete() { return none }
   @members.filter_map(member => member.arrival).max_by(arrival => arrival.turn)
@@ -101,7 +121,19 @@ pub data Summary {
   spell: Int,
 }
 
+pub spec fn Summary.is_of(self, family: Family) -> Bool {
+  @name == family.name
+    and @group == family.group
+    and @spell == family.spell
+    and family.has_needs(@needs)
+    and (@still_to_come == 0) == family.is_complete()
+    and (@ready_since is not none) == family.is_complete()
+    and if @ready_since is some(latest) { family.has_waited_from(latest.turn) }
+}
+
 pub fn Family.summary(self) -> Summary {
+  claim result.is_of(self)
+
   Summary {
     name: @name,
     group: @group,

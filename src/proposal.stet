@@ -17,7 +17,7 @@ pub fn Candidate.is_ahead_of(self, other: Candidate) -> Bool {
 }
 
 // Whether there's room for `extra` beside the chosen, once `freed` is given up.
-spec fn has_room(space: Room, chosen: [Candidate], extra: Room, freed: Room) -> Bool {
+pub spec fn has_room(space: Room, chosen: [Candidate], extra: Room, freed: Room) -> Bool {
   chosen.sum(one => one.needs.seats) + extra.seats - freed.seats <= space.seats
     and chosen.sum(one => one.needs.wheelchairs) + extra.wheelchairs - freed.wheelchairs
       <= space.wheelchairs
@@ -50,6 +50,15 @@ pub fn choose(candidates: [Candidate], space: Room) -> List<Candidate> {
     every chosen in result {
       if left.rank == chosen.rank and left.turn < chosen.turn {
         result.has(left) or not has_room(space, result, left.needs, chosen.needs)
+      }
+    }
+  }
+
+  // When a family is taken, all who are ahead of it have been taken already, or no longer fit.
+  claim every i, chosen in result {
+    every left in candidates {
+      if left.is_ahead_of(chosen) {
+        result[..i].has(left) or not has_room(space, result[..i], left.needs, room.nothing)
       }
     }
   }

@@ -200,11 +200,44 @@ pub fn State.waiting_family(self, name: Name) -> Family {
   @hall.get(name) else fail Refusal(:not_found, "there's no family {name}")
 }
 
+pub spec fn State.district_of(self, family: Family) -> Name? { @hotels.row(family.hotel)?.district }
+
 // Returns the families without a bus whose hotels are in a district, complete or not.
 pub fn State.families_for(self, district: Name) -> List<Summary> {
-  hotels = @hotels.all_with_key(it => it.district, district).keys()
-  names = hotels.flat_map(hotel => @hall.all_with_key(it => it.hotel, hotel).keys())
+  claim if @files_by_name() {
+    every one in result {
+      @hall.row(one.name) is some(family) and one.is_of(family) and @district_of(family) == district
+    }
+  }
+
+  claim every name: Name {
+    if @hall.row(name) is some(family) and @district_of(family) == district {
+      any one in result { one.is_of(family) }
+    }
+  }
+
+  hotels = @hotels_in(district)
+  names = hotels.flat_map(hotel => @families_at(hotel))
+  prove every name in names { @hall.row(name) is some(family) and hotels.has(family.hotel) }
+  prove every name: Name {
+    if @hall.row(name) is some(family) and hotels.has(family.hotel) { names.has(name) }
+  }
+
   names.map(name => @hall.read(name, family => family.summary()) else panic("the index is right"))
+}
+
+fn State.hotels_in(self, district: Name) -> List<Name> {
+  claim every name: Name {
+    result.has(name) == (@hotels.row(name)?.district == district)
+  }
+
+  @hotels.all_with_key(it => it.district, district).keys()
+}
+
+fn State.families_at(self, hotel: Name) -> List<Name> {
+  claim every name: Name { result.has(name) == (@hall.row(name)?.hotel == hotel) }
+
+  @hall.all_with_key(it => it.hotel, hotel).keys()
 }
 
 pub fn State.check_district(self, district: Name) {

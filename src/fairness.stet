@@ -1,0 +1,64 @@
+// What it means for families to board in turn, in terms of the records alone. Nothing here runs.
+import ./bus { Bus }
+import ./family { Family }
+import ./names { Name }
+import ./state { State }
+
+// Where a family's district comes in the bus's order, if the bus goes there.
+pub spec fn district_position(state: State, bus: Bus, family: Family) -> Int? {
+  hotel = state.hotels.row(family.hotel) else return none
+  bus.districts.find_where(district => district == hotel.district)
+}
+
+pub spec fn suits_better(state: State, bus: Bus, one: Family, other: Family) -> Bool {
+  first = district_position(state, bus, one) else return false
+  second = district_position(state, bus, other) else return true
+  first < second or (first == second and one.wheelchairs() > 0 and other.wheelchairs() == 0)
+}
+
+// Whether all of one family were through before somebody in the other was.
+pub spec fn has_waited_longer(one: Family, other: Family) -> Bool {
+  any member in other.members {
+    member.arrival is some(arrival) and one.was_through_by(arrival.turn - 1)
+  }
+}
+
+// Whether a family is complete, is going the bus's way, and isn't set aside by a swap.
+pub spec fn is_in_line(state: State, bus: Bus, family: Family) -> Bool {
+  family.is_complete()
+    and district_position(state, bus, family) is not none
+    and bus.swapped_off.get(family.name) != family.spell
+}
+
+pub spec fn has_room(bus: Bus, aboard: [Family], family: Family) -> Bool {
+  aboard.sum(one => one.seats()) + family.seats() <= bus.capacity.seats
+    and aboard.sum(one => one.wheelchairs()) + family.wheelchairs() <= bus.capacity.wheelchairs
+    and aboard.sum(one => one.bags) + family.bags <= bus.capacity.bags
+}
+
+pub spec fn could_join(state: State, bus: Bus, aboard: [Family], family: Family) -> Bool {
+  is_in_line(state, bus, family)
+    and has_room(bus, aboard, family)
+    and every one in aboard { one.name != family.name }
+}
+
+pub spec fn goes_before(state: State, bus: Bus, one: Family, other: Family) -> Bool {
+  suits_better(state, bus, one, other)
+    or (not suits_better(state, bus, other, one) and has_waited_longer(one, other))
+}
+
+// Of the families that could join those aboard, none suits the bus better than this one, or suits
+// it as well and has waited longer.
+pub spec fn is_next(state: State, bus: Bus, aboard: [Family], family: Family) -> Bool {
+  is_in_line(state, bus, family) and every name: Name {
+    if state.hall.row(name) is some(other) and could_join(state, bus, aboard, other) {
+      not goes_before(state, bus, other, family)
+    }
+  }
+}
+
+pub spec fn leaves_nobody(state: State, bus: Bus, aboard: [Family]) -> Bool {
+  every name: Name {
+    if state.hall.row(name) is some(other) { not could_join(state, bus, aboard, other) }
+  }
+}
