@@ -1,5 +1,6 @@
 // Carries out a request on the State, and words its reply. Nothing here waits.
 import ./dispatch
+import ./fairness
 import ./hall
 import ./names { Name }
 import ./prospects { Prospects }
@@ -15,6 +16,18 @@ pub fn apply(edit state: State, change: Change, now: Moment) -> Text {
   }
 
   claim state.keeps_sealed_buses_of(old state)
+
+  claim if succeeds and (old state).files_by_name() { fairness.keeps_the_queue(old state, state) }
+
+  // BOARD calls the next in line until the bus is full, and so does a SWAP that names nobody.
+  claim if succeeds and (old state).files_by_name() {
+    match change {
+      :board(name) =>
+        (old state).is_boarding(name) or fairness.fills_in_turn(old state, state, name)
+      :swap(name, _, :next_in_line) => fairness.fills_in_turn(old state, state, name)
+      else => true
+    }
+  }
 
   match change {
     :set_hotel(name, hotel) => {

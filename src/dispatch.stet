@@ -1,7 +1,7 @@
 // Opens buses, and moves families between them and the hall.
 part proofs/candidates
 
-import ./bus { Bus }
+import ./bus { Bus, Party }
 import ./fairness
 import ./family { Family, Summary }
 import ./names { Name, Passport }
@@ -47,6 +47,16 @@ pub fn cancel(edit state: State, name: Name) {
 
 // A bus that's already boarding is left alone, so that a console can join it or reconnect to it.
 pub fn board(edit state: State, name: Name) {
+  // It's refused only if the bus is sealed, or would have nobody on it.
+  claim if fails and (old state).has_everyone_once() and (old state).buses.row(name) is some(was) {
+    was.stage is :sealed or (was.parties.is_empty() and fairness.leaves_nobody(old state, was, []))
+  }
+
+  claim if succeeds and (old state).files_by_name() { fairness.keeps_the_queue(old state, state) }
+  claim if succeeds and (old state).files_by_name() and not (old state).is_boarding(name) {
+    fairness.fills_in_turn(old state, state, name)
+  }
+
   claim if succeeds and (old state).has_everyone_once() {
     state.has_everyone_once() and state.only_trades_with(name, old state)
   }
@@ -57,6 +67,7 @@ pub fn board(edit state: State, name: Name) {
   bus.start_boarding()
   call_proposed(edit state, edit bus)
   if bus.parties.is_empty() { fail Refusal(:empty, "no ready family fits on {name}") }
+  proof filling_jumps_nobody(old state, (old state).list_of(name), bus)
   save_list(edit state, name, bus)
 }
 
@@ -87,10 +98,34 @@ spec fn is_trade(before: State, was: Bus, state: State, bus: Bus) -> Bool {
 }
 
 fn call_proposed(edit state: State, edit bus: Bus) {
+  claim if (old state).files_by_name() and old bus.stage is :boarding { succeeds }
+  claim if succeeds and (old state).files_by_name() {
+    fairness.is_filled_in_turn(old state, old bus.parties, bus)
+  }
+
   claim if succeeds { is_trade(old state, old bus, state, bus) }
 
-  chosen = proposal.choose(candidates(state, bus), bus.free_room())
-  for one in chosen { call(edit state, edit bus, one.family) }
+  called = propose(state, bus)
+  for at, family in called {
+    invariant every name: Name {
+      state.hall.row(name) is none or identical(state.hall.row(name), (old state).hall.row(name))
+    }
+
+    invariant if (old state).files_by_name() {
+      identical(bus.families(), (old bus).families() + called[..at])
+    }
+
+    call(edit state, edit bus, family.name)
+  }
+
+  spec kept = old bus.parties.size
+  prove every i in kept..bus.parties.size {
+    if (old state).files_by_name() {
+      fairness.is_next(old state, old bus, bus.families()[..i], bus.families()[i])
+    }
+  } by {
+    prove identical(bus.families()[..i], (old bus).families() + called[..i - kept])
+  }
 }
 
 // Moves a family from the hall to the bus's list.
@@ -122,6 +157,11 @@ pub fn check_in(edit state: State, name: Name, passports: [Passport]) {
 pub type Replacement = next_in_line | family(Name) | nobody
 
 pub fn swap(edit state: State, name: Name, off: Name?, on: Replacement) {
+  claim if succeeds and (old state).files_by_name() { fairness.keeps_the_queue(old state, state) }
+  claim if succeeds and (old state).files_by_name() and on is :next_in_line {
+    fairness.fills_in_turn(old state, state, name)
+  }
+
   claim if succeeds and (old state).has_everyone_once() {
     state.has_everyone_once() and state.only_trades_with(name, old state)
   }
@@ -130,20 +170,37 @@ pub fn swap(edit state: State, name: Name, off: Name?, on: Replacement) {
   if bus.stage is not :boarding { fail bus.wrong_stage() }
   if off is some(leaving) { send_back(edit state, edit bus, leaving) }
 
+  spec midway = state
+  spec emptier = bus
   match on {
     :next_in_line => call_proposed(edit state, edit bus)
-    :family(joining) => {
-      check_turn(state, bus, state.waiting_family(joining))
-      call(edit state, edit bus, joining)
-    }
+    :family(joining) => call_named(edit state, edit bus, joining)
     :nobody => {}
   }
 
+  prove is_trade(old state, (old state).bus(name), midway, emptier)
+  prove is_trade(midway, emptier, state, bus)
+  prove is_trade(old state, (old state).bus(name), state, bus)
+  proof filling_jumps_nobody(midway, emptier.parties, bus)
+  proof fair_from_the_start(old state, (old state).list_of(name), midway, emptier.parties, bus)
   save_list(edit state, name, bus)
+}
+
+fn call_named(edit state: State, edit bus: Bus, name: Name) {
+  claim if succeeds { is_trade(old state, old bus, state, bus) }
+  claim if succeeds and (old state).files_by_name() {
+    fairness.has_no_queue_jumper(old state, old bus.parties, bus)
+  }
+
+  check_turn(state, bus, state.waiting_family(name))
+  call(edit state, edit bus, name)
+  prove identical(bus.families()[..old bus.parties.size], (old bus).families())
 }
 
 // A dispatcher may name a family, but not one that would jump the queue.
 fn check_turn(state: State, bus: Bus, family: Family) {
+  claim if succeeds { fairness.jumps_nobody(state, bus, bus.families(), family) }
+
   district = state.hotel_of(family).district
   position =
     bus.districts.find(district) else fail Refusal(:district, "{bus.name} doesn't go to {district}")
@@ -177,6 +234,10 @@ pub fn seal(edit state: State, name: Name, now: Moment) {
 // nobody, so an idle bus can't hold up a family that another could take.
 pub fn propose(state: State, bus: Bus) -> List<Family> {
   claim if state.files_by_name() {
+    every i, family in result { fairness.has_room(bus, bus.families() + result[..i], family) }
+  }
+
+  claim if state.files_by_name() {
     every i, family in result {
       fairness.is_next(state, bus, bus.families() + result[..i], family)
     }
@@ -201,6 +262,12 @@ pub fn propose(state: State, bus: Bus) -> List<Family> {
     fairness.leaves_nobody(state, bus, bus.families() + called)
   } by {
     nobody_is_left(state, bus, space, line, chosen, called)
+  }
+
+  prove every i, family in called {
+    if state.files_by_name() { fairness.has_room(bus, bus.families() + called[..i], family) }
+  } by {
+    each_has_room(state, bus, space, chosen, called, i)
   }
 
   called

@@ -1,5 +1,5 @@
 // What it means for families to board in turn, in terms of the records alone. Nothing here runs.
-import ./bus { Bus }
+import ./bus { Bus, Party }
 import ./family { Family }
 import ./names { Name }
 import ./state { State }
@@ -60,5 +60,43 @@ pub spec fn is_next(state: State, bus: Bus, aboard: [Family], family: Family) ->
 pub spec fn leaves_nobody(state: State, bus: Bus, aboard: [Family]) -> Bool {
   every name: Name {
     if state.hall.row(name) is some(other) { not could_join(state, bus, aboard, other) }
+  }
+}
+
+// No family that could join those aboard has waited longer than this one, and suits the bus as
+// well.
+pub spec fn jumps_nobody(state: State, bus: Bus, aboard: [Family], family: Family) -> Bool {
+  district_position(state, bus, family) is not none and every name: Name {
+    if state.hall.row(name) is some(other) and could_join(state, bus, aboard, other) {
+      suits_better(state, bus, family, other) or not has_waited_longer(other, family)
+    }
+  }
+}
+
+pub spec fn is_listed(parties: [Party], family: Family) -> Bool {
+  any party in parties { party.family.name == family.name }
+}
+
+// Each family that this bus has gained was the next in line, and none that's left would fit.
+pub spec fn is_filled_in_turn(before: State, earlier: [Party], bus: Bus) -> Bool {
+  leaves_nobody(before, bus, bus.families()) and every i, family in bus.families() {
+    is_listed(earlier, family) or is_next(before, bus, bus.families()[..i], family)
+  }
+}
+
+pub spec fn fills_in_turn(before: State, after: State, name: Name) -> Bool {
+  after.buses.row(name) is some(bus) and is_filled_in_turn(before, before.list_of(name), bus)
+}
+
+pub spec fn has_no_queue_jumper(before: State, earlier: [Party], bus: Bus) -> Bool {
+  every i, family in bus.families() {
+    is_listed(earlier, family) or jumps_nobody(before, bus, bus.families()[..i], family)
+  }
+}
+
+// No family that any bus has gained jumped the queue.
+pub spec fn keeps_the_queue(before: State, after: State) -> Bool {
+  every name: Name {
+    if after.buses.row(name) is some(bus) { has_no_queue_jumper(before, before.list_of(name), bus) }
   }
 }

@@ -4,6 +4,7 @@ part whereabouts
 import server/saved_state
 import server/store
 import ./bus { Bus, Party }
+import ./fairness
 import ./family { Family, Summary }
 import ./hotel { Hotel }
 import ./names { Name, Passport }
@@ -132,6 +133,7 @@ pub State is saved_state.Stored {
     if not tx.skips_proof {
       proved require if before.has_everyone_once() { after.has_everyone_once() }
       proved require if before.has_everyone_once() { after.divides_no_family_of(before) }
+      proved require if before.has_everyone_once() { fairness.keeps_the_queue(before, after) }
     }
   }
 }

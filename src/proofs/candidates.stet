@@ -53,6 +53,14 @@ proof fn rank_follows_the_rule(
   claim if fairness.goes_before(state, bus, other, family) { left.is_ahead_of(one) }
 }
 
+proof fn needs_add_up(state: State, bus: Bus, chosen: [Candidate], called: [Family]) {
+  require all_stand_for(state, bus, chosen, called)
+
+  claim called.sum(one => one.seats()) == chosen.sum(one => one.needs.seats)
+  claim called.sum(one => one.wheelchairs()) == chosen.sum(one => one.needs.wheelchairs)
+  claim called.sum(one => one.bags) == chosen.sum(one => one.needs.bags)
+}
+
 proof fn cannot_join(
   state: State,
   bus: Bus,
@@ -69,9 +77,7 @@ proof fn cannot_join(
     not fairness.could_join(state, bus, bus.families() + called, other)
   }
 
-  prove called.sum(one => one.seats()) == chosen.sum(one => one.needs.seats)
-  prove called.sum(one => one.wheelchairs()) == chosen.sum(one => one.needs.wheelchairs)
-  prove called.sum(one => one.bags) == chosen.sum(one => one.needs.bags)
+  needs_add_up(state, bus, chosen, called)
 }
 
 proof fn is_next_in_line(
@@ -136,4 +142,54 @@ proof fn nobody_is_left(
       cannot_join(state, bus, space, chosen, called, left, other)
     }
   }
+}
+
+proof fn filling_jumps_nobody(state: State, earlier: [Party], bus: Bus) {
+  claim if fairness.is_filled_in_turn(state, earlier, bus) {
+    fairness.has_no_queue_jumper(state, earlier, bus)
+  }
+}
+
+// What's fair once a family has been sent back to the hall is fair to those who were there before.
+proof fn fair_from_the_start(
+  before: State,
+  earlier: [Party],
+  state: State,
+  kept: [Party],
+  bus: Bus,
+) {
+  require identical(state.hotels, before.hotels)
+  require every name: Name {
+    before.hall.row(name) is none or identical(state.hall.row(name), before.hall.row(name))
+  }
+
+  require every party in kept { fairness.is_listed(earlier, party.family) }
+
+  claim if fairness.is_filled_in_turn(state, kept, bus) {
+    fairness.is_filled_in_turn(before, earlier, bus)
+  }
+
+  claim if fairness.has_no_queue_jumper(state, kept, bus) {
+    fairness.has_no_queue_jumper(before, earlier, bus)
+  }
+}
+
+proof fn each_has_room(
+  state: State,
+  bus: Bus,
+  space: Room,
+  chosen: [Candidate],
+  called: [Family],
+  at: Int,
+) {
+  require bus.has_free(space)
+    and all_stand_for(state, bus, chosen, called)
+    and 0 <= at < chosen.size
+  require proposal.has_room(space, chosen, room.nothing, room.nothing)
+
+  claim fairness.has_room(bus, bus.families() + called[..at], called[at])
+
+  prove proposal.has_room(space, chosen[..at], chosen[at].needs, room.nothing)
+
+  needs_add_up(state, bus, chosen[..at], called[..at])
 }
