@@ -7,10 +7,12 @@ import ./prospects { Prospects }
 import ./protocol { Change, Verb }
 import ./sheets { advice_line, heading, prospect_lines, sheet }
 import ./state { State }
+import ./turns
 import ./views { family_text, listing, waiting_text }
 
 // `state` is a draft that's discarded if the change is refused, so no edit has to be undone.
 pub fn apply(edit state: State, change: Change, now: Moment) -> Text {
+  claim if succeeds { turns.are_kept(old state, state) }
   claim if succeeds and (old state).has_everyone_once() {
     state.has_everyone_once() and state.divides_no_family_of(old state)
   }
@@ -47,12 +49,11 @@ pub fn apply(edit state: State, change: Change, now: Moment) -> Text {
       "OK {name} is removed"
     }
     :arrived(passports) => {
-      var names = List<Name>()
-      for passport in passports { names.push(hall.report_arrival(edit state, passport, now)) }
+      names = hall.report_arrivals(edit state, passports, now)
       noted(state, names, now)
     }
     :ready(names) => {
-      for name in names { hall.report_family(edit state, name, now) }
+      hall.report_families(edit state, names, now)
       noted(state, names, now)
     }
     :missing(passport) => {

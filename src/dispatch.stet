@@ -9,11 +9,13 @@ import ./proposal { Candidate }
 import ./reply { Refusal }
 import ./room { Room }
 import ./state { State }
+import ./turns
 
 const max_unsealed_buses = 1_000
 
 pub fn open(edit state: State, bus: Bus) {
-  require bus.parties.is_empty()
+  require bus.parties.is_empty() and bus.swapped_off.is_empty()
+  claim if succeeds { turns.are_kept(old state, state) }
   claim if succeeds and (old state).has_everyone_once() {
     state.has_everyone_once() and state.only_trades_with(bus.name, old state)
   }
@@ -28,6 +30,7 @@ pub fn open(edit state: State, bus: Bus) {
 }
 
 pub fn cancel(edit state: State, name: Name) {
+  claim if succeeds { turns.are_kept(old state, state) }
   claim if succeeds and (old state).has_everyone_once() {
     state.has_everyone_once() and state.only_trades_with(name, old state)
   }
@@ -43,10 +46,13 @@ pub fn cancel(edit state: State, name: Name) {
   }
 
   state.buses.remove(name)
+  proof turns.kept_by_a_trade(old state, state, name)
 }
 
 // A bus that's already boarding is left alone, so that a console can join it or reconnect to it.
 pub fn board(edit state: State, name: Name) {
+  claim if succeeds { turns.are_kept(old state, state) }
+
   // It's refused only if the bus is sealed, or would have nobody on it.
   claim if fails and (old state).has_everyone_once() and (old state).buses.row(name) is some(was) {
     was.stage is :sealed or (was.parties.is_empty() and fairness.leaves_nobody(old state, was, []))
@@ -68,7 +74,9 @@ pub fn board(edit state: State, name: Name) {
   call_proposed(edit state, edit bus)
   if bus.parties.is_empty() { fail Refusal(:empty, "no ready family fits on {name}") }
   proof filling_jumps_nobody(old state, (old state).list_of(name), bus)
+  prove turns.notes_swaps((old state).bus(name), bus)
   save_list(edit state, name, bus)
+  proof turns.kept_by_a_trade(old state, state, name)
 }
 
 fn save_list(edit state: State, name: Name, take bus: Bus) {
@@ -97,7 +105,20 @@ spec fn is_trade(before: State, was: Bus, state: State, bus: Bus) -> Bool {
     and if before.files_by_name() { state.files_by_name() and has_same_families }
 }
 
+spec fn only_gains(was: Bus, bus: Bus) -> Bool {
+  identical(bus.swapped_off, was.swapped_off)
+    and was.parties.size <= bus.parties.size
+    and every i, party in bus.parties {
+      if i < was.parties.size {
+        identical(party, was.parties[i])
+      } else {
+        party.family.is_complete()
+      }
+    }
+}
+
 fn call_proposed(edit state: State, edit bus: Bus) {
+  claim if succeeds { only_gains(old bus, bus) }
   claim if (old state).files_by_name() and old bus.stage is :boarding { succeeds }
   claim if succeeds and (old state).files_by_name() {
     fairness.is_filled_in_turn(old state, old bus.parties, bus)
@@ -130,6 +151,7 @@ fn call_proposed(edit state: State, edit bus: Bus) {
 
 // Moves a family from the hall to the bus's list.
 fn call(edit state: State, edit bus: Bus, name: Name) {
+  claim if succeeds { only_gains(old bus, bus) }
   claim if succeeds { is_trade(old state, old bus, state, bus) }
 
   family = state.hall.get(name) else panic("only a family in the hall is called")
@@ -139,12 +161,14 @@ fn call(edit state: State, edit bus: Bus, name: Name) {
 
 // Moves a family from the bus's list to the hall.
 fn send_back(edit state: State, edit bus: Bus, name: Name) {
+  claim if succeeds { turns.notes_swaps(old bus, bus) }
   claim if succeeds { is_trade(old state, old bus, state, bus) }
 
   state.hall.insert(name, bus.swap_off(name))
 }
 
 pub fn check_in(edit state: State, name: Name, passports: [Passport]) {
+  claim if succeeds { turns.are_kept(old state, state) }
   claim if succeeds and (old state).has_everyone_once() {
     state.has_everyone_once() and state.only_trades_with(name, old state)
   }
@@ -157,6 +181,7 @@ pub fn check_in(edit state: State, name: Name, passports: [Passport]) {
 pub type Replacement = next_in_line | family(Name) | nobody
 
 pub fn swap(edit state: State, name: Name, off: Name?, on: Replacement) {
+  claim if succeeds { turns.are_kept(old state, state) }
   claim if succeeds and (old state).files_by_name() { fairness.keeps_the_queue(old state, state) }
   claim if succeeds and (old state).files_by_name() and on is :next_in_line {
     fairness.fills_in_turn(old state, state, name)
@@ -183,10 +208,13 @@ pub fn swap(edit state: State, name: Name, off: Name?, on: Replacement) {
   prove is_trade(old state, (old state).bus(name), state, bus)
   proof filling_jumps_nobody(midway, emptier.parties, bus)
   proof fair_from_the_start(old state, (old state).list_of(name), midway, emptier.parties, bus)
+  prove turns.notes_swaps((old state).bus(name), bus)
   save_list(edit state, name, bus)
+  proof turns.kept_by_a_trade(old state, state, name)
 }
 
 fn call_named(edit state: State, edit bus: Bus, name: Name) {
+  claim if succeeds { only_gains(old bus, bus) }
   claim if succeeds { is_trade(old state, old bus, state, bus) }
   claim if succeeds and (old state).files_by_name() {
     fairness.has_no_queue_jumper(old state, old bus.parties, bus)
@@ -211,6 +239,7 @@ fn check_turn(state: State, bus: Bus, family: Family) {
 }
 
 pub fn count_heads(edit state: State, name: Name, heads: Int, now: Moment) {
+  claim if succeeds { turns.are_kept(old state, state) }
   claim if succeeds and (old state).has_everyone_once() {
     state.has_everyone_once() and state.only_trades_with(name, old state)
   }
@@ -221,6 +250,7 @@ pub fn count_heads(edit state: State, name: Name, heads: Int, now: Moment) {
 }
 
 pub fn seal(edit state: State, name: Name, now: Moment) {
+  claim if succeeds { turns.are_kept(old state, state) }
   claim if succeeds and (old state).has_everyone_once() {
     state.has_everyone_once() and state.only_trades_with(name, old state)
   }

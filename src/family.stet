@@ -59,6 +59,11 @@ pub fn Family.needs(self) -> Room {
 
 pub fn Family.is_complete(self) -> Bool { @members.all(member => member.arrival is not none) }
 
+// Whether it's just as it was typed in, with nobody through.
+pub fn Family.is_new(self) -> Bool {
+  @spell == 0 and @members.all(member => member.arrival is none)
+}
+
 pub fn Family.incomplete(self) -> Refusal { Refusal(:incomplete, "not all of {@name} are through") }
 
 pub spec fn Family.was_through_by(self, turn: Int) -> Bool {

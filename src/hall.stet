@@ -4,6 +4,7 @@ import ./hotel { Hotel }
 import ./names { Name, Passport }
 import ./reply { Refusal }
 import ./state { State }
+import ./turns
 
 const max_hotels = 10_000
 const max_families_in_hall = 50_000
@@ -19,7 +20,12 @@ pub fn set_hotel(edit state: State, name: Name, hotel: Hotel) {
 
 // A family is registered whole, so that it can't board before the rest of it has been typed in.
 pub fn register(edit state: State, family: Family) {
+  require family.is_new()
+  claim if succeeds { turns.are_kept(old state, state) }
   claim if succeeds and (old state).has_everyone_once() { state.has_everyone_once() }
+  claim if succeeds {
+    state.hall.row(family.name) is some(added) and not added.is_complete()
+  }
 
   check_details(state, family)
   if state.hall.size() >= max_families_in_hall {
@@ -54,14 +60,12 @@ fn check_details(state: State, family: Family) {
 
 // Replaces a family's details. Members who stay keep their arrivals, and so the family its place.
 pub fn amend(edit state: State, take family: Family) {
+  require family.is_new()
+  claim if succeeds { turns.are_kept(old state, state) }
   claim if succeeds and (old state).has_everyone_once() { state.has_everyone_once() }
 
   earlier = state.waiting_family(family.name)
-  for member in earlier.members {
-    if family.member(member.passport) is not none {
-      family.set_arrivals([member.passport], member.arrival)
-    }
-  }
+  keep_arrivals(edit family, earlier)
 
   // Dropping the members who aren't through can complete a family, just as an arrival can.
   family.spell = if earlier.is_complete() { earlier.spell } else { next_turn(edit state) }
@@ -70,15 +74,55 @@ pub fn amend(edit state: State, take family: Family) {
   state.hall.insert(family.name, family)
 }
 
+fn keep_arrivals(edit family: Family, earlier: Family) {
+  claim family.name == old family.name
+  claim if (old family).is_new() { turns.has_arrivals_of(family, earlier.members) }
+
+  for at, member in earlier.members {
+    invariant if (old family).is_new() { turns.has_arrivals_of(family, earlier.members[..at]) }
+
+    if family.member(member.passport) is not none {
+      family.set_arrivals([member.passport], member.arrival)
+    }
+  }
+}
+
 pub fn remove(edit state: State, name: Name) {
+  claim if succeeds { turns.are_kept(old state, state) }
   claim if succeeds and (old state).has_everyone_once() { state.has_everyone_once() }
 
   _ = state.waiting_family(name)
   state.hall.remove(name)
 }
 
-// Returns the name of the pilgrim's family.
-pub fn report_arrival(edit state: State, passport: Passport, now: Moment) -> Name {
+// Returns the name of each pilgrim's family.
+pub fn report_arrivals(edit state: State, passports: [Passport], now: Moment) -> List<Name> {
+  claim if succeeds { turns.are_kept(old state, state) }
+  claim if succeeds and (old state).has_everyone_once() { state.has_everyone_once() }
+
+  var names = List<Name>()
+  for passport in passports {
+    invariant turns.only_adds_arrivals(old state, state)
+
+    names.push(report_arrival(edit state, passport, now))
+  }
+
+  names
+}
+
+pub fn report_families(edit state: State, names: [Name], now: Moment) {
+  claim if succeeds { turns.are_kept(old state, state) }
+  claim if succeeds and (old state).has_everyone_once() { state.has_everyone_once() }
+
+  for name in names {
+    invariant turns.only_adds_arrivals(old state, state)
+
+    report_family(edit state, name, now)
+  }
+}
+
+fn report_arrival(edit state: State, passport: Passport, now: Moment) -> Name {
+  claim if succeeds { turns.only_adds_arrivals(old state, state) }
   claim if succeeds and (old state).has_everyone_once() { state.has_everyone_once() }
 
   name = state.family_of(passport)
@@ -86,7 +130,8 @@ pub fn report_arrival(edit state: State, passport: Passport, now: Moment) -> Nam
   name
 }
 
-pub fn report_family(edit state: State, name: Name, now: Moment) {
+fn report_family(edit state: State, name: Name, now: Moment) {
+  claim if succeeds { turns.only_adds_arrivals(old state, state) }
   claim if succeeds and (old state).has_everyone_once() { state.has_everyone_once() }
 
   family = state.waiting_family(name)
@@ -112,6 +157,7 @@ fn next_turn(edit state: State) -> Int {
 
 // Returns the name of the pilgrim's family, which is no longer complete.
 pub fn report_missing(edit state: State, passport: Passport) -> Name {
+  claim if succeeds { turns.are_kept(old state, state) }
   claim if succeeds and (old state).has_everyone_once() { state.has_everyone_once() }
 
   name = state.family_of(passport)

@@ -9,6 +9,7 @@ import ./family { Family, Summary }
 import ./hotel { Hotel }
 import ./names { Name, Passport }
 import ./reply { Refusal }
+import ./turns
 
 pub data HotelIndexes { district: store.Index<Name> }
 
@@ -134,6 +135,7 @@ pub State is saved_state.Stored {
       proved require if before.has_everyone_once() { after.has_everyone_once() }
       proved require if before.has_everyone_once() { after.divides_no_family_of(before) }
       proved require if before.has_everyone_once() { fairness.keeps_the_queue(before, after) }
+      proved require turns.are_kept(before, after)
     }
   }
 }
