@@ -1,7 +1,7 @@
 // What a dispatcher is shown of a bus.
 import ./advice { Advice }
 import ./bus { Bus, Party, room_taken_by }
-import ./family { Family }
+import ./manifest
 import ./prospects { Prospects }
 import ./state { State }
 import ./views { family_text, first_lines, listing, pilgrim_text, room_text, waiting_text }
@@ -14,6 +14,9 @@ pub fn heading(bus: Bus) -> Text {
 }
 
 pub fn sheet(state: State, bus: Bus, now: Moment) -> Text {
+  // What's shown of a sealed bus depends on nothing else, so it's as final as the bus is.
+  claim if bus.sealed_at is some(at) { result == passenger_list(bus, at) }
+
   if bus.sealed_at is some(sealed_at) { return passenger_list(bus, sealed_at) }
 
   listed = bus.parties.flat_map(party => party_lines(party))
@@ -53,24 +56,28 @@ pub fn member_lines(party: Party) -> List<Text> {
 }
 
 fn passenger_list(bus: Bus, sealed_at: Moment) -> Text {
-  route = bus.parties.sorted_by(party => (party.hotel.km, party.family.hotel[..]))
-  var lines = List<Text>()
-  for index, stop in route.group_by(party => party.family.hotel).values() {
-    Party { family, hotel, .. } = stop[0]
-    load = room_text(room_taken_by(stop))
-    lines.push("stop {index + 1}: {family.hotel} in {hotel.district}, {hotel.km} km ({load})")
-    for party in stop { lines.append(passenger_lines(party.family)) }
-  }
-
   passengers = bus.listed_count().with_noun("passenger", "passengers")
   total = room_text(room_taken_by(bus.parties))
-  listing("OK {bus.name} was sealed at {sealed_at} with {passengers} ({total})", lines)
+  listing(
+    "OK {bus.name} was sealed at {sealed_at} with {passengers} ({total})",
+    passenger_lines(bus),
+  )
 }
 
-fn passenger_lines(family: Family) -> List<Text> {
-  var lines: List<Text> = [
-    "  family {family.name} of {family.group}, {family.bags.with_noun("bag", "bags")}",
-  ]
-  for member in family.members { lines.push("    {pilgrim_text(member)}") }
-  lines
+fn passenger_lines(bus: Bus) -> List<Text> {
+  // The lines that are printed are just those that were laid out, in their order.
+  spec lines = manifest.lay_out(bus.parties)
+  claim result.size == lines.size and every i, line in lines { result[i] == line_text(line) }
+
+  manifest.lay_out(bus.parties).map(line => line_text(line))
+}
+
+fn line_text(line: manifest.Line) -> Text {
+  match line {
+    :stop(manifest.Stop { number, name, hotel, load }) =>
+      "stop {number}: {name} in {hotel.district}, {hotel.km} km ({room_text(load)})"
+    :family(family) =>
+      "  family {family.name} of {family.group}, {family.bags.with_noun("bag", "bags")}"
+    :passenger(pilgrim) => "    {pilgrim_text(pilgrim)}"
+  }
 }

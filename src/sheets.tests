@@ -1,4 +1,5 @@
-import ./desk { Desk, busy_desk }
+import ./desk { Desk, busy_desk, families_in }
+import ./hotel { Hotel }
 
 fn counted_desk() -> Desk {
   busy_desk([
@@ -70,4 +71,17 @@ test "correcting a hotel doesn't move the stop of those aboard, even if a lateco
     "  stop 1: NOOR in AJYAD, 94 km (2 seats, 0 wheelchairs, 2 bags)",
     "  stop 2: SAFWA in AJYAD, 96 km (4 seats, 0 wheelchairs, 4 bags)",
   ]
+}
+
+test "an older list that has one hotel at two distances is printed as it always was" {
+  var desk = busy_desk(["OPEN b1 6 1 9 ajyad"])
+  var bus = desk.state.bus("B1")
+  bus.start_boarding()
+  calls: List<(Text, Int)> = [("ZAID", 96), ("SHAH", 94), ("KHAN", 5)]
+  for (name, km) in calls {
+    bus.add(desk.state.waiting_family(name), Hotel { district: "AJYAD", km })
+  }
+
+  list = passenger_list(bus, desk.now)
+  expect families_in(list) == "KHAN ZAID SHAH" and list.contains("stop 1: SAFWA in AJYAD, 5 km")
 }
