@@ -7,19 +7,12 @@ import ./prospects { Prospects }
 import ./protocol { Change, Verb }
 import ./sheets { advice_line, heading, prospect_lines, sheet }
 import ./state { State }
-import ./turns
 import ./views { family_text, listing, waiting_text }
 
 // `state` is a draft that's discarded if the change is refused, so no edit has to be undone.
 pub fn apply(edit state: State, change: Change, now: Moment) -> Text {
-  claim if succeeds { turns.are_kept(old state, state) }
-  claim if succeeds and (old state).has_everyone_once() {
-    state.has_everyone_once() and state.divides_no_family_of(old state)
-  }
-
   claim state.keeps_sealed_buses_of(old state)
-
-  claim if succeeds and (old state).files_by_name() { fairness.keeps_the_queue(old state, state) }
+  claim if succeeds { state.may_follow(old state) }
 
   // BOARD calls the next in line until the bus is full, and so does a SWAP that names nobody.
   claim if succeeds and (old state).files_by_name() {

@@ -1,5 +1,5 @@
 // Opens buses, and moves families between them and the hall.
-part proofs/candidates
+part proofs/candidates, proofs/trades
 
 import ./bus { Bus, Party }
 import ./fairness
@@ -15,10 +15,8 @@ const max_unsealed_buses = 1_000
 
 pub fn open(edit state: State, bus: Bus) {
   require bus.parties.is_empty() and bus.swapped_off.is_empty()
-  claim if succeeds { turns.are_kept(old state, state) }
-  claim if succeeds and (old state).has_everyone_once() {
-    state.has_everyone_once() and state.only_trades_with(bus.name, old state)
-  }
+  claim state.keeps_sealed_buses_of(old state)
+  claim if succeeds { state.may_follow(old state) }
 
   if state.buses.has(bus.name) { fail Refusal(:exists, "there's already a bus {bus.name}") }
   for district in bus.districts { state.check_district(district) }
@@ -30,10 +28,13 @@ pub fn open(edit state: State, bus: Bus) {
 }
 
 pub fn cancel(edit state: State, name: Name) {
+  claim state.keeps_sealed_buses_of(old state)
   claim if succeeds { turns.are_kept(old state, state) }
   claim if succeeds and (old state).has_everyone_once() {
     state.has_everyone_once() and state.only_trades_with(name, old state)
   }
+
+  claim if succeeds { state.may_follow(old state) }
 
   bus = state.bus(name)
   if bus.stage is not :open | :counted { fail bus.wrong_stage() }
@@ -51,6 +52,7 @@ pub fn cancel(edit state: State, name: Name) {
 
 // A bus that's already boarding is left alone, so that a console can join it or reconnect to it.
 pub fn board(edit state: State, name: Name) {
+  claim state.keeps_sealed_buses_of(old state)
   claim if succeeds { turns.are_kept(old state, state) }
 
   // It's refused only if the bus is sealed, or would have nobody on it.
@@ -66,6 +68,8 @@ pub fn board(edit state: State, name: Name) {
   claim if succeeds and (old state).has_everyone_once() {
     state.has_everyone_once() and state.only_trades_with(name, old state)
   }
+
+  claim if succeeds { state.may_follow(old state) }
 
   var bus = state.bus(name)
   if bus.stage is :boarding { return }
@@ -86,35 +90,6 @@ fn save_list(edit state: State, name: Name, take bus: Bus) {
   }
 
   state.buses.put(name, bus)
-}
-
-// Whether whole families have moved between the hall and an unsaved bus, and nothing else has.
-spec fn is_trade(before: State, was: Bus, state: State, bus: Bus) -> Bool {
-  repeats_nobody = every name: Name {
-    if before.has_everyone_once_with(name, was.parties) {
-      state.has_everyone_once_with(name, bus.parties)
-    }
-  }
-
-  has_same_families = every family: Family {
-    state.has_whole(family, bus.parties) == before.has_whole(family, was.parties)
-  }
-
-  identical(state, State { ..before, hall: state.hall })
-    and repeats_nobody
-    and if before.files_by_name() { state.files_by_name() and has_same_families }
-}
-
-spec fn only_gains(was: Bus, bus: Bus) -> Bool {
-  identical(bus.swapped_off, was.swapped_off)
-    and was.parties.size <= bus.parties.size
-    and every i, party in bus.parties {
-      if i < was.parties.size {
-        identical(party, was.parties[i])
-      } else {
-        party.family.is_complete()
-      }
-    }
 }
 
 fn call_proposed(edit state: State, edit bus: Bus) {
@@ -168,10 +143,8 @@ fn send_back(edit state: State, edit bus: Bus, name: Name) {
 }
 
 pub fn check_in(edit state: State, name: Name, passports: [Passport]) {
-  claim if succeeds { turns.are_kept(old state, state) }
-  claim if succeeds and (old state).has_everyone_once() {
-    state.has_everyone_once() and state.only_trades_with(name, old state)
-  }
+  claim state.keeps_sealed_buses_of(old state)
+  claim if succeeds { state.may_follow(old state) }
 
   var bus = state.bus(name)
   for passport in passports { bus.check_in(passport) }
@@ -181,6 +154,7 @@ pub fn check_in(edit state: State, name: Name, passports: [Passport]) {
 pub type Replacement = next_in_line | family(Name) | nobody
 
 pub fn swap(edit state: State, name: Name, off: Name?, on: Replacement) {
+  claim state.keeps_sealed_buses_of(old state)
   claim if succeeds { turns.are_kept(old state, state) }
   claim if succeeds and (old state).files_by_name() { fairness.keeps_the_queue(old state, state) }
   claim if succeeds and (old state).files_by_name() and on is :next_in_line {
@@ -190,6 +164,8 @@ pub fn swap(edit state: State, name: Name, off: Name?, on: Replacement) {
   claim if succeeds and (old state).has_everyone_once() {
     state.has_everyone_once() and state.only_trades_with(name, old state)
   }
+
+  claim if succeeds { state.may_follow(old state) }
 
   var bus = state.bus(name)
   if bus.stage is not :boarding { fail bus.wrong_stage() }
@@ -239,10 +215,8 @@ fn check_turn(state: State, bus: Bus, family: Family) {
 }
 
 pub fn count_heads(edit state: State, name: Name, heads: Int, now: Moment) {
-  claim if succeeds { turns.are_kept(old state, state) }
-  claim if succeeds and (old state).has_everyone_once() {
-    state.has_everyone_once() and state.only_trades_with(name, old state)
-  }
+  claim state.keeps_sealed_buses_of(old state)
+  claim if succeeds { state.may_follow(old state) }
 
   var bus = state.bus(name)
   bus.count_heads(heads, now)
@@ -250,10 +224,8 @@ pub fn count_heads(edit state: State, name: Name, heads: Int, now: Moment) {
 }
 
 pub fn seal(edit state: State, name: Name, now: Moment) {
-  claim if succeeds { turns.are_kept(old state, state) }
-  claim if succeeds and (old state).has_everyone_once() {
-    state.has_everyone_once() and state.only_trades_with(name, old state)
-  }
+  claim state.keeps_sealed_buses_of(old state)
+  claim if succeeds { state.may_follow(old state) }
 
   var bus = state.bus(name)
   bus.seal(now)

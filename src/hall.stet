@@ -21,8 +21,7 @@ pub fn set_hotel(edit state: State, name: Name, hotel: Hotel) {
 // A family is registered whole, so that it can't board before the rest of it has been typed in.
 pub fn register(edit state: State, family: Family) {
   require family.is_new()
-  claim if succeeds { turns.are_kept(old state, state) }
-  claim if succeeds and (old state).has_everyone_once() { state.has_everyone_once() }
+  claim if succeeds { state.may_follow(old state) }
   claim if succeeds {
     state.hall.row(family.name) is some(added) and not added.is_complete()
   }
@@ -61,8 +60,7 @@ fn check_details(state: State, family: Family) {
 // Replaces a family's details. Members who stay keep their arrivals, and so the family its place.
 pub fn amend(edit state: State, take family: Family) {
   require family.is_new()
-  claim if succeeds { turns.are_kept(old state, state) }
-  claim if succeeds and (old state).has_everyone_once() { state.has_everyone_once() }
+  claim if succeeds { state.may_follow(old state) }
 
   earlier = state.waiting_family(family.name)
   keep_arrivals(edit family, earlier)
@@ -88,8 +86,7 @@ fn keep_arrivals(edit family: Family, earlier: Family) {
 }
 
 pub fn remove(edit state: State, name: Name) {
-  claim if succeeds { turns.are_kept(old state, state) }
-  claim if succeeds and (old state).has_everyone_once() { state.has_everyone_once() }
+  claim if succeeds { state.may_follow(old state) }
 
   _ = state.waiting_family(name)
   state.hall.remove(name)
@@ -97,27 +94,31 @@ pub fn remove(edit state: State, name: Name) {
 
 // Returns the name of each pilgrim's family.
 pub fn report_arrivals(edit state: State, passports: [Passport], now: Moment) -> List<Name> {
-  claim if succeeds { turns.are_kept(old state, state) }
-  claim if succeeds and (old state).has_everyone_once() { state.has_everyone_once() }
+  claim if succeeds { state.may_follow(old state) }
 
   var names = List<Name>()
   for passport in passports {
     invariant turns.only_adds_arrivals(old state, state)
+    invariant if (old state).has_everyone_once() { state.has_everyone_once() }
 
+    spec midway = state
     names.push(report_arrival(edit state, passport, now))
+    proof turns.reports_add_up(old state, midway, state)
   }
 
   names
 }
 
 pub fn report_families(edit state: State, names: [Name], now: Moment) {
-  claim if succeeds { turns.are_kept(old state, state) }
-  claim if succeeds and (old state).has_everyone_once() { state.has_everyone_once() }
+  claim if succeeds { state.may_follow(old state) }
 
   for name in names {
     invariant turns.only_adds_arrivals(old state, state)
+    invariant if (old state).has_everyone_once() { state.has_everyone_once() }
 
+    spec midway = state
     report_family(edit state, name, now)
+    proof turns.reports_add_up(old state, midway, state)
   }
 }
 
@@ -157,8 +158,7 @@ fn next_turn(edit state: State) -> Int {
 
 // Returns the name of the pilgrim's family, which is no longer complete.
 pub fn report_missing(edit state: State, passport: Passport) -> Name {
-  claim if succeeds { turns.are_kept(old state, state) }
-  claim if succeeds and (old state).has_everyone_once() { state.has_everyone_once() }
+  claim if succeeds { state.may_follow(old state) }
 
   name = state.family_of(passport)
   var family = state.waiting_family(name)

@@ -131,12 +131,21 @@ pub State is saved_state.Stored {
 
     tx.guard_rule("a family begins a new spell exactly when it becomes complete", spells_are_right)
 
+    // Only a test can skip this.
     if not tx.skips_proof {
-      proved require if before.has_everyone_once() { after.has_everyone_once() }
-      proved require if before.has_everyone_once() { after.divides_no_family_of(before) }
-      proved require if before.has_everyone_once() { fairness.keeps_the_queue(before, after) }
-      proved require turns.are_kept(before, after)
+      proved require after.may_follow(before)
     }
+  }
+}
+
+// What's proved of every change. It takes for granted only what a new desk starts with, and what
+// each change is proved to keep.
+pub spec fn State.may_follow(self, before: State) -> Bool {
+  if before.has_everyone_once() {
+    @has_everyone_once()
+      and @divides_no_family_of(before)
+      and fairness.keeps_the_queue(before, self)
+      and turns.are_kept(before, self)
   }
 }
 

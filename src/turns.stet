@@ -140,6 +140,13 @@ pub spec fn only_adds_arrivals(before: State, after: State) -> Bool {
   }
 }
 
+pub proof fn reports_add_up(before: State, midway: State, after: State) {
+  require only_adds_arrivals(before, midway) and only_adds_arrivals(midway, after)
+  require if before.has_everyone_once() { midway.has_everyone_once() }
+
+  claim only_adds_arrivals(before, after)
+}
+
 // A bus has noted the spell of each family that got off, and of none that wasn't on it. Any that
 // got on are complete.
 pub spec fn notes_swaps(was: Bus, bus: Bus) -> Bool {
