@@ -1,4 +1,7 @@
 // Opens buses, and moves families between them and the hall.
+//
+// Each command claims `may_follow`. Those that move families first claim its parts one at a time,
+// which keeps each search short.
 part proofs/candidates, proofs/trades
 
 import ./bus { Bus, Party }
@@ -235,6 +238,7 @@ pub fn seal(edit state: State, name: Name, now: Moment) {
 // Returns the families that the bus would take now, in the order they're called. This reserves
 // nobody, so an idle bus can't hold up a family that another could take.
 pub fn propose(state: State, bus: Bus) -> List<Family> {
+  // Each family fits and is the next in line, and none that's left in the hall would fit.
   claim if state.files_by_name() {
     every i, family in result { fairness.has_room(bus, bus.families() + result[..i], family) }
   }

@@ -76,9 +76,7 @@ fn keep_arrivals(edit family: Family, earlier: Family) {
   claim family.name == old family.name
   claim if (old family).is_new() { turns.has_arrivals_of(family, earlier.members) }
 
-  for at, member in earlier.members {
-    invariant if (old family).is_new() { turns.has_arrivals_of(family, earlier.members[..at]) }
-
+  for member in earlier.members {
     if family.member(member.passport) is not none {
       family.set_arrivals([member.passport], member.arrival)
     }

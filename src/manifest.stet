@@ -28,7 +28,6 @@ pub fn lay_out(parties: [Party]) -> List<Line> {
     }
 
     invariant has_each_under_their_stop(lines, parties)
-    invariant has_nearest_first(lines)
     invariant every line in lines {
       if line is :stop(stop) {
         any i in 0..at { is_stop_of(stop, groups[i][0]) }
@@ -43,9 +42,7 @@ pub fn lay_out(parties: [Party]) -> List<Line> {
       load: room_taken_by(guests),
     }))
 
-    spec headed = lines
     add_guests(edit lines, guests)
-    proof guests_are_under_their_stop(headed, lines, guests, parties)
   }
 
   lines
@@ -91,7 +88,6 @@ fn by_hotel(parties: [Party]) -> List<List<Party>> {
 
   prove every party in route { parties.has(party) }
   var stops = groups.values()
-  prove every group in stops { is_one_stop(group, parties) }
   prove stops.all_distinct(group => group.first()?.family.hotel)
   spec unsorted = stops
   stops.sort_by(group => (group[0].hotel.km, group[0].family.hotel[..]))

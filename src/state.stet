@@ -54,18 +54,11 @@ pub BusIndexes is store.Indexes<Name, Bus> {
     }
 
     @status.add(if bus.stage is :sealed { "sealed" } else { "unsealed" })
-
-    // Giving these loops indexes would count as a change to the saved layout.
-    spec var parties_done = 0
     for party in bus.parties {
-      invariant every key: Passport {
-        @passport.has(key)
-          == ((old @passport).has(key)
-            or any i in 0..parties_done { bus.parties[i].family.has_passport(key) })
-      }
-
       @family.add_unique(party.family.name)
       spec earlier = @passport
+
+      // Giving this loop an index would count as a change to the saved layout.
       spec var members_done = 0
       for member in party.family.members {
         invariant every key: Passport {
@@ -77,8 +70,6 @@ pub BusIndexes is store.Indexes<Name, Bus> {
         @passport.add_unique(member.passport)
         spec members_done += 1
       }
-
-      spec parties_done += 1
     }
   }
 }

@@ -39,20 +39,6 @@ spec fn all_stand_for(state: State, bus: Bus, chosen: [Candidate], called: [Fami
   chosen.size == called.size and every i, one in chosen { stands_for(state, bus, one, called[i]) }
 }
 
-proof fn rank_follows_the_rule(
-  state: State,
-  bus: Bus,
-  left: Candidate,
-  other: Family,
-  one: Candidate,
-  family: Family,
-) {
-  require stands_for(state, bus, left, other) and left.rank == true_rank(state, bus, other)
-  require stands_for(state, bus, one, family)
-
-  claim if fairness.goes_before(state, bus, other, family) { left.is_ahead_of(one) }
-}
-
 proof fn needs_add_up(state: State, bus: Bus, chosen: [Candidate], called: [Family]) {
   require all_stand_for(state, bus, chosen, called)
 
@@ -110,7 +96,6 @@ proof fn is_next_in_line(
         and line.first_where(
           each => stands_for(state, bus, each, other) and each.rank == true_rank(state, bus, other)
         ) is some(left) {
-      rank_follows_the_rule(state, bus, left, other, one, family)
       cannot_join(state, bus, space, chosen, called, left, other)
     }
   }
@@ -188,8 +173,6 @@ proof fn each_has_room(
   require proposal.has_room(space, chosen, room.nothing, room.nothing)
 
   claim fairness.has_room(bus, bus.families() + called[..at], called[at])
-
-  prove proposal.has_room(space, chosen[..at], chosen[at].needs, room.nothing)
 
   needs_add_up(state, bus, chosen[..at], called[..at])
 }

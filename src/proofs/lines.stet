@@ -21,21 +21,6 @@ spec fn only_adds_guests(before: [Line], lines: [Line], guests: [Party]) -> Bool
   }
 }
 
-proof fn guests_are_under_their_stop(
-  headed: [Line],
-  lines: [Line],
-  guests: [Party],
-  parties: [Party],
-) {
-  require has_each_under_their_stop(headed, parties) and only_adds_guests(headed, lines, guests)
-  require headed.last() is some(:stop(stop))
-    and every party in guests { party.family.hotel == stop.name and parties.has(party) }
-
-  claim has_each_under_their_stop(lines, parties)
-
-  prove identical(lines[headed.size - 1], headed[headed.size - 1])
-}
-
 proof fn one_place_among(parties: [Party], passport: Passport) {
   require every j in 0..parties.size {
     every i in 0..j { parties[i].family.is_apart_from(parties[j].family) }
@@ -43,19 +28,5 @@ proof fn one_place_among(parties: [Party], passport: Passport) {
 
   claim places_of(parties, passport) == if is_aboard(parties, passport) { 1 } else { 0 }
 
-  if parties.last() is some(last) {
-    one_place_among(parties[..parties.size - 1], passport)
-    one_place_in_family(last.family.members, passport)
-  }
-}
-
-proof fn one_place_in_family(members: [Pilgrim], passport: Passport) {
-  require every j in 0..members.size {
-    every i in 0..j { members[i].passport != members[j].passport }
-  }
-
-  claim members.count(one => one.passport == passport)
-    == if any one in members { one.passport == passport } { 1 } else { 0 }
-
-  if members.size > 0 { one_place_in_family(members[..members.size - 1], passport) }
+  if parties.last() is some(last) { one_place_among(parties[..parties.size - 1], passport) }
 }
