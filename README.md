@@ -77,13 +77,21 @@ From its first head count, a bus waits at most an hour times the share of its pl
 
 ## How sure it is
 **Proved**
+- Nobody is on two passenger lists, twice on one, in two families, or both on a bus and in the hall.
+- A family is never divided. It gets on a bus whole, once all of it is through, and gets off whole. BOARD, SWAP and CANCEL neither lose nor alter one. A family is whoever FAMILY or AMEND last said it was, so a dispatcher can still register its members apart.
+- No family gets on, even by a named swap, while another that fits has waited longer and suits the bus at least as well. A family that the bus has set aside doesn't count. That a fair named swap is accepted, and moves the families named, is only tested.
+- A proposal, a BOARD that starts boarding and a SWAP that calls the next in line all go by district, then wheelchairs, then the longest wait, and leave out nobody in line who would still fit. BOARD turns a bus down only if it's sealed, or would have nobody on it.
+- A family's wait begins at its latest arrival. A new arrival comes after those of all earlier commands, and neither a second report nor an AMEND moves one. That the right pilgrims are recorded, and their order within one command, is only tested.
+- A swap sets aside the family that got off, on that bus alone, for exactly as long as the family stays complete.
+- A sealed bus's printed list has exactly one line for each passenger, under the stop at their family's hotel. Each hotel has one stop, and none comes after a farther one. The wording, the families' headings, the stops' numbers and totals, and which distance a corrected hotel has are only tested.
 - No bus ever lists more than its seats, its wheelchair places or its luggage room.
 - A bus is sealed only after a head count, and a count agrees exactly when every member of every listed family has checked in and the number matches.
-- No command changes or removes a sealed bus. This takes the store library on trust.
-- Given the ranked families that are waiting, a proposal leaves out none that would still fit, and none that could have had the place of an equal who came later. Gathering and ranking them is only tested.
+- No command changes or removes a sealed bus, and its printed list depends on nothing else.
 - A line that's read in boarding mode can only ask for a check-in, a swap or a count on that bus, or for something that changes no record. Entering and leaving the mode is only tested.
 - The advice never holds passengers for over an hour, for over 30 minutes in a bus that's at least half full, or for nobody. Finding the stragglers and timing the wait are only tested.
 
-**Checked on every change,** which isn't saved if it breaks one: no family or passport is on two buses, nobody is both on a bus and in the hall, a family gets on or off whole, and one that becomes complete again is told apart from one that stayed so.
+The proofs about saved data cover every change that the server can save, starting from an empty desk. They take the store library on trust, and take it that a data folder from an older build obeys the same rules. src/whereabouts.stet, src/fairness.stet, src/turns.stet and src/manifest.stet have their exact terms.
 
-**Only tested:** the rest, including the printed lists, that a named swap keeps to the queue, how long a swap sets a family aside, sign-in, consoles that race, and crashes and power cuts. Random shifts are compared with a plain model, and test/run.stet runs the built server with 50,000 families waiting.
+**Checked on every change,** which isn't saved if it breaks one: no family or passport is on two buses, nobody is twice on one or both on a bus and in the hall, a family gets on or off whole, and one that becomes complete again is told apart from one that stayed so. The proofs rely on one more check, that a bus or a family is typed in with nobody aboard or through.
+
+**Only tested:** the rest, including the quotas, sign-in, consoles that race, and crashes and power cuts. Random shifts are compared with a plain model, down to the advice's minutes and each word of a sealed list. They have several tour groups, hotels that are corrected, every kind of swap, and a clock that moves both ways. test/run.stet runs the built server with 50,000 families waiting.
