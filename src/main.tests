@@ -117,17 +117,31 @@ test "two consoles share a bus's boarding, and one head count ends it for both" 
   })
 }
 
+fn expect_khan_in_one_place(board_reply: Str) {
+  // A BOARD that lost its console may still be on its way to disk. Changes are saved in order, so
+  // after this one it can't land between the two reads.
+  if not board_reply.starts_with("OK") { run("reader", ["HOTEL noor ajyad 94"]) }
+
+  is_on_bus = send("reader", "SHOW b1").contains("family KHAN")
+  is_in_hall = send("reader", "HALL ajyad").contains("KHAN")
+  expect is_on_bus != is_in_hall
+  if board_reply.starts_with("OK") { expect is_on_bus }
+  if board_reply.starts_with("ERR unsaved") { expect is_in_hall }
+}
+
 // This runs many times, with a crash, a power cut or a disk fault at each step of the change.
 test "whatever fails, a family ends up in exactly one place, and a confirmed call is kept" {
   with_server(() => {
     prepare_two_buses()
-    reply = simulate(() => send("door", "BOARD b1"))
+    expect_khan_in_one_place(simulate(() => send("door", "BOARD b1")))
+  })
+}
 
-    is_on_bus = send("reader", "SHOW b1").contains("family KHAN")
-    is_in_hall = send("reader", "HALL ajyad").contains("KHAN")
-    expect is_on_bus != is_in_hall
-    if reply.starts_with("OK") { expect is_on_bus }
-    if reply.starts_with("ERR unsaved") { expect is_in_hall }
+test "a family ends up in exactly one place when its call outlives the console, on a slow disk" {
+  faults = "random_fault(step, 1), random_fault(step, 2), random_fault(step, 4), order(4061160000), dice(1015290)"
+  with_server(() => {
+    prepare_two_buses()
+    expect_khan_in_one_place(simulate(replay: faults, () => send("door", "BOARD b1")))
   })
 }
 
