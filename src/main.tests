@@ -11,6 +11,12 @@ fn with_server(scenario: fn()) {
   scenarios.run(main, settings: ["--listen", "127.0.0.1:8090"], scenario)
 }
 
+const token = "0123456789abcdef0123456789abcdef"
+
+fn with_locked_server(scenario: fn()) {
+  scenarios.run(main, settings: ["--listen", "127.0.0.1:8090", "TOKENS=huda:{token}"], scenario)
+}
+
 // Sends a line on the named console, which stays open. Returns the reply, or "" if there's none.
 fn send(console: Str, line: Str) -> Text {
   write_bytes(console, "{line}\n", 10s).bytes().utf8_lossy().trim_end()
@@ -211,8 +217,7 @@ test "the advice follows the server's clock" {
 }
 
 test "with tokens, nothing runs until a console has signed in" {
-  token = "0123456789abcdef0123456789abcdef"
-  scenarios.run(main, settings: ["--listen", "127.0.0.1:8090", "TOKENS=huda:{token}"], () => {
+  with_locked_server(() => {
     for console, first_line in ["HALL", "LOGIN wrong", "HOTEL safwa ajyad 96"] {
       reply = write_bytes("stranger-{console}", "{first_line}\nHOTEL safwa ajyad 96\n", 1s)
       expect reply.bytes().starts_with("ERR denied") and reply.is_closed()
@@ -220,5 +225,12 @@ test "with tokens, nothing runs until a console has signed in" {
 
     expect send("desk", "LOGIN {token}") == "OK welcome, huda"
     expect send("desk", "HALL ajyad") == "ERR not_found: no hotel is in district AJYAD"
+  })
+}
+
+test "a stranger can't keep a console by sending a blank line" {
+  with_locked_server(() => {
+    reply = write_bytes("stranger", "\n", 1s)
+    expect reply.bytes() == "ERR denied: begin with LOGIN token\n\n" and reply.is_closed()
   })
 }
