@@ -16,11 +16,11 @@ data Options is cli.Cli {
   data: cli.File?,      // the folder for the desk's records (data by default)
 }
 
-fn serve(address: net.Address, policy: Access) {
+fn serve(address: net.Address, policy: Access, options: listener.Options) {
   has_listened = listener.serve(
     address.host,
     address.port,
-    talk.options,
+    options,
     port => Console.line("listening on {address.line_with_port(port)}"),
     connection => talk.handle_connection(edit connection, policy),
     talk.send_goodbye,
@@ -34,6 +34,6 @@ fn main() {
   policy = access.from_settings()
   folder: Path = options.data?.path() else "data"
   with saved_state.Store = database.open_in(folder) {
-    database.upkeep().run(() => serve(options.listen, policy))
+    database.upkeep().run(() => serve(options.listen, policy, talk.options))
   }
 }

@@ -234,3 +234,50 @@ test "a stranger can't keep a console by sending a blank line" {
     expect reply.bytes() == "ERR denied: begin with LOGIN token\n\n" and reply.is_closed()
   })
 }
+
+fn serve_two_consoles() -> u8 {
+  {
+    options = listener.Options { ..talk.options, max_connections: 2 }
+    address = cli.read<Options>("boarding-desk").listen
+    policy = access.from_settings()
+    with saved_state.Store = database.open_in("data") {
+      database.upkeep().run(() => serve(address, policy, options))
+    }
+  } catch _ {
+    return 1
+  }
+
+  0
+}
+
+table Chatter | text: Str {
+  silence     | ""
+  space       | " "
+  newline     | "\n"
+  crlf        | "\r\n"
+  noise       | "\u{1}é"
+  help        | "HELP"
+  query       | "HALL"
+  login       | "LOGIN"
+  guess       | "LOGIN wrong"
+}
+
+type Chatters = List<Chatter> where 1 <= it.size <= 4
+
+test "whatever strangers keep sending, a dispatcher can sign in, and stays in" (
+  chatters: Chatters,
+) {
+  settings = ["--listen", "127.0.0.1:8090", "TOKENS=huda:{token}"]
+  scenarios.run(serve_two_consoles, settings: settings, () => {
+    run("early", ["LOGIN {token}"])
+
+    // A full listener leaves a new connection alone for its first five seconds.
+    for second in 0..8 {
+      if write_bytes("stranger", chatters[second % chatters.size].text, 10ms).is_closed() { break }
+      wait(1s)
+    }
+
+    expect send("late", "LOGIN {token}") == "OK welcome, huda"
+    run("early", ["HALL"])
+  })
+}
