@@ -34,4 +34,4 @@
 - Setting the clock back can lengthen the advice to wait, but never reorders the line.
 - HALL lists a district's first 200 families, and a bus shows its first 10 stragglers.
 - The quotas are 10,000 hotels, 50,000 families without a bus and 1,000 unsealed buses. A full hall still takes a family back from a bus, and an AMEND. A family has up to 60 members and 1,000 bags, a bus up to 200 seats, 200 wheelchair places and 2,000 bags, and a hotel is up to 2,000 km away.
-- A console is closed after two idle hours, a line of over 16,384 bytes, a failed sign-in, or a first line that isn't a command.
+- A console is closed after two idle hours, a line of over 16,384 bytes, a failed sign-in, or a first line that isn't a command. Blank lines are ignored, but one in place of LOGIN is a failed sign-in.

@@ -32,7 +32,10 @@ pub fn handle_connection(edit connection: listener.Connection, access: Access) {
   while not session.is_over {
     connection.mark_idle()  // A shutdown doesn't wait for a console that is between requests.
     line = connection.read_line(max_line_size)
-    if line.trim().is_empty() { continue }
+
+    // A full listener only evicts those who haven't sent a line, so a stranger's first line has to
+    // sign in, even if it's blank.
+    if session.is_admitted and line.trim().is_empty() { continue }
 
     answer = if session.is_admitted {
       session.respond(line) catch refusal { refusal.reply() }
@@ -47,8 +50,8 @@ pub fn handle_connection(edit connection: listener.Connection, access: Access) {
 // A console gets one try at signing in.
 fn Session.admit(edit self, line: [u8], access: Access, socket: net.Conn) -> Text fails Refusal {
   @is_over = true
-  request = protocol.parse(line)
-  :log_in(token) = request else fail Refusal(:denied, "begin with LOGIN token")
+  if protocol.parse_verb(line) != :login { fail Refusal(:denied, "begin with LOGIN token") }
+  :log_in(token) = protocol.parse(line) else panic("the line's verb is LOGIN")
   name = access.log_in(socket, token)
   self = Session { is_admitted: true, has_sent_command: true }
   "OK welcome, {name}"
