@@ -123,6 +123,25 @@ test "two consoles share a bus's boarding, and one head count ends it for both" 
   })
 }
 
+test "a console that has counted its bus isn't drawn back in when another boards it again" {
+  with_server(() => {
+    prepare_two_buses()
+    run("door", ["BOARD b1", "CHECKIN pk1 pk2", "COUNT 2"])
+    run("desk", ["BOARD b1"])
+    run("door", ["FAMILY shah lahore safwa 1; pk3 Ali", "ARRIVED pk3"])
+  })
+}
+
+test "a console that boarded a canceled bus can't swap on a new one with its name" {
+  with_server(() => {
+    prepare_two_buses()
+    run("door", ["BOARD b1"])
+    run("desk", ["BOARD b1", "SWAP khan -", "COUNT 0", "CANCEL b1"])
+    run("desk", ["OPEN b1 9 0 9 ajyad", "BOARD b1"])
+    expect send("door", "SWAP khan -") == "ERR mode: this console isn't boarding a bus, see BOARD"
+  })
+}
+
 fn expect_khan_in_one_place(board_reply: Str) {
   // A BOARD that lost its console may still be on its way to disk. Changes are saved in order, so
   // after this one it can't land between the two reads.
