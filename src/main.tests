@@ -142,6 +142,68 @@ test "a console that boarded a canceled bus can't swap on a new one with its nam
   })
 }
 
+type Dispatcher = huda | omar | sami
+type Errand = board | count | replace_bus | look
+type Errands = List<(Dispatcher, Errand)> where it.size <= 20
+
+fn is_in_boarding_mode(dispatcher: Dispatcher) -> Bool {
+  send(dispatcher.name, "HALL").starts_with("ERR mode")
+}
+
+// It doesn't look at every console after each step, since one that stays silent has to be right
+// too.
+test "a console is in boarding mode from its own BOARD to the next agreed count" (
+  errands: Errands,
+) {
+  with_server(() => {
+    prepare_two_buses()
+    run("other", ["FAMILY shah lahore safwa 1; pk3 Ali +wheelchair", "READY shah"])
+    run("other", ["OPEN b2 1 1 9 ajyad", "BOARD b2"])
+
+    var at_door = Set<Dispatcher>()
+    for (dispatcher, errand) in errands {
+      (console, is_at_door) = (dispatcher.name, at_door.has(dispatcher))
+      match errand {
+        :board => {
+          expect send(console, "BOARD b1").starts_with(if is_at_door { "ERR mode" } else { "OK" })
+          run(console, ["CHECKIN pk1 pk2"])
+          expect send(console, "COUNT 3").starts_with("ERR count")
+          at_door.add(dispatcher)
+        }
+        :count => {
+          expect send(console, "COUNT 2").starts_with(if is_at_door { "OK" } else { "ERR mode" })
+          if is_at_door { at_door.clear() }
+        }
+        :replace_bus => if at_door.is_empty() { run(console, ["CANCEL b1", "OPEN b1 4 0 9 ajyad"]) }
+        :look => expect is_in_boarding_mode(dispatcher) == is_at_door
+      }
+    }
+
+    for dispatcher in Dispatcher.all {
+      expect is_in_boarding_mode(dispatcher) == at_door.has(dispatcher)
+    }
+
+    run("other", ["CHECKIN pk3"])
+  })
+}
+
+test "a swap that loses a race with the head count is refused, even if the bus boards again" {
+  with_server(() => {
+    prepare_two_buses()
+    lines = ["COUNT 2", "BOARD b1", "SWAP khan -"]
+    for i in [0, 2] { run("door-{i}", ["BOARD b1", "CHECKIN pk1 pk2"]) }
+    run("door-1", ["HALL"])
+
+    replies = simulate(only: [], () => tasks.map_index(3, i => send("door-{i}", lines[i])))
+    expect replies[1].starts_with("OK")
+    if replies[0].starts_with("OK") {
+      expect replies[2].starts_with("ERR mode")
+    } else {
+      expect replies[0].starts_with("ERR count") and replies[2].starts_with("OK")
+    }
+  })
+}
+
 fn expect_khan_in_one_place(board_reply: Str) {
   // A BOARD that lost its console may still be on its way to disk. Changes are saved in order, so
   // after this one it can't land between the two reads.
