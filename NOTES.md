@@ -28,6 +28,7 @@
 - A family that's made complete by an AMEND that drops its missing members waits from the last arrival of those who stay. Its earlier swaps stay ended.
 - A named swap is refused if another family fits, has waited longer and suits the bus at least as well. A family can't be swapped for itself.
 - A dropped connection leaves its bus boarding. To give up a boarding bus, swap everyone off for `-`, COUNT 0 and CANCEL.
+- A head count that agrees ends boarding mode for every console at that bus, and only a console's own BOARD puts it back.
 - Boarding a counted bus again takes a new head count, and doesn't restart its wait.
 - Correcting a hotel doesn't affect the families that are already on a bus. One that joins them for that hotel shares their stop as it was.
 - An arrival counts for the tour group that its family had at the time, even after MISSING or AMEND.

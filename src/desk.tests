@@ -1,12 +1,11 @@
 // A desk for tests, which handles lines as talk.stet does, with no network or disk.
 import server/saved_state
-import ./commands
-import ./names { Name }
+import ./mode { Boarding }
 import ./protocol
 import ./queries
 import ./state { State }
 
-pub data Desk { state: State = State {}, now: Moment = Moment.epoch(), boarding: Name? = none }
+pub data Desk { state: State = State {}, now: Moment = Moment.epoch(), boarding: Boarding? = none }
 
 // Starts with two hotels in AJYAD and one in AZIZIYAH, and then runs `lines`.
 pub fn Desk.new(lines: [Str]) -> Desk {
@@ -75,16 +74,16 @@ pub fn Desk.refusal(edit self, line: Str) -> Text {
 pub fn Desk.reconnect(edit self) { @boarding = none }
 
 fn Desk.respond(edit self, line: Str) -> Text {
-  if @boarding is some(bus) and not @state.is_boarding(bus) { @boarding = none }
-  match protocol.parse(line, @boarding) {
+  if @boarding is some(joined) and joined.is_over(@state) { @boarding = none }
+  match protocol.parse(line, @boarding?.bus) {
     :query(query) => queries.answer(@state, query, @now)
     :change(change) => {
       var draft = copy @state, tx = saved_state.fake_tx("", @now)
-      reply = commands.apply(edit draft, change, @now)
+      (reply, boarding) = mode.apply(edit draft, @boarding, change, @now)
       saved_state.run_rules(@state, draft, edit tx)
       expect tx.broken_rule is none
       @state = draft
-      if change is :board(bus) { @boarding = bus }
+      @boarding = boarding
       reply
     }
     else => panic("only a real console takes that")

@@ -224,6 +224,7 @@ pub fn count_heads(edit state: State, name: Name, heads: Int, now: Moment) {
   var bus = state.bus(name)
   bus.count_heads(heads, now)
   state.buses.put(name, bus)
+  state.agreed_counts.put(name, state.times_counted(name) + 1)
 }
 
 pub fn seal(edit state: State, name: Name, now: Moment) {

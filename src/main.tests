@@ -232,6 +232,18 @@ test "a family ends up in exactly one place when its call outlives the console, 
   })
 }
 
+test "whatever fails during a head count, no console is left boarding a counted bus" {
+  with_server(() => {
+    prepare_two_buses()
+    run("door", ["BOARD b1", "CHECKIN pk1 pk2"])
+    reply = simulate(() => send("door", "COUNT 2"))
+
+    is_counted = send("reader", "SHOW b1").starts_with("OK B1 to AJYAD is counted")
+    if reply.starts_with("OK") { expect is_counted }
+    if is_counted { expect not send("door", "HALL").starts_with("ERR mode") }
+  })
+}
+
 test "check-ins and a sealed list outlast power cuts" {
   with_server(() => {
     prepare_two_buses()

@@ -81,6 +81,9 @@ pub data State {
   buses: store.Table<Name, Bus, store.InMemory, BusIndexes> = store.Table(),
   latest_arrivals: store.Table<Name, Moment> = store.Table(),  // By tour group.
   last_turn: Int = 0,
+
+  // How many head counts have agreed, by bus name. Only open consoles need it, so it isn't saved.
+  agreed_counts: store.Table<Name, Int, store.Unsaved> = store.Table(),
 }
 
 pub State is store.Tables
@@ -265,7 +268,9 @@ pub fn State.bus_of(self, family: Name) -> Bus? {
   bus
 }
 
-pub fn State.is_boarding(self, bus: Name) -> Bool { @buses.get(bus)?.stage == :boarding }
+pub spec fn State.is_boarding(self, bus: Name) -> Bool { @buses.get(bus)?.stage == :boarding }
+
+pub fn State.times_counted(self, bus: Name) -> Int { @agreed_counts.get(bus) else 0 }
 
 pub fn State.hotel_of(self, family: Family) -> Hotel {
   @hotels.get(family.hotel) else panic("a hotel is never removed")

@@ -5,7 +5,7 @@ import server/listener
 import server/rules
 import ./access { Access }
 import ./commands
-import ./names { Name }
+import ./mode { Boarding }
 import ./protocol { Change }
 import ./queries
 import ./reply { Refusal, framed }
@@ -22,7 +22,7 @@ pub const options: listener.Options = listener.Options {
 
 type Session {
   is_admitted: Bool,
-  boarding: Name? = none,  // The bus that this console is boarding.
+  boarding: Boarding? = none,
   has_sent_command: Bool = false,
   is_over: Bool = false,
 }
@@ -63,14 +63,13 @@ fn Session.respond(edit self, line: [u8]) -> Text fails Refusal {
   if protocol.parse_verb(line) is not none { @has_sent_command = true }
   if not @has_sent_command { @is_over = true }
 
-  // Boarding mode ends when the bus's head count agrees, whichever console made it.
-  if @boarding is some(bus) and not database.state().is_boarding(bus) { @boarding = none }
+  if @boarding is some(joined) and joined.is_over(database.state()) { @boarding = none }
 
-  match protocol.parse(line, @boarding) {
+  match protocol.parse(line, @boarding?.bus) {
     :query(query) => queries.answer(database.state(), query, Clock.now())
     :change(change) => {
-      confirmation = save(change)
-      if change is :board(bus) { @boarding = bus }
+      (confirmation, boarding) = save(change, @boarding)
+      @boarding = boarding
       confirmation
     }
     :log_in(_) => fail Refusal(:mode, "this console is already admitted")
@@ -82,10 +81,10 @@ fn Session.respond(edit self, line: [u8]) -> Text fails Refusal {
   }
 }
 
-fn save(change: Change) -> Text fails Refusal {
+fn save(change: Change, boarding: Boarding?) -> (Text, Boarding?) fails Refusal {
   database.change(
     rules.no_caller(),
-    (state, tx) => commands.apply(edit state, change, tx.now),
+    (state, tx) => mode.apply(edit state, boarding, change, tx.now),
   ) catch error.Error(failure) {
     Log.line("can't save a change: {failure}")
     if failure.had_no_effect() {
