@@ -62,6 +62,13 @@ pub fn amend(edit state: State, take family: Family) {
   require family.is_new()
   claim if succeeds { state.may_follow(old state) }
 
+  // Those who stay have just the arrivals that they had, and a new member has none.
+  claim if succeeds {
+    (old state).hall.row(old family.name) is some(was)
+      and state.hall.row(old family.name) is some(amended)
+      and turns.has_arrivals_of(amended, was.members)
+  }
+
   earlier = state.waiting_family(family.name)
   keep_arrivals(edit family, earlier)
 
