@@ -8,6 +8,12 @@
 - **What of a family that was already whole again in an older data folder?** Such a folder doesn't say when a swap was made, so a swapped-off family that's complete there is taken to have stayed so. It can be named in a swap.
 - **How long should passenger lists be kept?** They're kept for good, and a passport that has traveled can't be registered again. So each season needs a new data folder.
 - **Does a wheelchair user take a seat too?** Taken to be no: one wheelchair place, and no seat.
+- **May a person's name hold digits, commas or the Arabic semicolon?** Taken to be yes. So `PK1 Amina, PK2 Said` registers one pilgrim, who can leave without Said, and only the reply's "1 seat" shows it. Refusing digits in names would catch that.
+- **Should correcting a hotel reach a bus that isn't sealed yet?** Taken to be no: its families keep their stop as it was, and one that joins them shares it. So a distance that's mistyped until after BOARD puts the sealed stops in the wrong order. The alternative is to read the hotels at SEAL.
+- **Should a family's arrivals follow it when AMEND corrects its tour group?** Taken to be no: an arrival counts for the group that its family had at the time, even after MISSING. So a bus can be told that nobody is on the way just after half of that family came through. The alternative is to count a family's own arrivals too.
+- **Should an empty bus board when the only ready families are ones that it has set aside?** Taken to be no: BOARD says that no ready family fits, so the bus has to be canceled and opened again to take them. The alternative is to board with an empty list, so that a swap can name them.
+- **Is there a queue among the families that one bus has set aside?** Taken to be no, so a swap can name any of them. The alternative is to take the one that has waited longest.
+- **Should a family move up the line when AMEND drops its missing or latest members?** Taken to be yes: it waits from the last arrival of those who stay, and so can pass families that were complete before it. The alternative is that it never gains a place.
 
 ## Rules that must always hold
 1. A family is never divided between buses, and no bus leaves with only part of one.
@@ -20,18 +26,16 @@
 
 ## Other rules
 - Commands, names and passports ignore case. A name is up to 32 letters, digits and hyphens, and a passport up to 20 letters and digits. Where two countries' numbers clash, put the country's code in front.
-- A person's name is up to 200 bytes in any script. It can't hold `;`, `+` or the word "wheelchair", so that a mistyped flag is noticed.
+- A person's name is up to 200 bytes in any script. It can't hold `;`, `+` or the word "wheelchair", so that a mistyped flag is noticed. Nor can it hold control characters or the invisible direction marks that pasted Arabic sometimes has.
 - Each family and each departure needs a name of its own, even after it has left.
 - A proposal reserves nobody. BOARD calls whoever is proposed at that moment, and is refused if the list would be empty.
-- A repeated report or check-in changes nothing. A family with a MISSING member goes to the back of the line when that member is reported again.
+- A repeated report or check-in changes nothing. A report that names anybody who is on a bus is refused whole. A family with a MISSING member goes to the back of the line when that member is reported again.
 - A family that's swapped off, or whose bus is canceled, keeps its place in line and loses its check-ins.
-- A family that's made complete by an AMEND that drops its missing members waits from the last arrival of those who stay. Its earlier swaps stay ended.
+- When an AMEND makes a family complete by dropping its missing members, its earlier swaps stay ended.
 - A named swap is refused if another family fits, has waited longer and suits the bus at least as well. A family can't be swapped for itself.
 - A dropped connection leaves its bus boarding. To give up a boarding bus, swap everyone off for `-`, COUNT 0 and CANCEL.
 - A head count that agrees ends boarding mode for every console at that bus, and only a console's own BOARD puts it back.
 - Boarding a counted bus again takes a new head count, and doesn't restart its wait.
-- Correcting a hotel doesn't affect the families that are already on a bus. One that joins them for that hotel shares their stop as it was.
-- An arrival counts for the tour group that its family had at the time, even after MISSING or AMEND.
 - Setting the clock back can lengthen the advice to wait, but never reorders the line.
 - HALL lists a district's first 200 families, and a bus shows its first 10 stragglers.
 - The quotas are 10,000 hotels, 50,000 families without a bus and 1,000 unsealed buses. A full hall still takes a family back from a bus, and an AMEND. A family has up to 60 members and 1,000 bags, a bus up to 200 seats, 200 wheelchair places and 2,000 bags, and a hotel is up to 2,000 km away.

@@ -81,14 +81,14 @@ From its first head count, a bus waits at most an hour times the share of its pl
 - A family is never divided. It gets on a bus whole, once all of it is through, and gets off whole. BOARD, SWAP and CANCEL neither lose nor alter one. A family is whoever FAMILY or AMEND last said it was, so a dispatcher can still register its members apart.
 - No family gets on, even by a named swap, while another that fits has waited longer and suits the bus at least as well. A family that the bus has set aside doesn't count. That a fair named swap is accepted, and moves the families named, is only tested.
 - A proposal, a BOARD that starts boarding and a SWAP that calls the next in line all go by district, then wheelchairs, then the longest wait, and leave out nobody in line who would still fit. BOARD turns a bus down only if it's sealed, or would have nobody on it.
-- A family's wait begins at its latest arrival. A new arrival comes after those of all earlier commands, and neither a second report nor an AMEND moves one. That the right pilgrims are recorded, and their order within one command, is only tested.
+- A family's wait begins at its latest arrival. A new arrival comes after those of all earlier commands. A pilgrim keeps their arrival through a second report or an AMEND, though a family can move up the line if an AMEND drops the member who came last. That the right pilgrims are recorded, and their order within one command, is only tested.
 - A swap sets aside the family that got off, on that bus alone, for exactly as long as the family stays complete.
-- A sealed bus's printed list has exactly one line for each passenger, under the stop at their family's hotel. Each hotel has one stop, and none comes after a farther one. The wording, the families' headings, the stops' numbers and totals, and which distance a corrected hotel has are only tested.
+- A sealed bus's printed list has exactly one line for each passenger, under the stop at their family's hotel. Each hotel has one stop, and none comes after a farther one. The wording, the families' headings, the stops' numbers and totals, which distance a corrected hotel has, and joining the lines into a reply are only tested.
 - No bus ever lists more than its seats, its wheelchair places or its luggage room.
 - A bus is sealed only after a head count, and a count agrees exactly when every member of every listed family has checked in and the number matches.
 - No command changes or removes a sealed bus, and its printed list depends on nothing else.
 - A line that's read in boarding mode can only ask for a check-in, a swap or a count on that bus, or for something that changes no record. Entering and leaving the mode is only tested.
-- The advice never holds passengers for over an hour, for over 30 minutes in a bus that's at least half full, or for nobody. Finding the stragglers and timing the wait are only tested.
+- The advice never holds passengers for over an hour, for over 30 minutes in a bus that's at least half full, or for nobody. Finding the stragglers, timing the wait and SEAL's following the advice are only tested.
 
 The proofs about saved data cover every change that the server can save, starting from an empty desk. They take the store library on trust, and take it that a data folder from an older build obeys the same rules. src/whereabouts.stet, src/fairness.stet, src/turns.stet and src/manifest.stet have their exact terms.
 
