@@ -31,6 +31,14 @@ pub fn busy_desk(lines: [Str]) -> Desk {
   desk
 }
 
+// These leave KHAN and SARI bound for two hotels in AJYAD, with nobody through.
+pub const khan_and_sari: List<Str> = [
+  "HOTEL safwa ajyad 96",
+  "HOTEL rawda ajyad 103",
+  "FAMILY khan lahore safwa 2; PK1 Amina Khan; PK2 Said Khan",
+  "FAMILY sari solo rawda 2; ID1 Dewi Sari; ID2 Agus Sari",
+]
+
 // These leave B1 counted and half full with SHAH. KHAN was swapped off it, and SARI isn't through.
 pub const khan_swapped_off: List<Str> = [
   "HOTEL safwa ajyad 96",

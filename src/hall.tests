@@ -1,4 +1,4 @@
-import ./desk { Desk }
+import ./desk { Desk, khan_and_sari }
 
 const khan = "FAMILY khan lahore safwa 4; pk1 Amina Khan; pk2 Sa'id Khan +wheelchair; pk3 يوسف خان"
 
@@ -23,6 +23,21 @@ test "a family needs a known hotel, a name of its own and passports of its own" 
   expect desk.send("FAMILY shah lahore safwa 1; pk9 Ali; PK1 Amina")
     == "ERR exists: PK1 is already in family KHAN"
   expect desk.refusal("FAMILY shah lahore safwa 1; pk9 Ali; PK9 Ali") == "usage"
+}
+
+test "two members with no semicolon between them aren't taken for one" {
+  var desk = Desk(khan_and_sari)
+  refusal =
+    "ERR usage: a person's name can't hold a digit or an Arabic semicolon. Put ; between members"
+  members = each("PK3 Ali, PK4 Hawa", "PK3 Ali PK4 Hawa", "PK3 Ali\u{61b} Hawa")
+  expect desk.send("FAMILY shah lahore safwa 2; {members}") == refusal
+  expect desk.refusal("FIND shah") == "not_found"
+
+  expect desk.send("AMEND khan lahore safwa 2; PK1 Amina Khan, PK2 Said Khan") == refusal
+  expect desk.send("FIND khan").contains(": 0 of 2 through")
+
+  expect desk.send("FAMILY shah lahore safwa 2; PK3 Shah, Ali")
+    == "OK SHAH of LAHORE for SAFWA (1 seat, 0 wheelchairs, 2 bags)"
 }
 
 test "a family's wait begins when its last member is through" {
