@@ -1,3 +1,13 @@
+fn members_in(line: Str) -> Members {
+  :change(:register(family) | :amend(family)) = parse(line) else panic("{line} has no family")
+  family.members
+}
+
+fn refusal_of(line: Str) -> Text {
+  _ = parse(line) catch refusal { return refusal.reply() }
+  "accepted"
+}
+
 test "a malformed line is refused" {
   line = each(
     "HOTEL safwa ajyad",
@@ -23,6 +33,42 @@ test "a family has 60 members at most" {
   for i in 0..60 { line.add("; pk{i} Ali") }
   expect parse(line) is :change(_)
   expect parse("{line}; pk60 Ali") fails Refusal { reason: :usage, .. }
+}
+
+table Separator    | text: Str {
+  semicolon        | ";"
+  arabic_semicolon | "\u{61b}"
+  comma            | ","
+  arabic_comma     | "\u{60c}"
+  colon            | ":"
+  word             | " and "
+  nothing          | ""
+}
+
+type Digit = Int where 0 <= it <= 9
+data LaterMember { separator: Separator, has_space: Bool, digit: Digit?, uses_wheelchair: Bool }
+type LaterMembers = List<LaterMember> where it.size <= 3
+
+test "however members are separated, a family has all who were typed, or is refused" (
+  others: LaterMembers,
+) {
+  var line = "{each("FAMILY", "AMEND")} shah lahore safwa 2; PK Shah, Ali"
+  var passports: List<Text> = ["PK"]
+  for index, member in others {
+    // Without a digit in the passport, only a semicolon of either kind can show a new member.
+    is_marked = member.separator is :semicolon | :arabic_semicolon
+    number = if member.digit is some(digit) { "{digit}" } else if is_marked { "" } else { "0" }
+    passport = "{"A".repeat(index + 1)}{number}"
+    line.add("{member.separator.text}{if member.has_space { " " } else { "" }}{passport} حواء")
+    if member.uses_wheelchair { line.add(" +wheelchair") }
+    passports.push(passport)
+  }
+
+  if others.all(member => member.separator is :semicolon) {
+    expect members_in(line).map(member => member.passport).join(" ") == passports.join(" ")
+  } else {
+    expect refusal_of(line).ends_with("Put ; between members")
+  }
 }
 
 test "nothing after a command's name makes the parser panic" (verb: Verb, rest: List<u8>) {
