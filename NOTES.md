@@ -8,7 +8,6 @@
 - **What of a family that was already whole again in an older data folder?** Such a folder doesn't say when a swap was made, so a swapped-off family that's complete there is taken to have stayed so. It can be named in a swap.
 - **How long should passenger lists be kept?** They're kept for good, and a passport that has traveled can't be registered again. So each season needs a new data folder.
 - **Does a wheelchair user take a seat too?** Taken to be no: one wheelchair place, and no seat.
-- **May a person's name hold digits, commas or the Arabic semicolon?** Taken to be yes. So `PK1 Amina, PK2 Said` registers one pilgrim, who can leave without Said, and only the reply's "1 seat" shows it. Refusing digits in names would catch that.
 - **Should correcting a hotel reach a bus that isn't sealed yet?** Taken to be no: its families keep their stop as it was, and one that joins them shares it. So a distance that's mistyped until after BOARD puts the sealed stops in the wrong order. The alternative is to read the hotels at SEAL.
 - **Should a family's arrivals follow it when AMEND corrects its tour group?** Taken to be no: an arrival counts for the group that its family had at the time, even after MISSING. So a bus can be told that nobody is on the way just after half of that family came through. The alternative is to count a family's own arrivals too.
 - **Should an empty bus board when the only ready families are ones that it has set aside?** Taken to be no: BOARD says that no ready family fits, so the bus has to be canceled and opened again to take them. The alternative is to board with an empty list, so that a swap can name them.
@@ -27,6 +26,8 @@
 ## Other rules
 - Commands, names and passports ignore case. A name is up to 32 letters, digits and hyphens, and a passport up to 20 letters and digits. Where two countries' numbers clash, put the country's code in front.
 - A person's name is up to 200 bytes in any script. It can't hold `;`, `+` or the word "wheelchair", so that a mistyped flag is noticed. Nor can it hold control characters or the invisible direction marks that pasted Arabic sometimes has.
+- FAMILY and AMEND refuse a name that holds a digit from 0 to 9 or the Arabic semicolon, and say so before anything else that's wrong with it. Commas are allowed.
+- A name in an older data folder stays as it was written, and its family can travel. An AMEND of that family has to meet today's rules.
 - Each family and each departure needs a name of its own, even after it has left.
 - A proposal reserves nobody. BOARD calls whoever is proposed at that moment, and is refused if the list would be empty.
 - A repeated report or check-in changes nothing. A report that names anybody who is on a bus is refused whole. A family with a MISSING member goes to the back of the line when that member is reported again.

@@ -68,6 +68,16 @@ What the dispatcher types is marked with `>`.
 
 HELP and QUIT work in both. A reply is a line that begins with `OK`, `WAIT`, `ERR reason:` or `BYE`, then any indented lines, and then an empty one. src/reply.stet lists the reasons. A refused command changes nothing, except that after `ERR unsure` the change may have been saved.
 
+## Typing a family
+Put `;` between members. To catch a missing one, FAMILY and AMEND refuse a person's name that holds a digit from 0 to 9, or the Arabic semicolon (U+061B). Commas are allowed, as in `PK3 Shah, Ali`.
+
+So two members with a comma, a space or any other mark in place of the `;` still become one pilgrim if the second has:
+- no passport, as in `PK3 Ali, Hawa`
+- a passport of letters alone, as in `PK3 Ali, PKX Hawa`
+- a passport typed in other digits, such as Arabic or Persian ones, as in `PK3 Ali, PK٤ Hawa`.
+
+Nor can the desk notice a member who is left out altogether. Check the seats and wheelchairs in the reply against the family in front of you.
+
 ## Who boards, and when to go
 A bus takes its districts in the order given. In each it takes the families that need a wheelchair place and then the others, longest wait first. A family that doesn't fit is passed over, and keeps its place for the next bus.
 

@@ -184,7 +184,18 @@ fn parse_pilgrim(text: Str) -> Pilgrim {
   uses_wheelchair = words.last() is some(last) and last.equals_no_case_ascii("+wheelchair")
   if uses_wheelchair { _ = words.pop() }
   passport = words.first() else fail usage
-  name = FullName.of(words[1..].join(" ")) else fail usage
+  written = words[1..].join(" ")
+
+  // These mean that the next member has run into this one's name. FullName allows them, since
+  // older data folders have such names.
+  if written.char_list().any(c => c is '0'..='9' | '\u{61b}') {
+    fail Refusal(
+      :usage,
+      "a person's name can't hold a digit or an Arabic semicolon. Put ; between members",
+    )
+  }
+
+  name = FullName.of(written) else fail usage
 
   // A mistyped flag mustn't pass for part of the name, or its owner would be given a seat.
   if name.has('+') or name.lower_ascii().contains("wheelchair") { fail usage }
