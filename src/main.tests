@@ -1,9 +1,9 @@
 // These tests run the real main on a simulated network, disk and clock.
 import tasks
 import server/scenarios {
-  checkpoint, power_loss, send_sigterm, set_disk_fault, start, wait, write_bytes,
+  checkpoint, power_loss, send_sigterm, set_disk_fault, start, wait, write_bytes, write_file,
 }
-import ./desk { families_in, khan_swapped_off }
+import ./desk { families_in, khan_and_sari, khan_swapped_off }
 
 with scenarios
 
@@ -256,6 +256,72 @@ test "check-ins and a sealed list outlast power cuts" {
     power_loss()
     start([])
     expect list.starts_with("OK B1 was sealed") and send("third", "SHOW b1") == list
+  })
+}
+
+fn check_in_khan_and_sari(console: Str) {
+  run(console, ["READY khan sari", "OPEN b1 4 0 9 ajyad", "BOARD b1", "CHECKIN PK1 PK2 ID1 ID2"])
+}
+
+test "a distance that's corrected after BOARD is sealed, and one corrected after SEAL isn't" {
+  with_server(() => {
+    run("first", khan_and_sari)
+    run("first", ["HOTEL safwa ajyad 960"])
+    check_in_khan_and_sari("first")
+    run("first", ["COUNT 4", "HOTEL safwa ajyad 96"])
+    power_loss()
+    start([])
+
+    sealed = send("second", "SEAL b1")
+    expect sealed.contains("stop 1: SAFWA in AJYAD, 96 km")
+    expect sealed.contains("stop 2: RAWDA in AJYAD, 103 km")
+    expect families_in(sealed) == "KHAN SARI"
+
+    list = send("second", "SHOW b1")
+    expect list == sealed.cut_last('\n').0
+    run("second", ["HOTEL safwa misfalah 200"])
+    power_loss()
+    start([])
+    expect send("third", "SHOW b1") == list
+  })
+}
+
+test "a hotel that leaves a boarding bus's district keeps its guests aboard and checked in" {
+  with_server(() => {
+    run("door", khan_and_sari)
+    check_in_khan_and_sari("door")
+    run("desk", ["HOTEL safwa misfalah 110"])
+    run("door", ["COUNT 4"])
+
+    sealed = send("door", "SEAL b1")
+    expect sealed.contains(" with 4 passengers ")
+    expect sealed.contains("stop 1: RAWDA in AJYAD, 103 km")
+    expect sealed.contains("stop 2: SAFWA in MISFALAH, 110 km")
+    expect families_in(sealed) == "SARI KHAN"
+  })
+}
+
+// An older build wrote this folder. It sealed SHAH on B1 and counted NOOR on B2, with SAFWA at 96
+// km, and was then told 99. BLANK is still in the hall. All three have names that FAMILY would
+// refuse.
+const old_data = embed "old_data/"
+
+test "an older data folder keeps its names and its sealed list, and its other bus is corrected" {
+  scenarios.run(main, autostart: false, settings: ["--listen", "127.0.0.1:8090"], () => {
+    for (name, contents) in old_data { write_file("data/{name}", contents) }
+    start([])
+    expect send("desk", "SHOW b1") == """
+      OK B1 was sealed at 2027-01-08T07:02:11.278Z with 1 passenger (1 seat, 0 wheelchairs, 2 bags)
+        stop 1: SAFWA in AJYAD, 96 km (1 seat, 0 wheelchairs, 2 bags)
+          family SHAH of LAHORE, 2 bags
+            PK3 Ali, PK4 Hawa
+      """
+
+    sealed = send("desk", "SEAL b2")
+    expect sealed.contains("stop 1: SAFWA in AJYAD, 99 km") and sealed.contains(" PK5 Noor 2nd\n")
+
+    run("desk", ["READY blank", "OPEN b3 2 0 9 ajyad", "BOARD b3", "CHECKIN PK6 PK7", "COUNT 2"])
+    expect send("desk", "SEAL b3").contains(" PK6 \u{a0}\n      PK7 Ali\u{61b} Hawa\n")
   })
 }
 

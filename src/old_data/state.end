@@ -1,0 +1,2 @@
+
+1390559551 4658 23 2 2199
