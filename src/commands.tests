@@ -32,8 +32,8 @@ data ModelBus {
   space: [Int; 3],
   stage: ModelStage = :open,
   listed: List<Int> = [],
-  set_aside: List<Int> = [],            // Swapped off, and complete ever since.
-  stops: Map<Int, ModelHotel> = Map(),  // Each hotel, as it stood when it became a stop.
+  set_aside: List<Int> = [],      // Swapped off, and complete ever since.
+  hotels: List<ModelHotel> = [],  // As they stood when it was sealed.
   waiting_since: Int? = none,
 }
 
@@ -84,11 +84,7 @@ fn Model.preference(self, b: Int, f: Int) -> (Bool, Bool) {
   (@district(f) != @buses[b].districts[0], @families[f].needs[1] == 0)
 }
 
-fn Model.put_on(edit self, b: Int, f: Int) {
-  h = @families[f].hotel
-  if not @buses[b].listed.any(g => @families[g].hotel == h) { @buses[b].stops[h] = @hotels[h] }
-  @buses[b].listed.push(f)
-}
+fn Model.put_on(edit self, b: Int, f: Int) { @buses[b].listed.push(f) }
 
 fn Model.take_off(edit self, b: Int, f: Int) {
   @families[f].is_checked_in = false
@@ -170,9 +166,9 @@ fn Model.passenger_list(self, b: Int) -> Text {
   bus = @buses[b]
   var text = "{amount(@heads(b), "passenger")} ({@load_text(bus.listed)})"
   hotels = Set.of(bus.listed.map(f => @families[f].hotel)).keys()
-  for index, h in hotels.sorted_by(each => (bus.stops[each].km, each)) {
+  for index, h in hotels.sorted_by(each => (bus.hotels[each].km, each)) {
     guests = bus.listed.filter(f => @families[f].hotel == h)
-    place = "H{h} in {district_names[bus.stops[h].district]}, {bus.stops[h].km} km"
+    place = "H{h} in {district_names[bus.hotels[h].district]}, {bus.hotels[h].km} km"
     text.add("\n  stop {index + 1}: {place} ({@load_text(guests)})")
     for f in guests {
       family = @families[f]
@@ -189,6 +185,7 @@ type Situation =
   | exchange_out_of_turn
   | three_stops
   | shared_stop
+  | corrected_stop
   | held_bus
   | full_bus
   | time_is_up
@@ -253,6 +250,16 @@ fn Shift.report(edit self, f: Int, is_through: Bool) {
 fn Shift.pass_time(edit self) {
   @model.now += [1, 59, 60, 300, 300, 300, 600, 899, 900, -300][@rng.below(10)]
   @desk.now = Moment.from_seconds(@model.now)
+}
+
+fn Shift.correct_hotel(edit self) {
+  h = @rng.below(hotel_count)
+  hotel = @describe_hotel(h)
+  is_stop = @model.buses.any(
+    bus => bus.stage is :counted and bus.listed.any(f => @model.families[f].hotel == h)
+  )
+  if is_stop and hotel != @model.hotels[h] { @reached.add(:corrected_stop) }
+  @model.hotels[h] = hotel
 }
 
 fn Shift.amend(edit self, f: Int) {
@@ -351,6 +358,7 @@ fn Shift.seal(edit self, b: Int) {
 
   expect reply.starts_with(status)
   if status == "OK" {
+    @model.buses[b].hotels = @model.hotels
     expect reply.contains(" with {@model.passenger_list(b)}\n  advice: ")
     @model.buses[b].stage = :sealed
   }
@@ -374,11 +382,7 @@ fn Shift.step(edit self) {
     }
     7..=9 => @amend(f)
     10 => @replace_family(f)
-    11 | 12 => {
-      h = @rng.below(hotel_count)
-      hotel = @describe_hotel(h)
-      @model.hotels[h] = hotel
-    }
+    11 | 12 => @correct_hotel()
     13..=16 => @pass_time()
     else => @report(f, true)
   }

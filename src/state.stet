@@ -140,6 +140,16 @@ pub spec fn State.may_follow(self, before: State) -> Bool {
       and @divides_no_family_of(before)
       and fairness.keeps_the_queue(before, self)
       and turns.are_kept(before, self)
+      and @has_sealed_current_hotels_since(before)
+  }
+}
+
+// A bus that has just been sealed has each family's hotel as the desk has it.
+pub spec fn State.has_sealed_current_hotels_since(self, before: State) -> Bool {
+  every name: Name {
+    if @is_sealed(name) and not before.is_sealed(name) {
+      every party in @list_of(name) { @hotels.row(party.family.hotel) == party.hotel }
+    }
   }
 }
 
@@ -269,6 +279,8 @@ pub fn State.bus_of(self, family: Name) -> Bus? {
 }
 
 pub spec fn State.is_boarding(self, bus: Name) -> Bool { @buses.get(bus)?.stage == :boarding }
+
+pub spec fn State.is_sealed(self, bus: Name) -> Bool { @buses.row(bus)?.stage == :sealed }
 
 pub fn State.times_counted(self, bus: Name) -> Int { @agreed_counts.get(bus) else 0 }
 
