@@ -8,7 +8,6 @@
 - **What of a family that was already whole again in an older data folder?** Such a folder doesn't say when a swap was made, so a swapped-off family that's complete there is taken to have stayed so. It can be named in a swap.
 - **How long should passenger lists be kept?** They're kept for good, and a passport that has traveled can't be registered again. So each season needs a new data folder.
 - **Does a wheelchair user take a seat too?** Taken to be no: one wheelchair place, and no seat.
-- **Should correcting a hotel reach a bus that isn't sealed yet?** Taken to be no: its families keep their stop as it was, and one that joins them shares it. So a distance that's mistyped until after BOARD puts the sealed stops in the wrong order. The alternative is to read the hotels at SEAL.
 - **Should a family's arrivals follow it when AMEND corrects its tour group?** Taken to be no: an arrival counts for the group that its family had at the time, even after MISSING. So a bus can be told that nobody is on the way just after half of that family came through. The alternative is to count a family's own arrivals too.
 - **Should an empty bus board when the only ready families are ones that it has set aside?** Taken to be no: BOARD says that no ready family fits, so the bus has to be canceled and opened again to take them. The alternative is to board with an empty list, so that a swap can name them.
 - **Is there a queue among the families that one bus has set aside?** Taken to be no, so a swap can name any of them. The alternative is to take the one that has waited longest.
@@ -20,8 +19,9 @@
 3. No bus is sealed beyond its seats, its wheelchair places or its luggage room.
 4. Among complete families who suit a bus equally well, the one waiting longest boards first.
 5. A boarding bus takes only check-ins and swaps, until a head count agrees with its list.
-6. A sealed passenger list never changes.
+6. A sealed passenger list never changes, even one in an older data folder.
 7. Nothing that the desk has confirmed is lost, even if the power fails.
+8. A list is sealed with its hotels as they then stand, nearest first.
 
 ## Other rules
 - Commands, names and passports ignore case. A name is up to 32 letters, digits and hyphens, and a passport up to 20 letters and digits. Where two countries' numbers clash, put the country's code in front.
@@ -37,6 +37,8 @@
 - A dropped connection leaves its bus boarding. To give up a boarding bus, swap everyone off for `-`, COUNT 0 and CANCEL.
 - A head count that agrees ends boarding mode for every console at that bus, and only a console's own BOARD puts it back.
 - Boarding a counted bus again takes a new head count, and doesn't restart its wait.
+- Correcting a hotel takes nobody off a bus, even if the hotel leaves the bus's districts, and undoes no check-in or head count. It reaches an unsealed bus in an older data folder too.
+- Stops at the same distance are in the order of their hotels' names.
 - Setting the clock back can lengthen the advice to wait, but never reorders the line.
 - HALL lists a district's first 200 families, and a bus shows its first 10 stragglers.
 - The quotas are 10,000 hotels, 50,000 families without a bus and 1,000 unsealed buses. A full hall still takes a family back from a bus, and an AMEND. A family has up to 60 members and 1,000 bags, a bus up to 200 seats, 200 wheelchair places and 2,000 bags, and a hotel is up to 2,000 km away.

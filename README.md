@@ -47,7 +47,7 @@ What the dispatcher types is marked with `>`.
 ## Commands
 | At the desk | |
 |-|-|
-| `HOTEL hotel district km` | Add or correct a hotel. Stops are made nearest first. |
+| `HOTEL hotel district km` | Add or correct a hotel. A correction reaches every bus that isn't sealed yet. |
 | `FAMILY family group hotel bags; passport full name [+wheelchair]; ...` | Register a whole family of a tour group. |
 | `AMEND ...`, `REMOVE family` | Correct a family, written as for FAMILY, or forget it. It can't be on a bus. |
 | `ARRIVED passport...`, `READY family...` | Report pilgrims, or whole families, as through passport control. |
@@ -56,7 +56,7 @@ What the dispatcher types is marked with `>`.
 | `OPEN bus seats wheelchairs bags district...` | Open a bus, and see who is proposed. |
 | `SHOW bus`, `BUSES` | See one bus, or all that aren't sealed. |
 | `BOARD bus` | Call the proposed families, and enter boarding mode. If the bus is already boarding, just join it. |
-| `SEAL bus [NOW]` | Print a counted bus's final list. NOW overrules advice to wait. |
+| `SEAL bus [NOW]` | Print a counted bus's final list, with its hotels as they now stand, nearest first. NOW overrules advice to wait. |
 | `CANCEL bus` | Give up an open or a counted bus. |
 
 | In boarding mode | |
@@ -93,7 +93,7 @@ From its first head count, a bus waits at most an hour times the share of its pl
 - A proposal, a BOARD that starts boarding and a SWAP that calls the next in line all go by district, then wheelchairs, then the longest wait, and leave out nobody in line who would still fit. BOARD turns a bus down only if it's sealed, or would have nobody on it.
 - A family's wait begins at its latest arrival. A new arrival comes after those of all earlier commands. A pilgrim keeps their arrival through a second report or an AMEND, though a family can move up the line if an AMEND drops the member who came last. That the right pilgrims are recorded, and their order within one command, is only tested.
 - A swap sets aside the family that got off, on that bus alone, for exactly as long as the family stays complete.
-- A sealed bus's printed list has exactly one line for each passenger, under the stop at their family's hotel. Each hotel has one stop, and none comes after a farther one. The wording, the families' headings, the stops' numbers and totals, which distance a corrected hotel has, and joining the lines into a reply are only tested.
+- A sealed bus's printed list has exactly one line for each passenger, under the stop at their family's hotel. Each hotel has one stop, and none comes after a farther one. A bus is sealed with the district and distance that each hotel has at that moment. The wording, the families' headings, the stops' numbers and totals, the order of ties, and joining the lines into a reply are only tested.
 - No bus ever lists more than its seats, its wheelchair places or its luggage room.
 - A bus is sealed only after a head count, and a count agrees exactly when every member of every listed family has checked in and the number matches.
 - No command changes or removes a sealed bus, and its printed list depends on nothing else.

@@ -16,7 +16,7 @@ pub type Stage =
   | counted   // A head count has agreed with its list.
   | sealed    // Its list is final.
 
-// A family on a bus's list, with its hotel as that stood when it became one of the bus's stops.
+// A family on a bus's list. Sealing brings its hotel up to date, and nothing shows that before.
 pub data Party { family: Family, hotel: Hotel, checked_in: List<Passport> = [] }
 
 pub fn Party.is_aboard(self) -> Bool {
@@ -116,11 +116,6 @@ pub fn Bus.passports(self) -> List<Passport> {
   @parties.flat_map(party => party.family.members.map(member => member.passport))
 }
 
-// Returns a hotel as the bus has it, if anyone on the list is going there.
-pub fn Bus.stop_at(self, hotel: Name) -> Hotel? {
-  @parties.first_where(party => party.family.hotel == hotel)?.hotel
-}
-
 // Returns the passengers who have yet to check in.
 pub fn Bus.absent(self) -> List<Passport> {
   var absent = List<Passport>()
@@ -209,12 +204,19 @@ pub fn Bus.count_heads(edit self, heads: Int, now: Moment) {
   @first_counted_at = if @parties.is_empty() { none } else { @first_counted_at else now }
 }
 
-pub fn Bus.seal(edit self, now: Moment) {
+// `hotels` has each party's hotel as it now stands, in the order of the list.
+pub fn Bus.seal(edit self, hotels: [Hotel], now: Moment) {
+  require hotels.size == @parties.size
   claim succeeds == (old @stage is :counted and not @parties.is_empty())
-  claim if succeeds { @stage is :sealed and @parties == old @parties }
+  claim if succeeds {
+    @stage is :sealed
+      and @parties.size == old @parties.size
+      and every i, party in old @parties { @parties[i] == Party { ..party, hotel: hotels[i] } }
+  }
 
   if @stage is not :counted { fail @wrong_stage() }
   if @parties.is_empty() { fail Refusal(:empty, "{@name} has no passengers") }
+  for at, hotel in hotels { @parties[at].hotel = hotel }
   @stage = :sealed
   @sealed_at = now
 }

@@ -133,7 +133,7 @@ fn call(edit state: State, edit bus: Bus, name: Name) {
   claim if succeeds { is_trade(old state, old bus, state, bus) }
 
   family = state.hall.get(name) else panic("only a family in the hall is called")
-  bus.add(family, bus.stop_at(family.hotel) else state.hotel_of(family))
+  bus.add(family, state.hotel_of(family))
   state.hall.remove(name)
 }
 
@@ -232,7 +232,7 @@ pub fn seal(edit state: State, name: Name, now: Moment) {
   claim if succeeds { state.may_follow(old state) }
 
   var bus = state.bus(name)
-  bus.seal(now)
+  bus.seal(bus.parties.map(party => state.hotel_of(party.family)), now)
   state.buses.put(name, bus)
 }
 

@@ -301,6 +301,22 @@ test "a hotel that leaves a boarding bus's district keeps its guests aboard and 
   })
 }
 
+test "a correction that races a SEAL is in the list wholly or not at all, and the list is final" {
+  with_server(() => {
+    run("desk", khan_and_sari)
+    check_in_khan_and_sari("desk")
+    run("desk", ["COUNT 4"])
+    lines = ["SEAL b1", "HOTEL safwa misfalah 110"]
+    replies = simulate(only: [], () => tasks.map(lines, line => send(line, line)))
+    expect replies[1].starts_with("OK")
+
+    list = send("desk", "SHOW b1")
+    expect list == replies[0].cut_last('\n').0
+    expect list.contains("stop 1: SAFWA in AJYAD, 96 km")
+      != list.contains("stop 2: SAFWA in MISFALAH, 110 km")
+  })
+}
+
 // An older build wrote this folder. It sealed SHAH on B1 and counted NOOR on B2, with SAFWA at 96
 // km, and was then told 99. BLANK is still in the hall. All three have names that FAMILY would
 // refuse.

@@ -58,6 +58,16 @@ pub proof fn each_passenger_has_one_place(state: State, bus: Name, passport: Pas
   one_place_among(state.list_of(bus), passport)
 }
 
+// So the stops of a bus that has just been sealed are its hotels as they now stand.
+pub proof fn each_stop_is_current(before: State, state: State, bus: Name) {
+  require state.has_sealed_current_hotels_since(before)
+  require state.is_sealed(bus) and not before.is_sealed(bus)
+
+  claim every line in lay_out(state.list_of(bus)) {
+    if line is :stop(stop) { state.hotels.row(stop.name) == stop.hotel }
+  }
+}
+
 // Returns the families for each hotel, nearest hotel first.
 fn by_hotel(parties: [Party]) -> List<List<Party>> {
   claim every group in result { is_one_stop(group, parties) }
@@ -72,7 +82,7 @@ fn by_hotel(parties: [Party]) -> List<List<Party>> {
     result.sum(group => places_of(group, passport)) == places_of(parties, passport)
   }
 
-  // A bus in an older data folder may have one hotel at two distances, of which the nearer counts.
+  // A list that an older build sealed may have one hotel at two distances. The nearer counts.
   route = parties.sorted_by(party => party.hotel.km)
   groups = route.group_by(party => party.family.hotel)
   prove every passport: Passport {

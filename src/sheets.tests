@@ -56,7 +56,7 @@ test "a bus can't be sealed without a head count, or without passengers" {
   expect desk.refusal("SEAL b1") == "empty"
 }
 
-test "correcting a hotel doesn't move the stop of those aboard, even if a latecomer joins them" {
+test "correcting a hotel moves the one stop of those aboard and of a latecomer who joins them" {
   var desk = busy_desk([
     "REMOVE abdi",
     "OPEN b1 6 0 9 ajyad aziziyah",
@@ -65,12 +65,21 @@ test "correcting a hotel doesn't move the stop of those aboard, even if a lateco
     "CHECKIN pk3 pk4 jo1 jo2",
     "COUNT 4",
   ])
-  desk.run(["HOTEL safwa aziziyah {each(5, 200)}", "READY bello"])
+  km = each(5, 94, 200)
+  desk.run(["HOTEL safwa aziziyah {km}", "READY bello"])
   desk.run(["BOARD b1", "CHECKIN ng1 ng2", "COUNT 6"])
-  expect desk.send("SEAL b1").lines().filter(line => line.starts_with("  stop")) == [
-    "  stop 1: NOOR in AJYAD, 94 km (2 seats, 0 wheelchairs, 2 bags)",
-    "  stop 2: SAFWA in AJYAD, 96 km (4 seats, 0 wheelchairs, 4 bags)",
-  ]
+
+  noor = "NOOR in AJYAD, 94 km (2 seats, 0 wheelchairs, 2 bags)"
+  safwa = "SAFWA in AZIZIYAH, {km} km (4 seats, 0 wheelchairs, 4 bags)"
+  sealed = desk.send("SEAL b1")
+  stops = sealed.lines().filter(line => line.starts_with("  stop"))
+  if km < 94 {
+    expect stops == ["  stop 1: {safwa}", "  stop 2: {noor}"]
+    expect families_in(sealed) == "ZAID BELLO SHAH"
+  } else {
+    expect stops == ["  stop 1: {noor}", "  stop 2: {safwa}"]
+    expect families_in(sealed) == "SHAH ZAID BELLO"
+  }
 }
 
 test "an older list that has one hotel at two distances is printed as it always was" {
