@@ -1,4 +1,4 @@
-import ./desk { Desk }
+import ./desk { Desk, families_in, khan_and_sari }
 
 // Leaves B1 counted and half full, with one of BUDI's two members through passport control.
 fn half_full_desk() -> Desk {
@@ -62,4 +62,32 @@ test "neither a trickle of arrivals nor a recount holds a half-full bus past hal
   expect advice_in(desk.send("COUNT 2")) == "wait up to 1 min for stragglers"
   desk.now += each(1m, 24h * 36_500)
   expect advice_in(desk.send("SEAL b1")) == "go, since its passengers have waited long enough"
+}
+
+test "a bus waits 15 minutes from a family's own arrival, even if its tour group is corrected" {
+  var desk = Desk(khan_and_sari)
+  desk.run(["READY khan", "ARRIVED ID1", "OPEN b1 4 0 9 ajyad"])
+  desk.run(["BOARD b1", "CHECKIN PK1 PK2", "COUNT 2"])
+  desk.now += 10m
+  desk.run(["AMEND sari java rawda 2; ID1 Dewi Sari; ID2 Agus Sari", "ARRIVED ID1"])
+  expect desk.send("SEAL b1") == """
+    WAIT B1 isn't sealed. To seal it anyway, say SEAL B1 NOW
+      straggler SARI of JAVA for RAWDA (2 seats, 0 wheelchairs, 2 bags): 1 of 2 through
+      advice: wait up to 20 min for stragglers
+    """
+
+  desk.now += 5m - 1s
+  expect desk.send("SEAL b1").starts_with("WAIT")
+  desk.now += 1s
+  sealed = desk.send("SEAL b1")
+  expect sealed.starts_with("OK B1 was sealed") and families_in(sealed) == "KHAN"
+  expect advice_in(sealed) == "go, since nobody who would fit is on the way"
+}
+
+test "for other families, an arrival counts for the group that its family had at the time" {
+  var desk = Desk(khan_and_sari)
+  desk.run(["FAMILY budi solo rawda 1; ID3 Budi", "FAMILY eko java rawda 1; ID4 Eko"])
+  desk.run(["ARRIVED ID1", "AMEND sari java rawda 2; ID1 Dewi Sari; ID2 Agus Sari", "ARRIVED ID1"])
+  sheet = desk.send("OPEN b1 4 0 9 ajyad")
+  expect sheet.contains("straggler BUDI") and not sheet.contains("EKO")
 }
