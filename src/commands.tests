@@ -112,9 +112,13 @@ fn Model.expected_by(self, b: Int) -> List<Int> {
   List.filled_by(family_count, f => f).filter(f => @to_come(f) > 0 and @could_take(b, f))
 }
 
+fn Model.is_group_coming(self, f: Int) -> Bool {
+  @last_heard_from.get(@families[f].group) is some(time) and @since(time) < 15 * 60
+}
+
 fn Model.stragglers(self, b: Int) -> List<Int> {
   @expected_by(b).filter(f => {
-    @last_heard_from.get(@families[f].group) is some(time) and @since(time) < 15 * 60
+    @is_group_coming(f) or @through.any(one => one.family == f and @since(one.at) < 15 * 60)
   })
 }
 
@@ -191,6 +195,7 @@ type Situation =
   | time_is_up
   | ready_family
   | straggler
+  | straggler_of_quiet_group
   | quiet_group
 
 data Shift { rng: random.Rng, desk: Desk, model: Model = Model {}, reached: Set<Situation> = Set() }
@@ -440,6 +445,10 @@ fn Shift.compare_advice(edit self, b: Int, sheet: Str) {
   if sheet.contains("BOARD again") { @reached.add(:ready_family) }
   if sheet.contains("for stragglers") { @reached.add(:straggler) }
   if sheet.contains("long enough") and sheet.contains("  straggler ") { @reached.add(:time_is_up) }
+  if @model.stragglers(b).any(f => not @model.is_group_coming(f)) {
+    @reached.add(:straggler_of_quiet_group)
+  }
+
   if sheet.contains("nobody") and not @model.expected_by(b).is_empty() {
     @reached.add(:quiet_group)
   }
