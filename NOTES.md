@@ -8,7 +8,6 @@
 - **What of a family that was already whole again in an older data folder?** Such a folder doesn't say when a swap was made, so a swapped-off family that's complete there is taken to have stayed so. It can be named in a swap.
 - **How long should passenger lists be kept?** They're kept for good, and a passport that has traveled can't be registered again. So each season needs a new data folder.
 - **Does a wheelchair user take a seat too?** Taken to be no: one wheelchair place, and no seat.
-- **Should a family's arrivals follow it when AMEND corrects its tour group?** Taken to be no: an arrival counts for the group that its family had at the time, even after MISSING. So a bus can be told that nobody is on the way just after half of that family came through. The alternative is to count a family's own arrivals too.
 - **Should an empty bus board when the only ready families are ones that it has set aside?** Taken to be no: BOARD says that no ready family fits, so the bus has to be canceled and opened again to take them. The alternative is to board with an empty list, so that a swap can name them.
 - **Is there a queue among the families that one bus has set aside?** Taken to be no, so a swap can name any of them. The alternative is to take the one that has waited longest.
 - **Should a family move up the line when AMEND drops its missing or latest members?** Taken to be yes: it waits from the last arrival of those who stay, and so can pass families that were complete before it. The alternative is that it never gains a place.
@@ -39,6 +38,8 @@
 - Boarding a counted bus again takes a new head count, and doesn't restart its wait.
 - Correcting a hotel takes nobody off a bus, even if the hotel leaves the bus's districts, and undoes no check-in or head count. It reaches an unsealed bus in an older data folder too.
 - Stops at the same distance are in the order of their hotels' names.
+- Neither an AMEND nor a repeated report renews a straggler's 15 minutes. A member who is MISSING, or whom AMEND dropped, no longer counts as the family's own arrival.
+- An arrival counts for the tour group that its family had at the time, even after MISSING or an AMEND.
 - Setting the clock back can lengthen the advice to wait, but never reorders the line.
 - HALL lists a district's first 200 families, and a bus shows its first 10 stragglers.
 - The quotas are 10,000 hotels, 50,000 families without a bus and 1,000 unsealed buses. A full hall still takes a family back from a bus, and an AMEND. A family has up to 60 members and 1,000 bags, a bus up to 200 seats, 200 wheelchair places and 2,000 bags, and a hotel is up to 2,000 km away.

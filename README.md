@@ -83,7 +83,7 @@ A bus takes its districts in the order given. In each it takes the families that
 
 A family that's swapped off is *set aside*: that bus doesn't propose it, though a swap can name it. This lasts only while the family stays complete. Once MISSING or AMEND makes it incomplete, every bus treats it as any other family, until it's swapped off afresh. A new family with a removed one's name isn't set aside.
 
-From its first head count, a bus waits at most an hour times the share of its places that are empty, so 30 minutes when it's half full. It waits only for a family that would fit: a ready one, or a *straggler*, which is an incomplete one whose tour group has had an arrival in the last 15 minutes.
+From its first head count, a bus waits at most an hour times the share of its places that are empty, so 30 minutes when it's half full. It waits only for a family that would fit: a ready one, or a *straggler*, which is an incomplete one with a recent arrival. Either one of its own members is through and arrived under 15 minutes ago, or its tour group has had an arrival in that time.
 
 ## How sure it is
 **Proved**

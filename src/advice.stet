@@ -3,7 +3,7 @@
 // How long an empty bus would wait. A half-full one waits half as long.
 const longest_wait = 60m
 
-// A tour group counts as still coming through for this long after its latest arrival.
+// A family or a tour group counts as still coming through for this long after its latest arrival.
 pub const quiet_after = 15m
 
 pub data Outlook {

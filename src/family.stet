@@ -123,6 +123,7 @@ pub data Summary {
   needs: Room,
   still_to_come: Size,
   ready_since: Arrival?,
+  latest_arrival: Moment?,  // By the clock, of the members who are through.
   spell: Int,
 }
 
@@ -146,6 +147,7 @@ pub fn Family.summary(self) -> Summary {
     needs: @needs(),
     still_to_come: @members.count(member => member.arrival is none),
     ready_since: @ready_since(),
+    latest_arrival: @members.filter_map(member => member.arrival?.at).max(),
     spell: @spell,
   }
 }

@@ -28,18 +28,22 @@ pub fn Prospects.new(state: State, bus: Bus, now: Moment) -> Prospects {
 
 pub fn Prospects.should_wait(self) -> Bool { @advice is some(:board_more | :wait(_)) }
 
-// Returns the incomplete families that would each fit, and whose groups are still coming through.
-// Those with the fewest members to come are first.
+// Returns the incomplete families that would each fit, and whose own members or groups are still
+// coming through. Those with the fewest members to come are first.
 fn find_stragglers(state: State, bus: Bus, now: Moment) -> List<Summary> {
   free_room = bus.free_room()
   var families = bus.districts.flat_map(district => state.families_for(district))
   families.retain(family => {
     family.still_to_come > 0
       and family.needs.fits_in(free_room)
-      and state.latest_arrivals.get(family.group) is some(latest)
-      and time_since(latest, now) < quiet_after
+      and (is_recent(family.latest_arrival, now)
+        or is_recent(state.latest_arrivals.get(family.group), now))
   })
 
   families.sort_by(family => family.still_to_come)
   families
+}
+
+fn is_recent(arrival: Moment?, now: Moment) -> Bool {
+  arrival is some(at) and time_since(at, now) < quiet_after
 }
