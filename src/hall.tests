@@ -40,6 +40,19 @@ test "two members with no semicolon between them aren't taken for one" {
     == "OK SHAH of LAHORE for SAFWA (1 seat, 0 wheelchairs, 2 bags)"
 }
 
+test "a pasted name loses its direction marks" {
+  var desk = Desk(khan_and_sari)
+  desk.run(["FAMILY shah lahore safwa 2; PK3 \u{200f}علي\u{200e}"])
+  expect desk.send("FIND shah").lines()[1] == "  PK3 علي: expected"
+}
+
+test "an invisible character can't stand for a name, or hide a mistyped flag" {
+  var desk = Desk(khan_and_sari)
+  name = each("\u{a0}", "\u{200f}", "wheel\u{200e}chair")
+  reply = desk.send("FAMILY shah lahore safwa 2; PK3 {name}")
+  expect reply.starts_with("ERR usage") and reply == desk.send("FAMILY shah lahore safwa 2; PK3")
+}
+
 test "a family's wait begins when its last member is through" {
   var desk = Desk([khan])
   expect desk.send("ARRIVED pk1 pk3") == """
