@@ -78,3 +78,68 @@ test "nothing after a command's name makes the parser panic" (verb: Verb, rest: 
 test "a Persian name may hold a zero-width non-joiner" {
   expect parse("FAMILY alizadeh tehran safwa 1; ir1 علی\u{200c}زاده") is :change(_)
 }
+
+const direction_marks =
+  "\u{61c}\u{200e}\u{200f}\u{202a}\u{202b}\u{202c}\u{202d}\u{202e}\u{2066}\u{2067}\u{2068}\u{2069}"
+
+// Returns the name that's kept, or else the refusal.
+fn read_name(name: Str, flag: Str = "") -> Text {
+  members_in("FAMILY shah lahore safwa 2; PK3 {name} {flag}")[0].name catch refusal {
+    refusal.reply()
+  }
+}
+
+table Piece  | text: Str {
+  latin      | "Ali"
+  arabic     | "علي"
+  space      | " "
+  no_break   | "\u{a0}"
+  non_joiner | "\u{200c}"
+  wheel      | "wheel"
+  chair      | "chair"
+  digit      | "4"
+  escape     | "\u{1b}"
+}
+
+type Pieces = List<(Piece, Bool)> where it.size <= 6
+
+test "a name with direction marks is read just as it is without them" (pieces: Pieces) {
+  plain = pieces.map(((piece, _)) => piece.text).join("")
+  for mark in direction_marks.chars {
+    var marked = "{mark}"
+    for (piece, has_mark) in pieces {
+      marked.add(piece.text)
+      if has_mark { marked.push_char(mark) }
+    }
+
+    for flag in ["", "+wheelchair"] { expect read_name(marked, flag) == read_name(plain, flag) }
+  }
+}
+
+test "direction marks don't count toward a name's 200 bytes" {
+  longest = "ع".repeat(100)
+  expect read_name("{direction_marks}{longest}") == longest
+  expect read_name("{direction_marks}{longest}a").starts_with("ERR usage")
+}
+
+test "white space of any kind is a missing name" {
+  // Unicode's White_Space leaves out the two spaces that have no width.
+  for code in 0..=0xfeff {
+    c = Char.of(u32(code)) else continue
+    if not c.is_space() and c is not '\u{200b}' | '\u{feff}' { continue }
+    for name in ["{c}", "{c} \u{200f}{c}"] {
+      expect read_name(name) == read_name("") and read_name(name, "+wheelchair") == read_name("")
+    }
+  }
+}
+
+test "a control character in a name is refused, unless it separates words" {
+  code = each(0..0xa0)
+  if 0x20 <= code < 0x7f or u8(code).is_space() { return }
+  expect read_name("\u{200f}Ali{Char(u8(code))}Shah").starts_with("ERR usage")
+}
+
+test "a direction mark in a passport or a flag is refused" {
+  member = each("\u{200f}PK3 Ali", "PK3\u{200f} Ali", "PK3 Ali \u{200e}+wheelchair")
+  expect parse("FAMILY shah lahore safwa 2; {member}") fails Refusal { reason: :usage, .. }
+}
