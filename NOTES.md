@@ -1,6 +1,7 @@
 # Notes
 
 ## Open questions
+- **Should direction marks be dropped from more than a person's name?** Taken to be no. So one in a passport, or one that touches or follows `+wheelchair`, is still refused, and the dispatcher can't see it. That matters if whole members are pasted.
 - **When do two families suit a bus equally well?** Taken to be when both fit the room that's left, their hotels are in the same district, and both or neither need a wheelchair place. A family doesn't suit a bus while a swap sets it aside. A bus takes its districts in the order given, and in each it takes wheelchair families first, since those places are scarce.
 - **Is advice to wait any use once a bus is sealed?** Taken to be no. So when the advice is to wait, SEAL gives it and leaves the bus unsealed, and `SEAL bus NOW` overrules it.
 - **Is boarding mode the bus's or the console's?** Taken to be both. Other consoles go on reporting arrivals and working on other buses.
@@ -24,7 +25,8 @@
 
 ## Other rules
 - Commands, names and passports ignore case. A name is up to 32 letters, digits and hyphens, and a passport up to 20 letters and digits. Where two countries' numbers clash, put the country's code in front.
-- A person's name is up to 200 bytes in any script. It can't hold `;`, `+` or the word "wheelchair", so that a mistyped flag is noticed. Nor can it hold control characters or the invisible direction marks that pasted Arabic sometimes has.
+- A person's name is up to 200 bytes in any script. It can't hold `;`, `+` or the word "wheelchair", so that a mistyped flag is noticed. Nor can it hold control characters.
+- Direction marks are dropped from a name before anything else is checked, and don't count toward its size. Zero-width spaces and joiners count as white space, so they alone aren't a name.
 - FAMILY and AMEND refuse a name that holds a digit from 0 to 9 or the Arabic semicolon, and say so before anything else that's wrong with it. Commas are allowed.
 - A name in an older data folder stays as it was written, and its family can travel. An AMEND of that family has to meet today's rules.
 - Each family and each departure needs a name of its own, even after it has left.

@@ -18,7 +18,8 @@ fn is_passport(text: Str) -> Bool {
   1 <= text.size <= 20 and text.bytes.all(c => c is 'A'..='Z' | '0'..='9')
 }
 
-// A person's own name, in any script. It's kept as it was written.
+// A person's own name, in any script. The parser asks more of a new name than this does, since
+// the names in older data folders still have to pass.
 pub type FullName = Text where is_full_name(it)
 
 fn is_full_name(text: Str) -> Bool {

@@ -184,10 +184,9 @@ fn parse_pilgrim(text: Str) -> Pilgrim {
   uses_wheelchair = words.last() is some(last) and last.equals_no_case_ascii("+wheelchair")
   if uses_wheelchair { _ = words.pop() }
   passport = words.first() else fail usage
-  written = words[1..].join(" ")
+  written = without_direction_marks(words[1..].join(" ")).words().list().join(" ")
 
-  // These mean that the next member has run into this one's name. FullName allows them, since
-  // older data folders have such names.
+  // These mean that the next member has run into this one's name.
   if written.char_list().any(c => c is '0'..='9' | '\u{61b}') {
     fail Refusal(
       :usage,
@@ -196,10 +195,23 @@ fn parse_pilgrim(text: Str) -> Pilgrim {
   }
 
   name = FullName.of(written) else fail usage
+  if name.is_blank() { fail usage }
 
   // A mistyped flag mustn't pass for part of the name, or its owner would be given a seat.
   if name.has('+') or name.lower_ascii().contains("wheelchair") { fail usage }
   Pilgrim { passport: parse_passport(passport), name, uses_wheelchair }
+}
+
+fn without_direction_marks(text: Str) -> Text {
+  var kept = ""
+  for c in text.chars {
+    match c {
+      '\u{61c}' | '\u{200e}' | '\u{200f}' | '\u{202a}'..='\u{202e}' | '\u{2066}'..='\u{2069}' => {}
+      else => kept.push_char(c)
+    }
+  }
+
+  kept
 }
 
 fn parse_passport(word: Str) -> Passport {
