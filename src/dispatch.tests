@@ -1,4 +1,4 @@
-import ./desk { Desk, busy_desk, families_in, khan_swapped_off }
+import ./desk { Desk, busy_desk, families_in, khan_and_sari, khan_swapped_off }
 
 test "an open bus is offered the complete families of its districts that fit" {
   var desk = busy_desk([])
@@ -65,6 +65,29 @@ test "a refused swap leaves the bus as it was" {
 
 test "a bus that breaks down while boarding is emptied, counted and canceled" {
   _ = busy_desk(["OPEN b1 2 0 9 ajyad", "BOARD b1", "SWAP shah -", "COUNT 0", "CANCEL b1"])
+}
+
+test "an emptied bus says so if it has set aside the families that would fit" {
+  var desk = Desk(khan_and_sari)
+  desk.run(["READY khan", "OPEN b1 4 0 9 ajyad", "BOARD b1", "SWAP khan -", "COUNT 0"])
+  expect desk.send("BOARD b1")
+    == "ERR empty: B1 has set aside every ready family that fits. CANCEL it and OPEN it again to take them"
+
+  var reopened = copy desk
+  reopened.run(["CANCEL b1", "OPEN b1 4 0 9 ajyad"])
+  expect families_in(reopened.send("BOARD b1")) == "KHAN"
+
+  // After any of these, opening the bus again wouldn't help.
+  line = each(
+    "MISSING PK2",
+    "HOTEL safwa misfalah 96",
+    "AMEND khan lahore safwa 10; PK1 Amina Khan; PK2 Said Khan",
+    "REMOVE khan",
+    "BOARD b2",
+  )
+  desk.run(["OPEN b2 4 0 9 ajyad", line])
+  desk.reconnect()
+  expect desk.send("BOARD b1") == "ERR empty: no ready family fits on B1"
 }
 
 test "a bus waits for a swapped-off family that lost a member, and proposes it once it's whole" {
