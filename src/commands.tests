@@ -187,6 +187,7 @@ fn Model.passenger_list(self, b: Int) -> Text {
 type Situation =
   | exchange
   | exchange_out_of_turn
+  | all_set_aside
   | three_stops
   | shared_stop
   | corrected_stop
@@ -284,9 +285,21 @@ fn Shift.replace_family(edit self, f: Int) {
 fn Shift.board(edit self, b: Int) -> Bool {
   stage = @model.buses[b].stage
   if stage is :open | :counted { @model.fill(b) }
-  can_board = stage is :boarding or (stage is not :sealed and @model.heads(b) > 0)
-  if can_board { @model.buses[b].stage = :boarding }
-  @attempt("BOARD b{b}", can_board)
+  reply = @desk.send("BOARD b{b}")
+  if stage is :sealed {
+    expect reply == "ERR stage: B{b} is sealed"
+  } else if stage is :boarding or @model.heads(b) > 0 {
+    expect reply.starts_with("OK")
+    @model.buses[b].stage = :boarding
+  } else if @model.line().any(f => @model.could_take(b, f)) {
+    expect reply
+      == "ERR empty: B{b} has set aside every ready family that fits. CANCEL it and OPEN it again to take them"
+    @reached.add(:all_set_aside)
+  } else {
+    expect reply == "ERR empty: no ready family fits on B{b}"
+  }
+
+  @model.buses[b].stage is :boarding
 }
 
 // Names a family, with or without taking another off. It's mostly one that's ready in the hall.
