@@ -9,7 +9,6 @@
 - **What of a family that was already whole again in an older data folder?** Such a folder doesn't say when a swap was made, so a swapped-off family that's complete there is taken to have stayed so. It can be named in a swap.
 - **How long should passenger lists be kept?** They're kept for good, and a passport that has traveled can't be registered again. So each season needs a new data folder.
 - **Does a wheelchair user take a seat too?** Taken to be no: one wheelchair place, and no seat.
-- **Should an empty bus board when the only ready families are ones that it has set aside?** Taken to be no: BOARD says that no ready family fits, so the bus has to be canceled and opened again to take them. The alternative is to board with an empty list, so that a swap can name them.
 - **Is there a queue among the families that one bus has set aside?** Taken to be no, so a swap can name any of them. The alternative is to take the one that has waited longest.
 - **Should a family move up the line when AMEND drops its missing or latest members?** Taken to be yes: it waits from the last arrival of those who stay, and so can pass families that were complete before it. The alternative is that it never gains a place.
 
@@ -30,7 +29,7 @@
 - FAMILY and AMEND refuse a name that holds a digit from 0 to 9 or the Arabic semicolon, and say so before anything else that's wrong with it. Commas are allowed.
 - A name in an older data folder stays as it was written, and its family can travel. An AMEND of that family has to meet today's rules.
 - Each family and each departure needs a name of its own, even after it has left.
-- A proposal reserves nobody. BOARD calls whoever is proposed at that moment, and is refused if the list would be empty.
+- A proposal reserves nobody. BOARD calls whoever is proposed at that moment, and is refused if the list would be empty. If a family that the bus has set aside is in the hall, is bound for one of its districts and would fit, the refusal says to CANCEL the bus and OPEN it again.
 - A repeated report or check-in changes nothing. A report that names anybody who is on a bus is refused whole. A family with a MISSING member goes to the back of the line when that member is reported again.
 - A family that's swapped off, or whose bus is canceled, keeps its place in line and loses its check-ins.
 - When an AMEND makes a family complete by dropping its missing members, its earlier swaps stay ended.

@@ -92,7 +92,7 @@ From its first head count, a bus waits at most an hour times the share of its pl
 - Nobody is on two passenger lists, twice on one, in two families, or both on a bus and in the hall.
 - A family is never divided. It gets on a bus whole, once all of it is through, and gets off whole. BOARD, SWAP and CANCEL neither lose nor alter one. A family is whoever FAMILY or AMEND last said it was, so a dispatcher can still register its members apart.
 - No family gets on, even by a named swap, while another that fits has waited longer and suits the bus at least as well. A family that the bus has set aside doesn't count. That a fair named swap is accepted, and moves the families named, is only tested.
-- A proposal, a BOARD that starts boarding and a SWAP that calls the next in line all go by district, then wheelchairs, then the longest wait, and leave out nobody in line who would still fit. BOARD turns a bus down only if it's sealed, or would have nobody on it.
+- A proposal, a BOARD that starts boarding and a SWAP that calls the next in line all go by district, then wheelchairs, then the longest wait, and leave out nobody in line who would still fit. BOARD turns a bus down only if it's sealed, or would have nobody on it. The reason that it gives is only tested.
 - A family's wait begins at its latest arrival. A new arrival comes after those of all earlier commands. A pilgrim keeps their arrival through a second report or an AMEND, though a family can move up the line if an AMEND drops the member who came last. That the right pilgrims are recorded, and their order within one command, is only tested.
 - A swap sets aside the family that got off, on that bus alone, for exactly as long as the family stays complete.
 - A sealed bus's printed list has exactly one line for each passenger, under the stop at their family's hotel. Each hotel has one stop, and none comes after a farther one. A bus is sealed with the district and distance that each hotel has at that moment. The wording, the families' headings, the stops' numbers and totals, the order of ties, and joining the lines into a reply are only tested.

@@ -79,11 +79,23 @@ pub fn board(edit state: State, name: Name) {
 
   bus.start_boarding()
   call_proposed(edit state, edit bus)
-  if bus.parties.is_empty() { fail Refusal(:empty, "no ready family fits on {name}") }
+  if bus.parties.is_empty() { fail Refusal(:empty, why_empty(state, bus)) }
   proof filling_jumps_nobody(old state, (old state).list_of(name), bus)
   prove turns.notes_swaps((old state).bus(name), bus)
   save_list(edit state, name, bus)
   proof turns.kept_by_a_trade(old state, state, name)
+}
+
+fn why_empty(state: State, bus: Bus) -> Text {
+  has_set_aside = bus.swapped_off.keys().any(name => {
+    state.hall.get(name) is some(family)
+      and bus.sets_aside(family.summary())
+      and bus.districts.has(state.hotel_of(family).district)
+      and family.needs().fits_in(bus.capacity)
+  })
+
+  if not has_set_aside { return "no ready family fits on {bus.name}" }
+  "{bus.name} has set aside every ready family that fits. CANCEL it and OPEN it again to take them"
 }
 
 fn save_list(edit state: State, name: Name, take bus: Bus) {
