@@ -2,15 +2,6 @@
 
 ## Open questions
 - **Should direction marks be dropped from more than a person's name?** Taken to be no. So one in a passport, or one that touches or follows `+wheelchair`, is still refused, and the dispatcher can't see it. That matters if whole members are pasted.
-- **When do two families suit a bus equally well?** Taken to be when both fit the room that's left, their hotels are in the same district, and both or neither need a wheelchair place. A family doesn't suit a bus while a swap sets it aside. A bus takes its districts in the order given, and in each it takes wheelchair families first, since those places are scarce.
-- **Is advice to wait any use once a bus is sealed?** Taken to be no. So when the advice is to wait, SEAL gives it and leaves the bus unsealed, and `SEAL bus NOW` overrules it.
-- **Is boarding mode the bus's or the console's?** Taken to be both. Other consoles go on reporting arrivals and working on other buses.
-- **When does a family's wait begin?** Taken to be when its last member is reported through, in the order of the reports.
-- **What of a family that was already whole again in an older data folder?** Such a folder doesn't say when a swap was made, so a swapped-off family that's complete there is taken to have stayed so. It can be named in a swap.
-- **How long should passenger lists be kept?** They're kept for good, and a passport that has traveled can't be registered again. So each season needs a new data folder.
-- **Does a wheelchair user take a seat too?** Taken to be no: one wheelchair place, and no seat.
-- **Is there a queue among the families that one bus has set aside?** Taken to be no, so a swap can name any of them. The alternative is to take the one that has waited longest.
-- **Should a family move up the line when AMEND drops its missing or latest members?** Taken to be yes: it waits from the last arrival of those who stay, and so can pass families that were complete before it. The alternative is that it never gains a place.
 
 ## Rules that must always hold
 1. A family is never divided between buses, and no bus leaves with only part of one.
@@ -29,13 +20,20 @@
 - FAMILY and AMEND refuse a name that holds a digit from 0 to 9 or the Arabic semicolon, and say so before anything else that's wrong with it. Commas are allowed.
 - A name in an older data folder stays as it was written, and its family can travel. An AMEND of that family has to meet today's rules.
 - Each family and each departure needs a name of its own, even after it has left.
+- Passenger lists are kept for good, and a passport that has traveled can't be registered again. So each season needs a new data folder.
+- A wheelchair user takes one wheelchair place, and no seat.
+- Two families suit a bus equally well when both fit the room that's left, their hotels are in the same district, and both or neither need a wheelchair place. A family doesn't suit a bus while a swap sets it aside.
+- A family's wait begins when its last member is reported through, in the order of the reports. If AMEND drops members, it waits from the last arrival of those who stay, and so can move up the line.
 - A proposal reserves nobody. BOARD calls whoever is proposed at that moment, and is refused if the list would be empty. If a family that the bus has set aside is in the hall, is bound for one of its districts and would fit, the refusal says to CANCEL the bus and OPEN it again.
 - A repeated report or check-in changes nothing. A report that names anybody who is on a bus is refused whole. A family with a MISSING member goes to the back of the line when that member is reported again.
 - A family that's swapped off, or whose bus is canceled, keeps its place in line and loses its check-ins.
-- When an AMEND makes a family complete by dropping its missing members, its earlier swaps stay ended.
-- A named swap is refused if another family fits, has waited longer and suits the bus at least as well. A family can't be swapped for itself.
+- A swap that MISSING ended stays ended, even if an AMEND makes the family complete by dropping its missing members.
+- Where an older data folder doesn't say when a swap was made, a swapped-off family that's complete counts as having stayed so. It can be named in a swap.
+- A named swap is refused if another family fits, has waited longer and suits the bus at least as well. There's no queue among the families that the bus has set aside, so a swap may name any of them. A family can't be swapped for itself.
+- Boarding mode is both the bus's and the console's. Other consoles go on reporting arrivals and working on other buses.
 - A dropped connection leaves its bus boarding. To give up a boarding bus, swap everyone off for `-`, COUNT 0 and CANCEL.
 - A head count that agrees ends boarding mode for every console at that bus, and only a console's own BOARD puts it back.
+- When the advice is to wait, SEAL gives it and leaves the bus unsealed. `SEAL bus NOW` overrules it.
 - Boarding a counted bus again takes a new head count, and doesn't restart its wait.
 - Correcting a hotel takes nobody off a bus, even if the hotel leaves the bus's districts, and undoes no check-in or head count. It reaches an unsealed bus in an older data folder too.
 - Stops at the same distance are in the order of their hotels' names.

@@ -106,4 +106,4 @@ The proofs about saved data cover every change that the server can save, startin
 
 **Checked on every change,** which isn't saved if it breaks one: no family or passport is on two buses, nobody is twice on one or both on a bus and in the hall, a family gets on or off whole, and one that becomes complete again is told apart from one that stayed so. The proofs rely on one more check, that a bus or a family is typed in with nobody aboard or through.
 
-**Only tested:** the rest, including the quotas, sign-in, consoles that race, and crashes and power cuts. Random shifts are compared with a plain model, down to the advice's minutes and each word of a sealed list. They have several tour groups, hotels that are corrected, every kind of swap, and a clock that moves both ways. test/run.stet runs the built server with 50,000 families waiting.
+**Only tested:** the rest, including the rules for a person's name, opening an older data folder, the quotas, sign-in, consoles that race, and crashes and power cuts. Random shifts are compared with a plain model, down to the advice's minutes and each word of a sealed list. They have several tour groups, hotels that are corrected, every kind of swap, and a clock that moves both ways. test/run.stet runs the built server with 50,000 families waiting.
