@@ -84,6 +84,14 @@ test "a bus waits 15 minutes from a family's own arrival, even if its tour group
   expect advice_in(sealed) == "go, since nobody who would fit is on the way"
 }
 
+test "one recent member is enough, even if another was reported later with the clock set back" {
+  var desk = Desk(["FAMILY sari solo rawda 1; id1 Dewi; id2 Agus; id3 Budi", "ARRIVED id1"])
+  desk.now -= 1h
+  desk.run(["ARRIVED id2"])
+  desk.now += 1h
+  expect desk.send("OPEN b1 4 0 9 aziziyah").contains("straggler SARI")
+}
+
 test "for other families, an arrival counts for the group that its family had at the time" {
   var desk = Desk(khan_and_sari)
   desk.run(["FAMILY budi solo rawda 1; ID3 Budi", "FAMILY eko java rawda 1; ID4 Eko"])

@@ -86,6 +86,16 @@ pub fn Family.ready_since(self) -> Arrival? {
   @members.filter_map(member => member.arrival).max_by(arrival => arrival.turn)
 }
 
+// This goes by the clock and not by turn, and doesn't need the family to be complete.
+fn Family.latest_arrival(self) -> Moment? {
+  var latest: Moment? = none
+  for member in @members {
+    if member.arrival is some(arrival) { latest = max(arrival.at, latest else arrival.at) }
+  }
+
+  latest
+}
+
 pub spec fn Family.has_passport(self, passport: Passport) -> Bool {
   any member in @members { member.passport == passport }
 }
@@ -123,7 +133,7 @@ pub data Summary {
   needs: Room,
   still_to_come: Size,
   ready_since: Arrival?,
-  latest_arrival: Moment?,  // By the clock, of the members who are through.
+  latest_arrival: Moment?,
   spell: Int,
 }
 
@@ -147,7 +157,7 @@ pub fn Family.summary(self) -> Summary {
     needs: @needs(),
     still_to_come: @members.count(member => member.arrival is none),
     ready_since: @ready_since(),
-    latest_arrival: @members.filter_map(member => member.arrival?.at).max(),
+    latest_arrival: @latest_arrival(),
     spell: @spell,
   }
 }
