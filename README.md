@@ -78,7 +78,7 @@ So two members with a comma, a space or any other mark in place of the `;` still
 
 Nor can the desk notice a member who is left out altogether. Check the seats and wheelchairs in the reply against the family in front of you.
 
-A name can be pasted. The invisible direction marks that pasted Arabic often has (U+061C, U+200E, U+200F, U+202A to U+202E, and U+2066 to U+2069) are dropped from it. If only white space is left, it's refused as a missing name is.
+A whole member can be pasted. The invisible direction marks that pasted Arabic often has (U+061C, U+200E, U+200F, U+202A to U+202E, and U+2066 to U+2069) are dropped from its passport, its name and its `+wheelchair`. A name with only white space left is refused as a missing one is.
 
 ## Who boards, and when to go
 A bus takes its districts in the order given. In each it takes the families that need a wheelchair place and then the others, longest wait first. A family that doesn't fit is passed over, and keeps its place for the next bus.

@@ -46,6 +46,13 @@ test "a pasted name loses its direction marks" {
   expect desk.send("FIND shah").lines()[1] == "  PK3 علي: expected"
 }
 
+test "a pasted member loses the direction marks around its passport and its flag" {
+  var desk = Desk([])
+  expect desk.send("FAMILY noor kano safwa 1;\u{200f} NG2\u{200e} Noor +wheelchair\u{200f}")
+    == "OK NOOR of KANO for SAFWA (0 seats, 1 wheelchair, 1 bag)"
+  expect desk.send("FIND noor").lines()[1] == "  NG2 Noor +wheelchair: expected"
+}
+
 test "an invisible character can't stand for a name, or hide a mistyped flag" {
   var desk = Desk(khan_and_sari)
   name = each("\u{a0}", "\u{200f}", "wheel\u{200e}chair")

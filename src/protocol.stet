@@ -180,11 +180,12 @@ fn parse_members(text: Str) -> Members {
 fn parse_pilgrim(text: Str) -> Pilgrim {
   usage =
     Refusal(:usage, "a member is a passport, a name of up to 200 bytes, and +wheelchair if needed")
-  var words = text.words().list()
+  unmarked = without_direction_marks(text)
+  var words = unmarked.words().list()
   uses_wheelchair = words.last() is some(last) and last.equals_no_case_ascii("+wheelchair")
   if uses_wheelchair { _ = words.pop() }
   passport = words.first() else fail usage
-  written = without_direction_marks(words[1..].join(" ")).words().list().join(" ")
+  written = words[1..].join(" ")
 
   // These mean that the next member has run into this one's name.
   if written.char_list().any(c => c is '0'..='9' | '\u{61b}') {

@@ -139,7 +139,23 @@ test "a control character in a name is refused, unless it separates words" {
   expect read_name("\u{200f}Ali{Char(u8(code))}Shah").starts_with("ERR usage")
 }
 
-test "a direction mark in a passport or a flag is refused" {
-  member = each("\u{200f}PK3 Ali", "PK3\u{200f} Ali", "PK3 Ali \u{200e}+wheelchair")
-  expect parse("FAMILY shah lahore safwa 2; {member}") fails Refusal { reason: :usage, .. }
+test "a direction mark is dropped from anywhere in a member" {
+  head = "{each("FAMILY", "AMEND")} shah lahore safwa 2;"
+  members = " PK3 Ali +wheelchair; PK4 Hawa "
+  for mark in direction_marks.chars {
+    for at in 0..=members.size {
+      expect members_in("{head}{members[..at]}{mark}{members[at..]}") == members_in(head + members)
+    }
+  }
+}
+
+test "a direction mark anywhere else is refused" {
+  line = each(
+    "FAMILY \u{200f}shah lahore safwa 2; PK3 Ali",
+    "AMEND shah lahore\u{200f} safwa 2; PK3 Ali",
+    "FAMILY shah lahore safwa 2\u{200f}; PK3 Ali",
+    "ARRIVED \u{200f}PK3",
+    "WHO PK3\u{200e}",
+  )
+  expect parse(line) fails Refusal { reason: :usage, .. }
 }
