@@ -11,7 +11,7 @@ pub data Outlook {
   empty_places: Size,
   waited: Duration,        // Since its passengers were first counted.
   has_ready_family: Bool,  // A complete family in the hall would fit.
-  has_straggler: Bool,     // An incomplete one would fit, and its group is still coming through.
+  has_straggler: Bool,     // An incomplete one would fit, and is expected.
 } where 1 <= places <= 1_000 and empty_places <= places and waited >= 0s
 
 pub type Advice = board_more | wait(at_most: Duration) | go(Reason)

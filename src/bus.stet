@@ -27,6 +27,7 @@ pub type Bus {
   pub readonly name: Name,
   pub readonly capacity: Room,
   pub readonly districts: List<Name>,  // It fills from the first before it takes any for the next.
+  pub readonly groups: List<Name> = [],  // A chartered bus has these in place of districts.
   pub readonly stage: Stage = :open,
   pub readonly parties: List<Party> = [],
   pub readonly swapped_off: Map<Name, Int> = Map(),  // Each family's spell at its latest swap.
@@ -90,6 +91,17 @@ pub Bus is store.Row {
 
 pub fn Bus.new(name: Name, capacity: Room, districts: [Name]) -> Bus {
   Bus { name, capacity, districts: Set.of(districts).keys() }
+}
+
+pub fn Bus.chartered(name: Name, capacity: Room, groups: [Name]) -> Bus {
+  Bus { name, capacity, districts: [], groups: Set.of(groups).keys() }
+}
+
+pub fn Bus.is_chartered(self) -> Bool { not @groups.is_empty() }
+
+// Returns the groups or the districts that it fills from, in order.
+pub fn Bus.sources(self) -> [Name] {
+  if @is_chartered() { @groups } else { @districts }
 }
 
 pub fn room_taken_by(parties: [Party]) -> Room {

@@ -28,7 +28,8 @@ fn ModelFamily.member_text(self, f: Int, m: Int) -> Text {
 type ModelStage = open | boarding | counted | sealed
 
 data ModelBus {
-  districts: List<Int>,
+  districts: List<Int> = [],
+  groups: List<Int>? = none,  // If it's chartered.
   space: [Int; 3],
   stage: ModelStage = :open,
   listed: List<Int> = [],
@@ -66,13 +67,28 @@ fn Model.is_listed(self, f: Int) -> Bool { @buses.any(bus => bus.listed.has(f)) 
 
 fn Model.heads(self, b: Int) -> Int { @buses[b].listed.sum(f => @families[f].size()) }
 
-// Whether the family is in the hall, for one of the bus's districts, and would fit.
+// Whether the family is in the hall, is of one of the bus's groups or districts, and would fit.
 fn Model.could_take(self, b: Int, f: Int) -> Bool {
   (family, bus) = (@families[f], @buses[b])
   fits = [0, 1, 2].all(
     kind => bus.listed.sum(g => @families[g].needs[kind]) + family.needs[kind] <= bus.space[kind]
   )
-  fits and bus.districts.has(@district(f)) and not @is_listed(f)
+  fits and @choice(b, f) is not none and not @is_listed(f)
+}
+
+fn Model.is_chartered(self, b: Int) -> Bool { @buses[b].groups is not none }
+
+// Returns 0 for the first group or district that the bus was given, and so on.
+fn Model.choice(self, b: Int, f: Int) -> Int? {
+  if @buses[b].groups is some(groups) { return groups.find(@families[f].group) }
+  @buses[b].districts.find(@district(f))
+}
+
+// Returns a tour group's families without a bus.
+fn Model.waiting_of(self, group: Int) -> List<Int> {
+  List
+    .filled_by(family_count, f => f)
+    .filter(f => @families[f].group == group and not @is_listed(f))
 }
 
 fn Model.can_call(self, b: Int, f: Int) -> Bool {
@@ -80,8 +96,8 @@ fn Model.can_call(self, b: Int, f: Int) -> Bool {
 }
 
 // The lower this is, the better the family suits the bus.
-fn Model.preference(self, b: Int, f: Int) -> (Bool, Bool) {
-  (@district(f) != @buses[b].districts[0], @families[f].needs[1] == 0)
+fn Model.preference(self, b: Int, f: Int) -> (Int, Bool) {
+  (@choice(b, f) else group_count, @families[f].needs[1] == 0)
 }
 
 fn Model.put_on(edit self, b: Int, f: Int) { @buses[b].listed.push(f) }
@@ -117,6 +133,7 @@ fn Model.is_group_coming(self, f: Int) -> Bool {
 }
 
 fn Model.stragglers(self, b: Int) -> List<Int> {
+  if @is_chartered(b) { return @expected_by(b).sorted_by(f => (@to_come(f), "F{f}")) }
   @expected_by(b).filter(f => {
     @is_group_coming(f) or @through.any(one => one.family == f and @since(one.at) < 15 * 60)
   })
@@ -199,7 +216,16 @@ type Situation =
   | straggler_of_quiet_group
   | quiet_group
 
-data Shift { rng: random.Rng, desk: Desk, model: Model = Model {}, reached: Set<Situation> = Set() }
+type CharterSituation = sealed_charter | refused_charter | outsider_named | charter_set_aside
+
+data Shift {
+  rng: random.Rng,
+  desk: Desk,
+  has_charters: Bool,
+  model: Model = Model {},
+  reached: Set<Situation> = Set(),
+  reached_by_charter: Set<CharterSituation> = Set(),
+}
 
 // With few distances to draw from, hotels often tie.
 fn Shift.describe_hotel(edit self, h: Int) -> ModelHotel {
@@ -226,6 +252,16 @@ fn Shift.describe_family(edit self, verb: Str, f: Int) -> ModelFamily {
 
 fn Shift.open_bus(edit self, b: Int) -> ModelBus {
   space: [Int; 3] = [1 + @rng.below(9), @rng.below(3), @rng.below(12)]
+  if @has_charters and @rng.below(2) == 0 {
+    groups = List.filled_by(1 + @rng.below(3), _ => @rng.below(group_count))
+    line = "CHARTER b{b} {space[0]} {space[1]} {space[2]} {groups.map(g => "g{g}").join(" ")}"
+    if @attempt(line, groups.all(g => not @model.waiting_of(g).is_empty())) {
+      return ModelBus { groups, space }
+    }
+
+    @reached_by_charter.add(:refused_charter)
+  }
+
   first = @rng.below(2)
   districts: List<Int> = if @rng.below(2) == 0 { [first] } else { [first, 1 - first] }
   names = districts.map(district => district_names[district]).join(" ")
@@ -292,8 +328,10 @@ fn Shift.board(edit self, b: Int) -> Bool {
     expect reply.starts_with("OK")
     @model.buses[b].stage = :boarding
   } else if @model.line().any(f => @model.could_take(b, f)) {
+    verb = if @model.is_chartered(b) { "CHARTER" } else { "OPEN" }
     expect reply
-      == "ERR empty: B{b} has set aside every ready family that fits. CANCEL it and OPEN it again to take them"
+      == "ERR empty: B{b} has set aside every ready family that fits. CANCEL it and {verb} it again to take them"
+    if @model.is_chartered(b) { @reached_by_charter.add(:charter_set_aside) }
     @reached.add(:all_set_aside)
   } else {
     expect reply == "ERR empty: no ready family fits on B{b}"
@@ -317,6 +355,12 @@ fn Shift.swap_by_name(edit self, b: Int, off: Int?) {
     swapped.put_on(b, named)
     @model = swapped
     if off is not none { @reached.add(:exchange) }
+  } else if swapped.is_chartered(b)
+      and not swapped.is_listed(named)
+      and swapped.choice(b, named) is none {
+    expect @desk.send(line)
+      == "ERR group: B{b} isn't chartered for G{swapped.families[named].group}"
+    @reached_by_charter.add(:outsider_named)
   } else {
     would_jump = ready.has(named) and swapped.could_take(b, named)
     expect @desk.send(line).starts_with(if would_jump { "ERR queue" } else { "ERR" })
@@ -379,6 +423,7 @@ fn Shift.seal(edit self, b: Int) {
     @model.buses[b].hotels = @model.hotels
     expect reply.contains(" with {@model.passenger_list(b)}\n  advice: ")
     @model.buses[b].stage = :sealed
+    if @model.is_chartered(b) { @reached_by_charter.add(:sealed_charter) }
   }
 
   if status == "WAIT" { @reached.add(:held_bus) }
@@ -396,6 +441,7 @@ fn Shift.step(edit self) {
     4 => @seal(b)
     5 => if @attempt("CANCEL b{b}", stage is :open | :counted) {
       for g in copy @model.buses[b].listed { @model.families[g].is_checked_in = false }
+      @model.buses[b] = ModelBus { space: [0, 0, 0] }
       @model.buses[b] = @open_bus(b)
     }
     7..=9 => @amend(f)
@@ -431,7 +477,8 @@ fn Shift.compare_families(self, b: Int, sheet: Str) {
   proposed = filled.buses[b].listed[@model.buses[b].listed.size..]
   expect lines_of("proposed", sheet) == proposed.map(f => @model.waiting_text(f))
 
-  // The ten with the fewest members to come are shown, and ties may be in any order.
+  // The ten with the fewest members to come are shown, and an ordinary bus's ties may be in any
+  // order.
   stragglers = @model.stragglers(b)
   shown = lines_of("straggler", sheet).map(line => {
     stragglers.first_where(f => @model.waiting_text(f) == line) else panic("{line} is no straggler")
@@ -440,6 +487,7 @@ fn Shift.compare_families(self, b: Int, sheet: Str) {
   fewest = stragglers.map(f => @model.to_come(f)).sorted()
   expect shown.map(f => @model.to_come(f)) == fewest.first_items(10)
   expect Set.of(shown).size == shown.size
+  if @model.is_chartered(b) { expect shown == stragglers.first_items(10) }
 }
 
 fn lines_of(kind: Str, sheet: Str) -> List<Text> {
@@ -467,43 +515,53 @@ fn Shift.compare_advice(edit self, b: Int, sheet: Str) {
   }
 }
 
-test "every bus has the list, the offers and the advice that the model says" {
-  set_time_limit(120s)
-  var sealed_count = 0, swaps_ended = 0, reached = Map<Situation, Int>()
-  for seed in 0..60 {
-    var shift = Shift { rng: random.new(u64(seed)), desk: Desk([]) }
-    for h in 0..hotel_count {
-      hotel = shift.describe_hotel(h)
-      shift.model.hotels.push(hotel)
-    }
-
-    for f in 0..family_count {
-      family = shift.describe_family("FAMILY", f)
-      shift.model.families.push(family)
-    }
-
-    for b in 0..bus_count {
-      bus = shift.open_bus(b)
-      shift.model.buses.push(bus)
-    }
-
-    // Every other shift begins with a crowded hall.
-    for _ in 0..40 * (seed % 2) {
-      f = shift.rng.below(family_count)
-      shift.report(f, true)
-    }
-
-    for _ in 0..250 {
-      shift.step()
-      shift.compare()
-    }
-
-    sealed_count += shift.model.buses.count(bus => bus.stage is :sealed)
-    swaps_ended += shift.model.swaps_ended
-    for situation in shift.reached { reached.increment(situation) }
+fn run_shift(seed: Int, has_charters: Bool) -> Shift {
+  var shift = Shift { rng: random.new(u64(seed)), desk: Desk([]), has_charters }
+  for h in 0..hotel_count {
+    hotel = shift.describe_hotel(h)
+    shift.model.hotels.push(hotel)
   }
 
+  for f in 0..family_count {
+    family = shift.describe_family("FAMILY", f)
+    shift.model.families.push(family)
+  }
+
+  for b in 0..bus_count {
+    bus = shift.open_bus(b)
+    shift.model.buses.push(bus)
+  }
+
+  // Every other shift begins with a crowded hall.
+  for _ in 0..40 * (seed % 2) {
+    f = shift.rng.below(family_count)
+    shift.report(f, true)
+  }
+
+  for _ in 0..250 {
+    shift.step()
+    shift.compare()
+  }
+
+  shift
+}
+
+test "every bus has the list, the offers and the advice that the model says" {
+  set_time_limit(120s)
+  shifts = List.filled_by(60, seed => run_shift(seed, has_charters: false))
+
   // The shifts get far enough to matter.
-  expect sealed_count >= 20 and swaps_ended >= 20
-  for situation in Situation.all { expect (reached.get(situation) else 0) >= 3 }
+  expect shifts.sum(shift => shift.model.buses.count(bus => bus.stage is :sealed)) >= 20
+  expect shifts.sum(shift => shift.model.swaps_ended) >= 20
+  for situation in Situation.all {
+    expect shifts.count(shift => shift.reached.has(situation)) >= 3
+  }
+}
+
+test "the desk agrees with the model when some buses are chartered" {
+  set_time_limit(120s)
+  shifts = List.filled_by(60, seed => run_shift(seed, has_charters: true))
+  for situation in CharterSituation.all {
+    expect shifts.count(shift => shift.reached_by_charter.has(situation)) >= 3
+  }
 }

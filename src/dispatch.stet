@@ -23,6 +23,7 @@ pub fn open(edit state: State, bus: Bus) {
 
   if state.buses.has(bus.name) { fail Refusal(:exists, "there's already a bus {bus.name}") }
   for district in bus.districts { state.check_district(district) }
+  for group in bus.groups { state.check_group(group) }
   if state.buses.count_by(it => it.status, "unsealed") >= max_unsealed_buses {
     fail Refusal(:full, "{max_unsealed_buses} buses are already waiting to be sealed")
   }
@@ -90,12 +91,13 @@ fn why_empty(state: State, bus: Bus) -> Text {
   has_set_aside = bus.swapped_off.keys().any(name => {
     state.hall.get(name) is some(family)
       and bus.sets_aside(family.summary())
-      and bus.districts.has(state.hotel_of(family).district)
+      and bus.sources().has(state.source_of(bus, family))
       and family.needs().fits_in(bus.capacity)
   })
 
   if not has_set_aside { return "no ready family fits on {bus.name}" }
-  "{bus.name} has set aside every ready family that fits. CANCEL it and OPEN it again to take them"
+  verb = if bus.is_chartered() { "CHARTER" } else { "OPEN" }
+  "{bus.name} has set aside every ready family that fits. CANCEL it and {verb} it again to take them"
 }
 
 fn save_list(edit state: State, name: Name, take bus: Bus) {
@@ -220,9 +222,15 @@ fn call_named(edit state: State, edit bus: Bus, name: Name) {
 fn check_turn(state: State, bus: Bus, family: Family) {
   claim if succeeds { fairness.jumps_nobody(state, bus, bus.families(), family) }
 
-  district = state.hotel_of(family).district
-  position =
-    bus.districts.find(district) else fail Refusal(:district, "{bus.name} doesn't go to {district}")
+  source = state.source_of(bus, family)
+  position = bus.sources().find(source) else {
+    if bus.is_chartered() {
+      fail Refusal(:group, "{bus.name} isn't chartered for {source}")
+    }
+
+    fail Refusal(:district, "{bus.name} doesn't go to {source}")
+  }
+
   named = as_candidate(family.summary(), position) else fail family.incomplete()
   if proposal.first_overtaken(candidates(state, bus), named, bus.free_room()) is some(other) {
     fail Refusal(:queue, "{other.family} has waited longer than {family.name}")
@@ -297,21 +305,21 @@ fn candidates(state: State, bus: Bus) -> List<Candidate> {
   claim is_whole_line(state, bus, result)
 
   var found = List<Candidate>()
-  for position, district in bus.districts {
+  for position, source in bus.sources() {
     invariant every name: Name {
       if state.hall.row(name) is some(waiting)
           and fairness.is_in_line(state, bus, waiting)
-          and (fairness.district_position(state, bus, waiting) else 0) < position {
+          and (fairness.source_position(state, bus, waiting) else 0) < position {
         is_among(state, bus, waiting, found)
       }
     }
 
-    families = state.families_for(district)
+    families = state.families_from(bus, source)
     for at, family in families {
       invariant every name: Name {
         if state.hall.row(name) is some(waiting)
             and fairness.is_in_line(state, bus, waiting)
-            and fairness.district_position(state, bus, waiting) is some(own)
+            and fairness.source_position(state, bus, waiting) is some(own)
             and (own < position
               or (own == position and any i in 0..at { families[i].is_of(waiting) })) {
           is_among(state, bus, waiting, found)
@@ -326,9 +334,9 @@ fn candidates(state: State, bus: Bus) -> List<Candidate> {
   found
 }
 
-fn as_candidate(family: Summary, district_position: Size) -> Candidate? {
+fn as_candidate(family: Summary, source_position: Size) -> Candidate? {
   ready = try family.ready_since
   needs = family.needs
-  rank = proposal.rank(district_position, needs)
+  rank = proposal.rank(source_position, needs)
   Candidate { family: family.name, needs, rank, turn: ready.turn }
 }

@@ -166,6 +166,7 @@ test "1,000 buses can be unsealed at once, and sealing or canceling one makes ro
   for i in 2..1_000 { open(edit desk.state, Bus("B{i}", capacity, ["AJYAD"])) }
   expect desk.send("OPEN extra 2 0 9 ajyad")
     == "ERR full: 1000 buses are already waiting to be sealed"
+  expect desk.refusal("CHARTER extra 2 0 9 lahore") == "full"
 
   desk.run([each("SEAL b1", "CANCEL b1", "CANCEL b2"), "OPEN extra 2 0 9 ajyad"])
   expect desk.refusal("OPEN another 2 0 9 ajyad") == "full"

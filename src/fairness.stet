@@ -4,15 +4,16 @@ import ./family { Family }
 import ./names { Name }
 import ./state { State }
 
-// Where a family's district comes in the bus's order, if the bus goes there.
-pub spec fn district_position(state: State, bus: Bus, family: Family) -> Int? {
+// Where a family's group or district comes in the bus's order, if the bus takes it.
+pub spec fn source_position(state: State, bus: Bus, family: Family) -> Int? {
+  if bus.groups.size > 0 { return bus.groups.find_where(group => group == family.group) }
   hotel = state.hotels.row(family.hotel) else return none
   bus.districts.find_where(district => district == hotel.district)
 }
 
 pub spec fn suits_better(state: State, bus: Bus, one: Family, other: Family) -> Bool {
-  first = district_position(state, bus, one) else return false
-  second = district_position(state, bus, other) else return true
+  first = source_position(state, bus, one) else return false
+  second = source_position(state, bus, other) else return true
   first < second or (first == second and one.wheelchairs() > 0 and other.wheelchairs() == 0)
 }
 
@@ -23,10 +24,10 @@ pub spec fn has_waited_longer(one: Family, other: Family) -> Bool {
   }
 }
 
-// Whether a family is complete, is going the bus's way, and isn't set aside by a swap.
+// Whether a family is complete, is one that the bus takes, and isn't set aside by a swap.
 pub spec fn is_in_line(state: State, bus: Bus, family: Family) -> Bool {
   family.is_complete()
-    and district_position(state, bus, family) is not none
+    and source_position(state, bus, family) is not none
     and bus.swapped_off.get(family.name) != family.spell
 }
 
@@ -66,7 +67,7 @@ pub spec fn leaves_nobody(state: State, bus: Bus, aboard: [Family]) -> Bool {
 // No family that could join those aboard has waited longer than this one, and suits the bus as
 // well.
 pub spec fn jumps_nobody(state: State, bus: Bus, aboard: [Family], family: Family) -> Bool {
-  district_position(state, bus, family) is not none and every name: Name {
+  source_position(state, bus, family) is not none and every name: Name {
     if state.hall.row(name) is some(other) and could_join(state, bus, aboard, other) {
       suits_better(state, bus, family, other) or not has_waited_longer(other, family)
     }

@@ -6,10 +6,10 @@ import ./room { Room }
 // lower rank suits it better. A lower turn has waited longer.
 pub data Candidate { family: Name, needs: Room, rank: Int, turn: Int }
 
-// A bus takes its districts in order. In each, families with a wheelchair go first, so that their
-// companions' seats aren't gone while the scarce places stand empty.
-pub fn rank(district_position: Size, needs: Room) -> Int {
-  2 * district_position + if needs.wheelchairs > 0 { 0 } else { 1 }
+// A bus takes its districts or groups in order. In each, families with a wheelchair go first, so
+// that their companions' seats aren't gone while the scarce places stand empty.
+pub fn rank(source_position: Size, needs: Room) -> Int {
+  2 * source_position + if needs.wheelchairs > 0 { 0 } else { 1 }
 }
 
 pub fn Candidate.is_ahead_of(self, other: Candidate) -> Bool {

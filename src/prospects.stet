@@ -28,18 +28,20 @@ pub fn Prospects.new(state: State, bus: Bus, now: Moment) -> Prospects {
 
 pub fn Prospects.should_wait(self) -> Bool { @advice is some(:board_more | :wait(_)) }
 
-// Returns the incomplete families that would each fit, and whose own members or groups are still
-// coming through. Those with the fewest members to come are first.
+// Returns the incomplete families that would each fit, with the fewest members to come first. An
+// ordinary bus counts only those whose own members or groups are still coming through.
 fn find_stragglers(state: State, bus: Bus, now: Moment) -> List<Summary> {
   free_room = bus.free_room()
-  var families = bus.districts.flat_map(district => state.families_for(district))
+  var families = bus.sources().flat_map(source => state.families_from(bus, source))
   families.retain(family => {
     family.still_to_come > 0
       and family.needs.fits_in(free_room)
-      and (is_recent(family.latest_arrival, now)
+      and (bus.is_chartered()
+        or is_recent(family.latest_arrival, now)
         or is_recent(state.latest_arrivals.get(family.group), now))
   })
 
+  if bus.is_chartered() { families.sort_by(family => family.name[..]) }
   families.sort_by(family => family.still_to_come)
   families
 }

@@ -19,6 +19,7 @@ pub table Verb | usage: Str                                    | purpose: Str {
   amend        | "AMEND family group hotel bags; passport full name [+wheelchair]; ..." | "correct a family that isn't on a bus"
   remove       | "REMOVE family"                               | "forget a family that needs no bus"
   open         | "OPEN bus seats wheelchairs bags district..." | "open a bus, and see who is proposed for it"
+  charter      | "CHARTER bus seats wheelchairs bags group..." | "open a bus for these tour groups alone"
   cancel       | "CANCEL bus"                                  | "give up a bus, whose families keep their places in line"
   show         | "SHOW [bus]"                                  | "show a bus, or in boarding mode your own"
   buses        | "BUSES"                                       | "list the buses that aren't sealed"
@@ -127,7 +128,7 @@ fn parse_at_desk(verb: Verb, line: Str) -> Request {
     (:amend, [_, _, _, _]) if members is some(list) =>
       :change(:amend(parse_family(words[1..], list)))
     (:remove, [name]) => :change(:remove(parse_name(name)))
-    (:open, [_, _, _, _, _, ..]) => :change(:open(parse_bus(words[1..])))
+    (:open | :charter, [_, _, _, _, _, ..]) => :change(:open(parse_bus(verb, words[1..])))
     (:cancel, [name]) => :change(:cancel(parse_name(name)))
     (:show, [name]) => :query(:show(parse_name(name)))
     (:buses, []) => :query(:buses)
@@ -146,7 +147,7 @@ pub fn parse_verb(line: [u8]) -> Verb? {
   Verb.from_name((try word.utf8()).lower_ascii())
 }
 
-fn parse_bus(words: [Str]) -> Bus {
+fn parse_bus(verb: Verb, words: [Str]) -> Bus {
   [name, seats, wheelchairs, bags, ..] = words else panic("the caller matched these words")
   capacity = Room {
     seats: parse_number(seats, "seats", 1, max_places),
@@ -154,7 +155,8 @@ fn parse_bus(words: [Str]) -> Bus {
     bags: parse_number(bags, "bags", 0, max_luggage),
   }
 
-  Bus(parse_name(name), capacity, words[4..].map(word => parse_name(word)))
+  (bus, sources) = (parse_name(name), words[4..].map(word => parse_name(word)))
+  if verb is :charter { Bus.chartered(bus, capacity, sources) } else { Bus(bus, capacity, sources) }
 }
 
 fn parse_family(words: [Str], members: Str) -> Family {

@@ -14,6 +14,7 @@ pub type Reason =
   | incomplete  // Some of the family aren't through passport control.
   | no_room     // The family doesn't fit on the bus.
   | district    // The bus doesn't go to the family's district.
+  | group       // The bus isn't chartered for the family's group.
   | queue       // Another family has waited longer for that place.
   | count       // The head count doesn't agree.
   | empty       // The bus would have no passengers.

@@ -9,8 +9,8 @@ import ./views { family_text, first_lines, listing, pilgrim_text, room_text, wai
 const max_stragglers_shown = 10
 
 pub fn heading(bus: Bus) -> Text {
-  districts = bus.districts.join(", ")
-  "{bus.name} to {districts} is {bus.stage.name}, with room for {room_text(bus.free_room())}"
+  purpose = "{if bus.is_chartered() { "for" } else { "to" }} {bus.sources().join(", ")}"
+  "{bus.name} {purpose} is {bus.stage.name}, with room for {room_text(bus.free_room())}"
 }
 
 pub fn sheet(state: State, bus: Bus, now: Moment) -> Text {

@@ -17,7 +17,11 @@ pub HotelIndexes is store.Indexes<Name, Hotel> {
   fn add_keys(edit self, _name: Name, hotel: Hotel) { @district.add(hotel.district) }
 }
 
-pub data HallIndexes { passport: store.Index<Passport>, hotel: store.Index<Name> }
+pub data HallIndexes {
+  passport: store.Index<Passport>,
+  hotel: store.Index<Name>,
+  group: store.Index<Name>,
+}
 
 pub HallIndexes is store.Indexes<Name, Family> {
   fn add_keys(edit self, _name: Name, family: Family) {
@@ -25,11 +29,16 @@ pub HallIndexes is store.Indexes<Name, Family> {
       @hotel.has(key) == ((old @hotel).has(key) or key == family.hotel)
     }
 
+    claim every key: Name {
+      @group.has(key) == ((old @group).has(key) or key == family.group)
+    }
+
     claim every key: Passport {
       @passport.has(key) == ((old @passport).has(key) or family.has_passport(key))
     }
 
     @hotel.add(family.hotel)
+    @group.add(family.group)
     for member in family.members { @passport.add_unique(member.passport) }
   }
 }
@@ -240,7 +249,26 @@ pub fn State.families_for(self, district: Name) -> List<Summary> {
     if @hall.row(name) is some(family) and hotels.has(family.hotel) { names.has(name) }
   }
 
-  names.map(name => @hall.read(name, family => family.summary()) else panic("the index is right"))
+  names.map(name => @summary_of(name))
+}
+
+// Returns a tour group's families without a bus, complete or not.
+pub fn State.families_of(self, group: Name) -> List<Summary> {
+  @hall.all_with_key(it => it.group, group).keys().map(name => @summary_of(name))
+}
+
+// Returns the families that a bus may take from one of its groups or districts, complete or not.
+pub fn State.families_from(self, bus: Bus, source: Name) -> List<Summary> {
+  if bus.is_chartered() { @families_of(source) } else { @families_for(source) }
+}
+
+// Returns the group or the district that a bus would have to fill from to take this family.
+pub fn State.source_of(self, bus: Bus, family: Family) -> Name {
+  if bus.is_chartered() { family.group } else { @hotel_of(family).district }
+}
+
+fn State.summary_of(self, name: Name) -> Summary {
+  @hall.read(name, family => family.summary()) else panic("the index is right")
 }
 
 fn State.hotels_in(self, district: Name) -> List<Name> {
@@ -260,6 +288,12 @@ fn State.families_at(self, hotel: Name) -> List<Name> {
 pub fn State.check_district(self, district: Name) {
   if @hotels.count_by(it => it.district, district) == 0 {
     fail Refusal(:not_found, "no hotel is in district {district}")
+  }
+}
+
+pub fn State.check_group(self, group: Name) {
+  if @hall.count_by(it => it.group, group) == 0 {
+    fail Refusal(:not_found, "no family of {group} is without a bus")
   }
 }
 

@@ -1,7 +1,7 @@
 // Carries what `proposal` proves of candidates over to the families that they stand for.
 part of dispatch
 
-// A bus that named a district twice would find its families again, at a worse rank.
+// A bus that named a source twice would find its families again, at a worse rank.
 spec fn stands_for(state: State, bus: Bus, one: Candidate, family: Family) -> Bool {
   one.family == family.name
     and fairness.is_in_line(state, bus, family)
@@ -11,7 +11,7 @@ spec fn stands_for(state: State, bus: Bus, one: Candidate, family: Family) -> Bo
 }
 
 spec fn true_rank(state: State, bus: Bus, family: Family) -> Int {
-  position = fairness.district_position(state, bus, family) else 0
+  position = fairness.source_position(state, bus, family) else 0
   2 * position + if family.wheelchairs() > 0 { 0 } else { 1 }
 }
 
