@@ -57,3 +57,63 @@ test "a chartered bus waits for a family with no recent arrival, but no longer t
   expect sealed.starts_with("OK B1 was sealed") and families_in(sealed) == "KHAN"
   expect sealed.ends_with("advice: go, since its passengers have waited long enough")
 }
+
+test "a held family can't be named for an ordinary bus, blocks no swap, and keeps its place" {
+  var desk = tour_desk(["READY khan sari musa", "CHARTER b1 4 0 9 lahore", "OPEN b2 2 0 9 ajyad"])
+  expect families_in(desk.send("BOARD b2")) == "SARI"
+  expect desk.send("SWAP sari khan") == "ERR held: LAHORE is held for B1"
+  expect desk.refusal("SWAP sari shah") == "district"
+  expect families_in(desk.send("SHOW")) == "SARI"
+
+  var still_held = copy desk
+  expect families_in(still_held.send("SWAP sari musa")) == "MUSA"
+
+  desk.reconnect()
+  desk.run(["CANCEL b1", "BOARD b2"])
+  expect desk.send("SWAP sari musa") == "ERR queue: KHAN has waited longer than MUSA"
+  expect families_in(desk.send("SWAP sari khan")) == "KHAN"
+}
+
+test "a hold follows a family's group as it's corrected" {
+  var desk = tour_desk(["READY khan", "CHARTER b1 4 0 9 lahore", "OPEN b2 4 0 9 ajyad aziziyah"])
+  expect desk.send("BOARD b2")
+    == "ERR empty: the ready families that fit on B2 are held for chartered buses"
+
+  desk.run(["ARRIVED ID1", "AMEND sari lahore safwa 2; ID1 Dewi Sari; ID2 Agus Sari"])
+  expect desk.send("SHOW b2")
+    == "OK B2 to AJYAD, AZIZIYAH is open, with room for 4 seats, 0 wheelchairs, 9 bags"
+  expect desk.send("SHOW b1") == """
+    OK B1 for LAHORE is open, with room for 4 seats, 0 wheelchairs, 9 bags
+      proposed KHAN of LAHORE for SAFWA (2 seats, 0 wheelchairs, 2 bags): ready for 0 min
+      straggler SARI of LAHORE for SAFWA (2 seats, 0 wheelchairs, 2 bags): 1 of 2 through
+      straggler SHAH of LAHORE for RAWDA (1 seat, 0 wheelchairs, 1 bag): 0 of 1 through
+    """
+
+  desk.run(["AMEND khan solo safwa 2; PK1 Amina Khan; PK2 Said Khan"])
+  expect families_in(desk.send("SHOW b2")) == "KHAN"
+}
+
+test "a group is held until the last of its buses is canceled or sealed" {
+  var desk = tour_desk(["READY khan", "CHARTER b2 1 0 9 lahore", "CHARTER b1 2 0 9 lahore"])
+  desk.run(["BOARD b1", "SWAP khan -", "COUNT 0"])
+  expect desk.send("BOARD b1")
+    == "ERR empty: B1 has set aside every ready family that fits. CANCEL it and CHARTER it again to take them"
+
+  desk.run(["CANCEL b1"])
+  expect families_in(desk.send("OPEN b3 9 0 9 ajyad")) == ""
+  desk.run(["READY shah", "BOARD b2", "CHECKIN PK3", "COUNT 1", "SEAL b2"])
+  expect families_in(desk.send("SHOW b3")) == "KHAN"
+}
+
+test "a family stays on an ordinary bus when its group is held, but can't get back on" {
+  var desk = tour_desk(["READY khan", "OPEN b1 4 0 9 ajyad", "BOARD b1"])
+  desk.reconnect()
+  desk.run(["CHARTER b2 4 0 9 lahore", "CHARTER b10 4 0 9 lahore"])
+  expect families_in(desk.send("BOARD b1")) == "KHAN"
+
+  desk.run(["SWAP khan -"])
+  expect desk.send("SWAP - khan") == "ERR held: LAHORE is held for B10"
+  desk.run(["COUNT 0"])
+  expect desk.send("BOARD b1")
+    == "ERR empty: the ready families that fit on B1 are held for chartered buses"
+}

@@ -83,7 +83,7 @@ pub fn apply(edit state: State, change: Change, now: Moment) -> Text {
   }
 }
 
-// A bus that's held gets no passenger list, so that only final lists are ever handed out.
+// A bus that waits gets no passenger list, so that only final lists are ever handed out.
 fn seal(edit state: State, name: Name, overrules_advice: Bool, now: Moment) -> Text {
   prospects = Prospects(state, state.bus(name), now)
   if prospects.should_wait() and not overrules_advice {

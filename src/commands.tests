@@ -67,8 +67,21 @@ fn Model.is_listed(self, f: Int) -> Bool { @buses.any(bus => bus.listed.has(f)) 
 
 fn Model.heads(self, b: Int) -> Int { @buses[b].listed.sum(f => @families[f].size()) }
 
-// Whether the family is in the hall, is of one of the bus's groups or districts, and would fit.
+// Returns the first bus that holds a tour group.
+fn Model.holder(self, group: Int) -> Int? {
+  @buses.find_where(bus => bus.stage is not :sealed and bus.groups is some(own) and own.has(group))
+}
+
+fn Model.is_kept_from(self, b: Int, f: Int) -> Bool {
+  not @is_chartered(b) and @holder(@families[f].group) is not none
+}
+
 fn Model.could_take(self, b: Int, f: Int) -> Bool {
+  @has_place_for(b, f) and not @is_kept_from(b, f)
+}
+
+// Whether the family is in the hall, is of one of the bus's groups or districts, and would fit.
+fn Model.has_place_for(self, b: Int, f: Int) -> Bool {
   (family, bus) = (@families[f], @buses[b])
   fits = [0, 1, 2].all(
     kind => bus.listed.sum(g => @families[g].needs[kind]) + family.needs[kind] <= bus.space[kind]
@@ -216,7 +229,13 @@ type Situation =
   | straggler_of_quiet_group
   | quiet_group
 
-type CharterSituation = sealed_charter | refused_charter | outsider_named | charter_set_aside
+type CharterSituation =
+  | sealed_charter
+  | refused_charter
+  | outsider_named
+  | charter_set_aside
+  | all_held
+  | held_named
 
 data Shift {
   rng: random.Rng,
@@ -333,6 +352,9 @@ fn Shift.board(edit self, b: Int) -> Bool {
       == "ERR empty: B{b} has set aside every ready family that fits. CANCEL it and {verb} it again to take them"
     if @model.is_chartered(b) { @reached_by_charter.add(:charter_set_aside) }
     @reached.add(:all_set_aside)
+  } else if @model.line().any(f => @model.has_place_for(b, f)) {
+    expect reply == "ERR empty: the ready families that fit on B{b} are held for chartered buses"
+    @reached_by_charter.add(:all_held)
   } else {
     expect reply == "ERR empty: no ready family fits on B{b}"
   }
@@ -361,6 +383,13 @@ fn Shift.swap_by_name(edit self, b: Int, off: Int?) {
     expect @desk.send(line)
       == "ERR group: B{b} isn't chartered for G{swapped.families[named].group}"
     @reached_by_charter.add(:outsider_named)
+  } else if swapped.is_kept_from(b, named)
+      and not swapped.is_listed(named)
+      and swapped.choice(b, named) is not none {
+    group = swapped.families[named].group
+    holder = swapped.holder(group) else panic("it's held")
+    expect @desk.send(line) == "ERR held: G{group} is held for B{holder}"
+    @reached_by_charter.add(:held_named)
   } else {
     would_jump = ready.has(named) and swapped.could_take(b, named)
     expect @desk.send(line).starts_with(if would_jump { "ERR queue" } else { "ERR" })

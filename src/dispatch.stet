@@ -92,12 +92,29 @@ fn why_empty(state: State, bus: Bus) -> Text {
     state.hall.get(name) is some(family)
       and bus.sets_aside(family.summary())
       and bus.sources().has(state.source_of(bus, family))
+      and (bus.is_chartered() or not state.is_held(family.group))
       and family.needs().fits_in(bus.capacity)
   })
 
-  if not has_set_aside { return "no ready family fits on {bus.name}" }
-  verb = if bus.is_chartered() { "CHARTER" } else { "OPEN" }
-  "{bus.name} has set aside every ready family that fits. CANCEL it and {verb} it again to take them"
+  if has_set_aside {
+    verb = if bus.is_chartered() { "CHARTER" } else { "OPEN" }
+    remedy = "CANCEL it and {verb} it again to take them"
+    return "{bus.name} has set aside every ready family that fits. {remedy}"
+  }
+
+  has_held = bus.districts.any(district => {
+    state.families_for(district).any(family => {
+      family.still_to_come == 0
+        and family.needs.fits_in(bus.capacity)
+        and state.is_held(family.group)
+    })
+  })
+
+  if has_held {
+    return "the ready families that fit on {bus.name} are held for chartered buses"
+  }
+
+  "no ready family fits on {bus.name}"
 }
 
 fn save_list(edit state: State, name: Name, take bus: Bus) {
@@ -231,6 +248,11 @@ fn check_turn(state: State, bus: Bus, family: Family) {
     fail Refusal(:district, "{bus.name} doesn't go to {source}")
   }
 
+  if not bus.is_chartered() and state.is_held(family.group) {
+    holder = state.holder_of(family.group) else panic("the index is right")
+    fail Refusal(:held, "{family.group} is held for {holder}")
+  }
+
   named = as_candidate(family.summary(), position) else fail family.incomplete()
   if proposal.first_overtaken(candidates(state, bus), named, bus.free_room()) is some(other) {
     fail Refusal(:queue, "{other.family} has waited longer than {family.name}")
@@ -256,8 +278,8 @@ pub fn seal(edit state: State, name: Name, now: Moment) {
   state.buses.put(name, bus)
 }
 
-// Returns the families that the bus would take now, in the order they're called. This reserves
-// nobody, so an idle bus can't hold up a family that another could take.
+// Returns the families that the bus would take now, in the order they're called. A proposal
+// reserves nobody, so only a charter keeps a family from another bus.
 pub fn propose(state: State, bus: Bus) -> List<Family> {
   // Each family fits and is the next in line, and none that's left in the hall would fit.
   claim if state.files_by_name() {

@@ -4,9 +4,16 @@ import ./family { Family }
 import ./names { Name }
 import ./state { State }
 
+pub spec fn is_held(state: State, group: Name) -> Bool {
+  any name: Name {
+    state.buses.row(name) is some(bus) and bus.stage is not :sealed and bus.groups.has(group)
+  }
+}
+
 // Where a family's group or district comes in the bus's order, if the bus takes it.
 pub spec fn source_position(state: State, bus: Bus, family: Family) -> Int? {
   if bus.groups.size > 0 { return bus.groups.find_where(group => group == family.group) }
+  if is_held(state, family.group) { return none }
   hotel = state.hotels.row(family.hotel) else return none
   bus.districts.find_where(district => district == hotel.district)
 }

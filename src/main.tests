@@ -3,7 +3,7 @@ import tasks
 import server/scenarios {
   checkpoint, power_loss, send_sigterm, set_disk_fault, start, wait, write_bytes, write_file,
 }
-import ./desk { families_in, khan_and_sari, khan_swapped_off }
+import ./desk { families_in, khan_and_sari, khan_swapped_off, three_groups }
 
 with scenarios
 
@@ -378,6 +378,34 @@ test "when one console seals a bus as another cancels it, only one succeeds" {
     was_sealed = replies[0].starts_with("OK")
     expect replies[1].starts_with("OK") != was_sealed
     expect send("desk", "FIND khan").contains("on B1, which is sealed") == was_sealed
+  })
+}
+
+test "when a charter races an ordinary bus for a group's last family, only one succeeds" {
+  with_server(() => {
+    prepare_two_buses()
+    lines = ["CHARTER b2 4 0 9 lahore", "BOARD b1"]
+    replies = simulate(only: [], () => tasks.map(lines, line => send(line, line)))
+    if replies[0].starts_with("OK") {
+      expect families_in(replies[0]) == "KHAN" and replies[1].ends_with("held for chartered buses")
+    } else {
+      expect replies[0].starts_with("ERR not_found") and families_in(replies[1]) == "KHAN"
+    }
+  })
+}
+
+test "a hold outlasts a power cut" {
+  with_server(() => {
+    run("first", three_groups)
+    run("first", ["READY khan sari musa", "CHARTER b1 4 0 9 lahore"])
+    power_loss()
+    start([])
+
+    run("door", ["OPEN b2 2 0 9 ajyad"])
+    expect families_in(send("door", "BOARD b2")) == "SARI"
+    expect send("door", "SWAP sari khan") == "ERR held: LAHORE is held for B1"
+    run("desk", ["CANCEL b1"])
+    run("door", ["SWAP sari khan"])
   })
 }
 

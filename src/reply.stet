@@ -15,6 +15,7 @@ pub type Reason =
   | no_room     // The family doesn't fit on the bus.
   | district    // The bus doesn't go to the family's district.
   | group       // The bus isn't chartered for the family's group.
+  | held        // The family's group is held for a chartered bus.
   | queue       // Another family has waited longer for that place.
   | count       // The head count doesn't agree.
   | empty       // The bus would have no passengers.

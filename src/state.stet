@@ -47,6 +47,7 @@ pub data BusIndexes {
   status: store.Index<Text>,
   family: store.Index<Name>,
   passport: store.Index<Passport>,
+  held_group: store.Index<Name>,
 }
 
 // The unique keys make the store refuse a change that puts a family or a pilgrim on two lists.
@@ -63,6 +64,10 @@ pub BusIndexes is store.Indexes<Name, Bus> {
     }
 
     @status.add(if bus.stage is :sealed { "sealed" } else { "unsealed" })
+    if bus.stage is not :sealed {
+      for group in bus.groups { @held_group.add(group) }
+    }
+
     for party in bus.parties {
       @family.add_unique(party.family.name)
       spec earlier = @passport
@@ -259,7 +264,18 @@ pub fn State.families_of(self, group: Name) -> List<Summary> {
 
 // Returns the families that a bus may take from one of its groups or districts, complete or not.
 pub fn State.families_from(self, bus: Bus, source: Name) -> List<Summary> {
-  if bus.is_chartered() { @families_of(source) } else { @families_for(source) }
+  if bus.is_chartered() { return @families_of(source) }
+  var families = @families_for(source)
+  families.retain(family => not @is_held(family.group))
+  families
+}
+
+// A held group's families in the hall are kept from every ordinary bus.
+pub fn State.is_held(self, group: Name) -> Bool { @buses.count_by(it => it.held_group, group) > 0 }
+
+// Returns the first by name of the buses that hold a group.
+pub fn State.holder_of(self, group: Name) -> Name? {
+  @buses.all_with_key(it => it.held_group, group).limit(1).keys().first()
 }
 
 // Returns the group or the district that a bus would have to fill from to take this family.

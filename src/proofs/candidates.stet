@@ -143,7 +143,7 @@ proof fn fair_from_the_start(
   kept: [Party],
   bus: Bus,
 ) {
-  require identical(state.hotels, before.hotels)
+  require identical(state.hotels, before.hotels) and identical(state.buses, before.buses)
   require every name: Name {
     before.hall.row(name) is none or identical(state.hall.row(name), before.hall.row(name))
   }
