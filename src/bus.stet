@@ -216,6 +216,21 @@ pub fn Bus.count_heads(edit self, heads: Int, now: Moment) {
   @first_counted_at = if @parties.is_empty() { none } else { @first_counted_at else now }
 }
 
+// Turns a chartered bus into an ordinary one.
+pub fn Bus.release(edit self, districts: [Name]) {
+  claim succeeds == (old @is_chartered() and old @stage is :open | :counted)
+
+  // It keeps its passengers and their check-ins, its stage, its swaps and the time it has waited.
+  claim if succeeds {
+    identical(self, Bus { ..old self, districts: @districts, groups: [] })
+  }
+
+  if @stage is not :open | :counted { fail @wrong_stage() }
+  if not @is_chartered() { fail Refusal(:stage, "{@name} isn't chartered") }
+  @districts = Set.of(districts).keys()
+  @groups = []
+}
+
 // `hotels` has each party's hotel as it now stands, in the order of the list.
 pub fn Bus.seal(edit self, hotels: [Hotel], now: Moment) {
   require hotels.size == @parties.size

@@ -117,3 +117,33 @@ test "a family stays on an ordinary bus when its group is held, but can't get ba
   expect desk.send("BOARD b1")
     == "ERR empty: the ready families that fit on B1 are held for chartered buses"
 }
+
+test "a released bus keeps its passengers, its count and its wait, and fills by district" {
+  var desk = tour_desk(["READY khan", "ARRIVED ID1", "CHARTER b1 4 0 9 lahore", "BOARD b1"])
+  expect desk.refusal("RELEASE b1 ajyad") == "mode"
+  desk.reconnect()
+  expect desk.send("RELEASE b1 ajyad") == "ERR stage: B1 is boarding"
+
+  desk.run(["BOARD b1", "CHECKIN PK1 PK2", "COUNT 2"])
+  desk.now += 10m
+  expect desk.send("RELEASE b1 nowhere") == "ERR not_found: no hotel is in district NOWHERE"
+  expect desk.send("RELEASE b1 ajyad") == """
+    OK B1 to AJYAD is counted, with room for 2 seats, 0 wheelchairs, 7 bags
+      family KHAN of LAHORE for SAFWA (2 seats, 0 wheelchairs, 2 bags)
+        [x] PK1 Amina Khan
+        [x] PK2 Said Khan
+      straggler SARI of SOLO for SAFWA (2 seats, 0 wheelchairs, 2 bags): 1 of 2 through
+      advice: wait up to 20 min for stragglers
+    """
+
+  expect desk.send("RELEASE b1 ajyad") == "ERR stage: B1 isn't chartered"
+  expect not desk.send("HALL").contains("held")
+  expect desk.send("SEAL b1 NOW").contains(" with 2 passengers ")
+}
+
+test "RELEASE needs a bus and a district, and counts a repeated district once" {
+  var desk = tour_desk(["CHARTER b1 4 0 9 lahore"])
+  expect desk.refusal("RELEASE b1") == "usage"
+  expect desk.refusal("RELEASE b2 ajyad") == "not_found"
+  expect desk.send("RELEASE b1 aziziyah ajyad aziziyah").starts_with("OK B1 to AZIZIYAH, AJYAD is")
+}

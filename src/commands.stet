@@ -57,6 +57,10 @@ pub fn apply(edit state: State, change: Change, now: Moment) -> Text {
       dispatch.open(edit state, bus)
       sheet(state, bus, now)
     }
+    :release(name, districts) => {
+      dispatch.release(edit state, name, districts)
+      sheet(state, state.bus(name), now)
+    }
     :cancel(name) => {
       dispatch.cancel(edit state, name)
       "OK {name} is canceled"

@@ -236,6 +236,8 @@ type CharterSituation =
   | charter_set_aside
   | all_held
   | held_named
+  | released_with_stranger
+  | released_with_swap
 
 data Shift {
   rng: random.Rng,
@@ -281,11 +283,36 @@ fn Shift.open_bus(edit self, b: Int) -> ModelBus {
     @reached_by_charter.add(:refused_charter)
   }
 
+  (districts, names) = @draw_districts()
+  @desk.run(["OPEN b{b} {space[0]} {space[1]} {space[2]} {names}"])
+  ModelBus { districts, space }
+}
+
+fn Shift.draw_districts(edit self) -> (List<Int>, Text) {
   first = @rng.below(2)
   districts: List<Int> = if @rng.below(2) == 0 { [first] } else { [first, 1 - first] }
   names = districts.map(district => district_names[district]).join(" ")
-  @desk.run(["OPEN b{b} {space[0]} {space[1]} {space[2]} {names}"])
-  ModelBus { districts, space }
+  (districts, names)
+}
+
+fn Shift.release(edit self, b: Int) {
+  (districts, names) = @draw_districts()
+  reply = @desk.send("RELEASE b{b} {names}")
+  if not @model.is_chartered(b) or @model.buses[b].stage is :boarding | :sealed {
+    expect reply.starts_with("ERR stage")
+    return
+  }
+
+  expect reply == @desk.send("SHOW b{b}")
+  @model.buses[b].groups = none
+  @model.buses[b].districts = districts
+
+  bus = @model.buses[b]
+  if bus.listed.any(f => @model.choice(b, f) is none) {
+    @reached_by_charter.add(:released_with_stranger)
+  }
+
+  if not bus.set_aside.is_empty() { @reached_by_charter.add(:released_with_swap) }
 }
 
 // Sends the line, and expects it to be accepted exactly if `should_accept`.
@@ -464,7 +491,7 @@ fn Shift.step(edit self) {
   @desk.reconnect()
   (f, b) = (@rng.below(family_count), @rng.below(bus_count))
   stage = @model.buses[b].stage
-  match @rng.below(31) {
+  match @rng.below(if @has_charters { 32 } else { 31 }) {
     0 | 6 => @report(f, false)
     1..=3 => if @board(b) { @work_at_door(b) }
     4 => @seal(b)
@@ -477,6 +504,7 @@ fn Shift.step(edit self) {
     10 => @replace_family(f)
     11 | 12 => @correct_hotel()
     13..=16 => @pass_time()
+    31 => @release(b)
     else => @report(f, true)
   }
 

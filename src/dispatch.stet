@@ -31,6 +31,16 @@ pub fn open(edit state: State, bus: Bus) {
   state.buses.insert(bus.name, bus)
 }
 
+pub fn release(edit state: State, name: Name, districts: [Name]) {
+  claim state.keeps_sealed_buses_of(old state)
+  claim if succeeds { state.may_follow(old state) }
+
+  var bus = state.bus(name)
+  bus.release(districts)
+  for district in districts { state.check_district(district) }
+  state.buses.put(name, bus)
+}
+
 pub fn cancel(edit state: State, name: Name) {
   claim state.keeps_sealed_buses_of(old state)
   claim if succeeds { turns.are_kept(old state, state) }

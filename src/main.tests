@@ -394,6 +394,21 @@ test "when a charter races an ordinary bus for a group's last family, only one s
   })
 }
 
+test "when a release races a BOARD, the bus calls its group or its district, and says which" {
+  with_server(() => {
+    run("desk", three_groups)
+    run("desk", ["READY shah musa", "CHARTER b1 4 0 9 lahore"])
+    lines = ["RELEASE b1 ajyad", "BOARD b1"]
+    replies = simulate(only: [], () => tasks.map(lines, line => send(line, line)))
+    if replies[0].starts_with("OK") {
+      expect replies[1].starts_with("OK B1 to AJYAD") and families_in(replies[1]) == "MUSA"
+    } else {
+      expect replies[0] == "ERR stage: B1 is boarding"
+      expect replies[1].starts_with("OK B1 for LAHORE") and families_in(replies[1]) == "SHAH"
+    }
+  })
+}
+
 test "a hold outlasts a power cut" {
   with_server(() => {
     run("first", three_groups)

@@ -20,6 +20,7 @@ pub table Verb | usage: Str                                    | purpose: Str {
   remove       | "REMOVE family"                               | "forget a family that needs no bus"
   open         | "OPEN bus seats wheelchairs bags district..." | "open a bus, and see who is proposed for it"
   charter      | "CHARTER bus seats wheelchairs bags group..." | "open a bus for these tour groups alone"
+  release      | "RELEASE bus district..."                     | "make a chartered bus an ordinary one, to fill its spare seats"
   cancel       | "CANCEL bus"                                  | "give up a bus, whose families keep their places in line"
   show         | "SHOW [bus]"                                  | "show a bus, or in boarding mode your own"
   buses        | "BUSES"                                       | "list the buses that aren't sealed"
@@ -52,6 +53,7 @@ pub type Change =
   | amend(Family)
   | remove(family: Name)
   | open(Bus)
+  | release(bus: Name, districts: List<Name>)
   | cancel(bus: Name)
   | board(bus: Name)
   | check_in(bus: Name, passports: List<Passport>)
@@ -129,6 +131,8 @@ fn parse_at_desk(verb: Verb, line: Str) -> Request {
       :change(:amend(parse_family(words[1..], list)))
     (:remove, [name]) => :change(:remove(parse_name(name)))
     (:open | :charter, [_, _, _, _, _, ..]) => :change(:open(parse_bus(verb, words[1..])))
+    (:release, [name, _, ..]) =>
+      :change(:release(parse_name(name), words[2..].map(word => parse_name(word))))
     (:cancel, [name]) => :change(:cancel(parse_name(name)))
     (:show, [name]) => :query(:show(parse_name(name)))
     (:buses, []) => :query(:buses)
