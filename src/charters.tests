@@ -147,3 +147,19 @@ test "RELEASE needs a bus and a district, and counts a repeated district once" {
   expect desk.refusal("RELEASE b2 ajyad") == "not_found"
   expect desk.send("RELEASE b1 aziziyah ajyad aziziyah").starts_with("OK B1 to AZIZIYAH, AJYAD is")
 }
+
+test "HALL counts held families apart, and says which bus they're held for" {
+  var desk = tour_desk(["READY khan sari musa", "CHARTER b1 4 0 9 lahore"])
+  expect desk.send("HALL") == """
+    OK 4 families without a bus
+      AJYAD: 2 ready (3 seats, 0 wheelchairs, 3 bags), 0 incomplete, 1 held
+      AZIZIYAH: 0 ready (0 seats, 0 wheelchairs, 0 bags), 0 incomplete, 1 held
+    """
+  expect desk.send("HALL ajyad") == """
+    OK 3 families for AJYAD
+      KHAN of LAHORE for SAFWA (2 seats, 0 wheelchairs, 2 bags): ready for 0 min, held for B1
+      SARI of SOLO for SAFWA (2 seats, 0 wheelchairs, 2 bags): ready for 0 min
+      MUSA of KANO for SAFWA (1 seat, 0 wheelchairs, 1 bag): ready for 0 min
+    """
+  expect desk.send("HALL aziziyah").ends_with(": 0 of 1 through, held for B1")
+}

@@ -1,4 +1,5 @@
 // The commands that only read.
+import ./family { Summary }
 import ./names { Name }
 import ./protocol { Query }
 import ./room
@@ -37,15 +38,26 @@ fn find(state: State, name: Name, now: Moment) -> Text {
 fn hall_summary(state: State) -> Text {
   var lines = List<Text>()
   for district in Set.of(state.hotels.all_by(it => it.district).map(row => row.value().district)) {
-    families = state.families_for(district)
-    if families.is_empty() { continue }
+    var families = state.families_for(district)
+    total = families.size
+    if total == 0 { continue }
 
+    families.retain(family => not state.is_held(family.group))
     ready = families.filter(family => family.still_to_come == 0)
-    needs = views.room_text(room.total(ready.map(family => family.needs)))
-    lines.push("{district}: {ready.size} ready ({needs}), {families.size - ready.size} incomplete")
+    var line = "{district}: {tally(ready, "ready")}, {families.size - ready.size} incomplete"
+    if families.size < total { line.add(", {total - families.size} held") }
+    lines.push(line)
   }
 
   listing("OK {state.hall.size().with_noun("family", "families")} without a bus", lines)
+}
+
+fn tally(families: [Summary], kind: Str) -> Text {
+  "{families.size} {kind} ({views.room_text(room.total(families.map(family => family.needs)))})"
+}
+
+fn hold_note(state: State, group: Name) -> Text {
+  if state.holder_of(group) is some(bus) { ", held for {bus}" } else { "" }
 }
 
 // Lists the complete families by how long they've waited, and then the others by how many of
@@ -56,7 +68,11 @@ fn queue(state: State, district: Name, now: Moment) -> Text {
   families.sort_by(family => (family.still_to_come, family.ready_since?.turn else 0))
   listing(
     "OK {families.size.with_noun("family", "families")} for {district}",
-    first_lines(families, max_families_shown, family => waiting_text(family, now)),
+    first_lines(
+      families,
+      max_families_shown,
+      family => waiting_text(family, now) + hold_note(state, family.group),
+    ),
   )
 }
 
