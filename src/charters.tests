@@ -25,6 +25,11 @@ test "a chartered bus takes its groups in order, whatever their districts, and n
 
   expect families_in(desk.send("OPEN b2 9 0 9 ajyad")) == "MUSA SARI"
   expect desk.refusal("CHARTER b3 4 0 9 lahore") == "not_found"
+  expect desk.send("GROUP lahore") == """
+    OK 2 families of LAHORE
+      KHAN of LAHORE for SAFWA (2 seats, 0 wheelchairs, 2 bags): on B1, which is sealed
+      SHAH of LAHORE for RAWDA (1 seat, 0 wheelchairs, 1 bag): on B1, which is sealed
+    """
 }
 
 test "CHARTER has OPEN's names and limits" {
@@ -95,11 +100,16 @@ test "a hold follows a family's group as it's corrected" {
 
 test "a group is held until the last of its buses is canceled or sealed" {
   var desk = tour_desk(["READY khan", "CHARTER b2 1 0 9 lahore", "CHARTER b1 2 0 9 lahore"])
+  groups = desk.send("GROUPS")
+  expect groups.lines()[1..].map(line => line.trim().cut(':').0).join(" ") == "LAHORE KANO SOLO"
+  expect groups.lines()[1].ends_with(", held for B1")
+
   desk.run(["BOARD b1", "SWAP khan -", "COUNT 0"])
   expect desk.send("BOARD b1")
     == "ERR empty: B1 has set aside every ready family that fits. CANCEL it and CHARTER it again to take them"
 
   desk.run(["CANCEL b1"])
+  expect desk.send("GROUPS").lines()[1].ends_with(", held for B2")
   expect families_in(desk.send("OPEN b3 9 0 9 ajyad")) == ""
   desk.run(["READY shah", "BOARD b2", "CHECKIN PK3", "COUNT 1", "SEAL b2"])
   expect families_in(desk.send("SHOW b3")) == "KHAN"
@@ -162,4 +172,25 @@ test "HALL counts held families apart, and says which bus they're held for" {
       MUSA of KANO for SAFWA (1 seat, 0 wheelchairs, 1 bag): ready for 0 min
     """
   expect desk.send("HALL aziziyah").ends_with(": 0 of 1 through, held for B1")
+}
+
+test "GROUPS and GROUP are desk commands, and cut their lists at 200" {
+  var desk = Desk([])
+  expect desk.send("GROUPS") == "OK 0 groups waiting"
+  expect desk.refusal("GROUP big") == "not_found"
+  for i in 100..301 {
+    desk.run(["FAMILY a{i} big safwa 0; a{i} Ali", "FAMILY b{i} g{i} safwa 0; b{i} Ali"])
+  }
+
+  groups = desk.send("GROUPS")
+  expect groups.starts_with("OK 202 groups waiting\n  BIG: 0 ready")
+  expect groups.lines()[200].starts_with("  G298: ") and groups.ends_with("\n  and 2 more")
+  big = desk.send("GROUP big")
+  expect big.starts_with("OK 201 families of BIG\n  A100 ")
+  expect big.lines()[200].starts_with("  A299 ") and big.ends_with("\n  and 1 more")
+
+  desk.run(["READY a100", "CHARTER b1 1 0 0 big", "BOARD b1"])
+  for line in ["GROUPS", "GROUP big", "CHARTER b2 1 0 0 big"] {
+    expect desk.refusal(line) == "mode"
+  }
 }

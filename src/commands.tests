@@ -524,6 +524,49 @@ fn Shift.compare(edit self) {
       @compare_advice(b, sheet)
     }
   }
+
+  if @has_charters {
+    @compare_groups()
+    @compare_group(@rng.below(group_count))
+  }
+}
+
+fn Model.tally(self, families: [Int], kind: Str) -> Text {
+  "{families.size} {kind} ({@load_text(families)})"
+}
+
+fn Shift.compare_groups(edit self) {
+  ready = @model.line().filter(f => not @model.is_listed(f))
+  var order = Set.of(ready.map(f => @model.families[f].group))
+  for g in 0..group_count {
+    if not @model.waiting_of(g).is_empty() { order.add(g) }
+  }
+
+  var expected = "OK {amount(order.size, "group")} waiting"
+  for g in order {
+    waiting = @model.waiting_of(g)
+    expected.add("\n  G{g}: {@model.tally(waiting.filter(f => ready.has(f)), "ready")}")
+    expected.add(", {@model.tally(waiting.filter(f => not ready.has(f)), "incomplete")}")
+    if @model.holder(g) is some(b) { expected.add(", held for B{b}") }
+  }
+
+  expect @desk.send("GROUPS") == expected
+}
+
+fn Shift.compare_group(edit self, g: Int) {
+  own = List.filled_by(family_count, f => f).filter(f => @model.families[f].group == g)
+  if own.is_empty() {
+    expect @desk.refusal("GROUP g{g}") == "not_found"
+    return
+  }
+
+  var expected = "OK {own.size} {if own.size == 1 { "family" } else { "families" }} of G{g}"
+  for f in own.sorted_by(each => "F{each}") {
+    found = @desk.send("FIND f{f}")
+    expected.add("\n  {found.lines()[0].trim_prefix("OK ")}")
+  }
+
+  expect @desk.send("GROUP g{g}") == expected
 }
 
 fn Shift.compare_families(self, b: Int, sheet: Str) {

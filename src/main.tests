@@ -416,6 +416,14 @@ test "a hold outlasts a power cut" {
     power_loss()
     start([])
 
+    expect send("desk", "GROUPS") == """
+      OK 3 groups waiting
+        LAHORE: 1 ready (2 seats, 0 wheelchairs, 2 bags), 1 incomplete (1 seat, 0 wheelchairs, 1 bag), held for B1
+        SOLO: 1 ready (2 seats, 0 wheelchairs, 2 bags), 0 incomplete (0 seats, 0 wheelchairs, 0 bags)
+        KANO: 1 ready (1 seat, 0 wheelchairs, 1 bag), 0 incomplete (0 seats, 0 wheelchairs, 0 bags)
+      """
+    expect send("desk", "HALL").count(", 1 held") == 2
+
     run("door", ["OPEN b2 2 0 9 ajyad"])
     expect families_in(send("door", "BOARD b2")) == "SARI"
     expect send("door", "SWAP sari khan") == "ERR held: LAHORE is held for B1"

@@ -16,6 +16,8 @@ pub table Verb | usage: Str                                    | purpose: Str {
   ready        | "READY family..."                             | "report that whole families are through"
   missing      | "MISSING passport"                            | "take back a report, for a pilgrim who can't be found"
   hall         | "HALL [district]"                             | "show who is waiting for a bus"
+  groups       | "GROUPS"                                      | "list the tour groups that have a family without a bus"
+  group        | "GROUP group"                                 | "show where each of a tour group's families is"
   amend        | "AMEND family group hotel bags; passport full name [+wheelchair]; ..." | "correct a family that isn't on a bus"
   remove       | "REMOVE family"                               | "forget a family that needs no bus"
   open         | "OPEN bus seats wheelchairs bags district..." | "open a bus, and see who is proposed for it"
@@ -41,6 +43,8 @@ pub type Query =
   | find_pilgrim(Passport)
   | hall
   | queue(district: Name)
+  | groups
+  | group(Name)
   | show(bus: Name)
   | buses
 
@@ -127,6 +131,8 @@ fn parse_at_desk(verb: Verb, line: Str) -> Request {
     (:missing, [passport]) => :change(:missing(parse_passport(passport)))
     (:hall, []) => :query(:hall)
     (:hall, [district]) => :query(:queue(parse_name(district)))
+    (:groups, []) => :query(:groups)
+    (:group, [name]) => :query(:group(parse_name(name)))
     (:amend, [_, _, _, _]) if members is some(list) =>
       :change(:amend(parse_family(words[1..], list)))
     (:remove, [name]) => :change(:remove(parse_name(name)))

@@ -1,13 +1,15 @@
 // The commands that only read.
+import ./bus { Bus, Party }
 import ./family { Summary }
 import ./names { Name }
 import ./protocol { Query }
+import ./reply { Refusal }
 import ./room
 import ./sheets
 import ./state { State }
 import ./views { family_text, first_lines, listing, pilgrim_text, waiting_text }
 
-const max_families_shown = 200
+const max_lines_shown = 200
 
 pub fn answer(state: State, query: Query, now: Moment) -> Text {
   match query {
@@ -15,6 +17,8 @@ pub fn answer(state: State, query: Query, now: Moment) -> Text {
     :find_pilgrim(passport) => find(state, state.family_of(passport), now)
     :hall => hall_summary(state)
     :queue(district) => queue(state, district, now)
+    :groups => waiting_groups(state)
+    :group(name) => group_families(state, name, now)
     :show(name) => sheets.sheet(state, state.bus(name), now)
     :buses => unsealed_buses(state)
   }
@@ -23,8 +27,7 @@ pub fn answer(state: State, query: Query, now: Moment) -> Text {
 fn find(state: State, name: Name, now: Moment) -> Text {
   if state.bus_of(name) is some(bus) {
     party = bus.parties.first_where(one => one.family.name == name) else panic("the index is right")
-    status = "OK {family_text(party.family.summary())}: on {bus.name}, which is {bus.stage.name}"
-    return listing(status, sheets.member_lines(party))
+    return listing("OK {aboard_text(party.family.summary(), bus)}", sheets.member_lines(party))
   }
 
   family = state.waiting_family(name)
@@ -33,6 +36,10 @@ fn find(state: State, name: Name, now: Moment) -> Text {
   })
 
   listing("OK {waiting_text(family.summary(), now)}", lines)
+}
+
+fn aboard_text(family: Summary, bus: Bus) -> Text {
+  "{family_text(family)}: on {bus.name}, which is {bus.stage.name}"
 }
 
 fn hall_summary(state: State) -> Text {
@@ -70,9 +77,50 @@ fn queue(state: State, district: Name, now: Moment) -> Text {
     "OK {families.size.with_noun("family", "families")} for {district}",
     first_lines(
       families,
-      max_families_shown,
+      max_lines_shown,
       family => waiting_text(family, now) + hold_note(state, family.group),
     ),
+  )
+}
+
+// Lists the groups with a ready family by their longest wait, and then the others by name.
+fn waiting_groups(state: State) -> Text {
+  everyone = state.hall.all().map(row => row.value().summary())
+  var groups = everyone.group_by(family => family.group).entry_list().map(entry => {
+    (entry.key, entry.value.filter_map(family => family.ready_since?.turn).min())
+  })
+
+  groups.sort_by(((name, turn)) => (turn is none, turn else 0, name[..]))
+  listing(
+    "OK {groups.size.with_noun("group", "groups")} waiting",
+    first_lines(groups, max_lines_shown, ((name, _)) => group_line(state, name)),
+  )
+}
+
+fn group_line(state: State, group: Name) -> Text {
+  families = state.families_of(group)
+  ready = tally(families.filter(family => family.still_to_come == 0), "ready")
+  incomplete = tally(families.filter(family => family.still_to_come > 0), "incomplete")
+  "{group}: {ready}, {incomplete}{hold_note(state, group)}"
+}
+
+// Lists all of a group's families by name, whether they're in the hall, on a bus or gone.
+fn group_families(state: State, group: Name, now: Moment) -> Text {
+  var lines = state.families_of(group).map(family => (family.name, waiting_text(family, now)))
+  for row in state.buses.all_with_key(it => it.passenger_group, group) {
+    bus = row.value()
+    for Party { family, .. } in bus.parties {
+      if family.group == group {
+        lines.push((family.name, aboard_text(family.summary(), bus)))
+      }
+    }
+  }
+
+  if lines.is_empty() { fail Refusal(:not_found, "there's no group {group}") }
+  lines.sort_by(((name, _)) => name[..])
+  listing(
+    "OK {lines.size.with_noun("family", "families")} of {group}",
+    first_lines(lines, max_lines_shown, ((_, line)) => line),
   )
 }
 

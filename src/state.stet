@@ -47,6 +47,7 @@ pub data BusIndexes {
   status: store.Index<Text>,
   family: store.Index<Name>,
   passport: store.Index<Passport>,
+  passenger_group: store.Index<Name>,
   held_group: store.Index<Name>,
 }
 
@@ -70,6 +71,7 @@ pub BusIndexes is store.Indexes<Name, Bus> {
 
     for party in bus.parties {
       @family.add_unique(party.family.name)
+      @passenger_group.add(party.family.group)
       spec earlier = @passport
 
       // Giving this loop an index would count as a change to the saved layout.
