@@ -341,6 +341,29 @@ test "an older data folder keeps its names and its sealed list, and its other bu
   })
 }
 
+// The last build without charters wrote this one. It has `three_groups`, with KHAN counted on B1.
+const pre_charter_data = embed "pre_charter_data/"
+
+test "an older data folder's bus is ordinary, and keeps a family whose group is then held" {
+  scenarios.run(main, autostart: false, settings: ["--listen", "127.0.0.1:8090"], () => {
+    for (name, contents) in pre_charter_data { write_file("data/{name}", contents) }
+    start([])
+    expect send("desk", "SHOW b1").starts_with("OK B1 to AJYAD is counted")
+
+    run("desk", ["CHARTER b2 4 0 9 lahore"])
+    expect send("desk", "GROUP lahore") == """
+      OK 2 families of LAHORE
+        KHAN of LAHORE for SAFWA (2 seats, 0 wheelchairs, 2 bags): on B1, which is counted
+        SHAH of LAHORE for RAWDA (1 seat, 0 wheelchairs, 1 bag): 0 of 1 through
+      """
+
+    run("desk", ["CANCEL b1"])
+    opened = send("desk", "OPEN b3 4 0 9 ajyad")
+    expect opened.starts_with("OK") and families_in(opened) == ""
+    expect families_in(send("desk", "SHOW b2")) == "KHAN"
+  })
+}
+
 test "the end of a swap outlasts a power cut, and so does a fresh swap" {
   with_server(() => {
     run("first", khan_swapped_off)
