@@ -112,7 +112,7 @@ fn why_empty(state: State, bus: Bus) -> Text {
     return "{bus.name} has set aside every ready family that fits. {remedy}"
   }
 
-  has_held = bus.districts.any(district => {
+  has_held = state.has_holds() and bus.districts.any(district => {
     state.families_for(district).any(family => {
       family.still_to_come == 0
         and family.needs.fits_in(bus.capacity)

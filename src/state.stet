@@ -275,6 +275,8 @@ pub fn State.families_from(self, bus: Bus, source: Name) -> List<Summary> {
 // A held group's families in the hall are kept from every ordinary bus.
 pub fn State.is_held(self, group: Name) -> Bool { @buses.count_by(it => it.held_group, group) > 0 }
 
+pub fn State.has_holds(self) -> Bool { @buses.all_by(it => it.held_group).limit(1).count() > 0 }
+
 // Returns the first by name of the buses that hold a group.
 pub fn State.holder_of(self, group: Name) -> Name? {
   @buses.all_with_key(it => it.held_group, group).limit(1).keys().first()
