@@ -33,8 +33,8 @@ fn Client.ask(edit self, request: Str, status: Str = "OK") -> List<Text> {
 }
 
 // Takes the largest bus from opening to sealing, and returns the passports on its passenger list.
-fn Client.send_off(edit self, bus: Str) -> List<Text> {
-  _ = @ask("OPEN {bus} 200 200 2000 ajyad")
+fn Client.send_off(edit self, bus: Str, verb: Str = "OPEN", sources: Str = "ajyad") -> List<Text> {
+  _ = @ask("{verb} {bus} 200 200 2000 {sources}")
   called = @ask("BOARD {bus}").filter_map(line => passport_after("    [ ] ", line))
   _ = @ask("CHECKIN {called.join(" ")}")
   _ = @ask("COUNT {called.size}")
@@ -83,6 +83,20 @@ fn try_overfull_hall(edit desk: Client, port: net.Port) {
   _ = desk.ask("AMEND extra tomorrow safwa 1; x1 Extra +wheelchair")
 }
 
+// Holds every group that has a ready family, and sends a chartered bus off from the full hall.
+fn try_charters(edit desk: Client) {
+  groups = List.filled_by(consoles, console => "tour-{console}").join(" ")
+  _ = desk.ask("CHARTER all 200 200 2000 {groups}")
+  _ = desk.ask("OPEN ordinary 200 200 2000 ajyad")
+  _ = desk.ask("BOARD ordinary", "ERR empty: the ready families that fit on ORDINARY are held")
+  if not desk.ask("HALL")[1].ends_with("1 incomplete, 50000 held") { panic("somebody isn't held") }
+  _ = desk.ask("GROUPS", "OK {consoles + 1} groups")
+
+  if desk.send_off("coach", "CHARTER", groups).size != 200 { panic("the coach isn't exactly full") }
+  if desk.ask("GROUP tour-0").last() != "  and 300 more" { panic("the group isn't cut short") }
+  _ = desk.ask("RELEASE all ajyad")
+}
+
 fn main() {
   program = Env.get("PROGRAM") else panic("PROGRAM isn't set")
   port = settings.port("PORT") else panic("PORT isn't set")
@@ -99,6 +113,7 @@ fn main() {
   _ = desk.ask("FAMILY extra tour safwa 1; x1 Extra", "ERR full")
   if desk.ask("HALL ajyad").last() != "  and 49800 more" { panic("the queue isn't cut short") }
   try_overfull_hall(edit desk, port)
+  try_charters(edit desk)
 
   lists = tasks.map_index(doors, door => {
     var client = Client(port)
