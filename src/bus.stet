@@ -66,6 +66,9 @@ pub type Bus {
     }
   }
 
+  // Only a release changes whom a bus is for.
+  claim every method except [release] { @groups == old @groups and @districts == old @districts }
+
   // Only a head count makes a bus counted.
   claim every method except [count_heads] {
     if @stage is :counted { old @stage is :counted }

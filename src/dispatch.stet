@@ -21,6 +21,9 @@ pub fn open(edit state: State, bus: Bus) {
   claim state.keeps_sealed_buses_of(old state)
   claim if succeeds { state.may_follow(old state) }
 
+  // A hold leaves every family just as it was, with its place in line.
+  claim identical(state.hall, old state.hall)
+
   if state.buses.has(bus.name) { fail Refusal(:exists, "there's already a bus {bus.name}") }
   for district in bus.districts { state.check_district(district) }
   for group in bus.groups { state.check_group(group) }
@@ -34,6 +37,8 @@ pub fn open(edit state: State, bus: Bus) {
 pub fn release(edit state: State, name: Name, districts: [Name]) {
   claim state.keeps_sealed_buses_of(old state)
   claim if succeeds { state.may_follow(old state) }
+
+  claim identical(state.hall, old state.hall)
 
   var bus = state.bus(name)
   bus.release(districts)

@@ -108,3 +108,21 @@ pub spec fn keeps_the_queue(before: State, after: State) -> Bool {
     if after.buses.row(name) is some(bus) { has_no_queue_jumper(before, before.list_of(name), bus) }
   }
 }
+
+// So a chartered bus takes only its groups' families, and an ordinary bus takes nobody for whom an
+// unsealed bus is chartered.
+pub proof fn charters_are_honored(before: State, after: State, name: Name, other: Name) {
+  require keeps_the_queue(before, after)
+
+  claim if after.buses.row(name) is some(bus) {
+    every family in bus.families() {
+      if not is_listed(before.list_of(name), family) {
+        if bus.groups.size > 0 {
+          bus.groups.has(family.group)
+        } else if before.buses.row(other) is some(charter) and charter.groups.has(family.group) {
+          charter.stage is :sealed
+        }
+      }
+    }
+  }
+}

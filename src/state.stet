@@ -64,6 +64,11 @@ pub BusIndexes is store.Indexes<Name, Bus> {
         == ((old @passport).has(key) or any party in bus.parties { party.family.has_passport(key) })
     }
 
+    claim every key: Name {
+      @held_group.has(key)
+        == ((old @held_group).has(key) or (bus.stage is not :sealed and bus.groups.has(key)))
+    }
+
     @status.add(if bus.stage is :sealed { "sealed" } else { "unsealed" })
     if bus.stage is not :sealed {
       for group in bus.groups { @held_group.add(group) }
@@ -261,11 +266,40 @@ pub fn State.families_for(self, district: Name) -> List<Summary> {
 
 // Returns a tour group's families without a bus, complete or not.
 pub fn State.families_of(self, group: Name) -> List<Summary> {
-  @hall.all_with_key(it => it.group, group).keys().map(name => @summary_of(name))
+  claim if @files_by_name() {
+    every one in result {
+      @hall.row(one.name) is some(family) and one.is_of(family) and family.group == group
+    }
+  }
+
+  claim every name: Name {
+    if @hall.row(name) is some(family) and family.group == group {
+      any one in result { one.is_of(family) }
+    }
+  }
+
+  @families_in(group).map(name => @summary_of(name))
+}
+
+pub spec fn State.offers(self, bus: Bus, source: Name, family: Family) -> Bool {
+  if bus.groups.size > 0 { return family.group == source }
+  @district_of(family) == source and not fairness.is_held(self, family.group)
 }
 
 // Returns the families that a bus may take from one of its groups or districts, complete or not.
 pub fn State.families_from(self, bus: Bus, source: Name) -> List<Summary> {
+  claim if @files_by_name() {
+    every one in result {
+      @hall.row(one.name) is some(family) and one.is_of(family) and @offers(bus, source, family)
+    }
+  }
+
+  claim every name: Name {
+    if @hall.row(name) is some(family) and @offers(bus, source, family) {
+      any one in result { one.is_of(family) }
+    }
+  }
+
   if bus.is_chartered() { return @families_of(source) }
   var families = @families_for(source)
   families.retain(family => not @is_held(family.group))
@@ -273,7 +307,11 @@ pub fn State.families_from(self, bus: Bus, source: Name) -> List<Summary> {
 }
 
 // A held group's families in the hall are kept from every ordinary bus.
-pub fn State.is_held(self, group: Name) -> Bool { @buses.count_by(it => it.held_group, group) > 0 }
+pub fn State.is_held(self, group: Name) -> Bool {
+  claim result == fairness.is_held(self, group)
+
+  @buses.count_by(it => it.held_group, group) > 0
+}
 
 pub fn State.has_holds(self) -> Bool { @buses.all_by(it => it.held_group).limit(1).count() > 0 }
 
@@ -303,6 +341,12 @@ fn State.families_at(self, hotel: Name) -> List<Name> {
   claim every name: Name { result.has(name) == (@hall.row(name)?.hotel == hotel) }
 
   @hall.all_with_key(it => it.hotel, hotel).keys()
+}
+
+fn State.families_in(self, group: Name) -> List<Name> {
+  claim every name: Name { result.has(name) == (@hall.row(name)?.group == group) }
+
+  @hall.all_with_key(it => it.group, group).keys()
 }
 
 pub fn State.check_district(self, district: Name) {
