@@ -53,7 +53,10 @@ What the dispatcher types is marked with `>`.
 | `ARRIVED passport...`, `READY family...` | Report pilgrims, or whole families, as through passport control. |
 | `MISSING passport` | Take a report back. |
 | `HALL [district]`, `FIND family`, `WHO passport` | See who is waiting, or where somebody is. |
+| `GROUPS`, `GROUP group` | See the tour groups that have a family without a bus, or all of one group's families, even those that have left. |
 | `OPEN bus seats wheelchairs bags district...` | Open a bus, and see who is proposed. |
+| `CHARTER bus seats wheelchairs bags group...` | Open a bus for these tour groups alone. |
+| `RELEASE bus district...` | Make an open or a counted chartered bus an ordinary one, to fill its spare seats. |
 | `SHOW bus`, `BUSES` | See one bus, or all that aren't sealed. |
 | `BOARD bus` | Call the proposed families, and enter boarding mode. If the bus is already boarding, just join it. |
 | `SEAL bus [NOW]` | Print a counted bus's final list, with its hotels as they now stand, nearest first. NOW overrules advice to wait. |
@@ -87,12 +90,24 @@ A family that's swapped off is *set aside*: that bus doesn't propose it, though 
 
 From its first head count, a bus waits at most an hour times the share of its places that are empty, so 30 minutes when it's half full. It waits only for a family that would fit: a ready one, or a *straggler*, which is an incomplete one with a recent arrival. Either one of its own members is through and arrived under 15 minutes ago, or its tour group has had an arrival in that time.
 
+## Chartered buses
+    > CHARTER b1 4 0 9 lahore solo
+    OK B1 for LAHORE, SOLO is open, with room for 4 seats, 0 wheelchairs, 9 bags
+
+A chartered bus takes only its groups' families, whatever their districts. Its groups take the place of districts in who boards first. Every incomplete family of theirs that would fit is a straggler, even with no recent arrival, and the limits on waiting are the same.
+
+A group is *held* while any unsealed bus is chartered for it. No ordinary bus then proposes, calls or waits for its families, a swap there can't name them, and they block no swap there. They keep their places in line, and a family that's already on a bus stays there. HALL and GROUPS show who is held.
+
+A bus holds its groups until it's sealed, canceled or released. RELEASE keeps its passengers, check-ins, head count, families set aside and time waited, and it then fills by district.
+
 ## How sure it is
 **Proved**
 - Nobody is on two passenger lists, twice on one, in two families, or both on a bus and in the hall.
 - A family is never divided. It gets on a bus whole, once all of it is through, and gets off whole. BOARD, SWAP and CANCEL neither lose nor alter one. A family is whoever FAMILY or AMEND last said it was, so a dispatcher can still register its members apart.
-- No family gets on, even by a named swap, while another that fits has waited longer and suits the bus at least as well. A family that the bus has set aside doesn't count. That a fair named swap is accepted, and moves the families named, is only tested.
-- A proposal, a BOARD that starts boarding and a SWAP that calls the next in line all go by district, then wheelchairs, then the longest wait, and leave out nobody in line who would still fit. BOARD turns a bus down only if it's sealed, or would have nobody on it. The reason that it gives is only tested.
+- No family gets on, even by a named swap, while another that fits has waited longer and suits the bus at least as well. A family that the bus has set aside doesn't count, nor does a held one on an ordinary bus. That a fair named swap is accepted, and moves the families named, is only tested.
+- A proposal, a BOARD that starts boarding and a SWAP that calls the next in line all go by district or chartered group, then wheelchairs, then the longest wait, and leave out nobody in line who would still fit. BOARD turns a bus down only if it's sealed, or would have nobody on it. The reason that it gives is only tested.
+- A chartered bus takes only its groups' families, and no ordinary bus takes a family while its group is held.
+- CHARTER and RELEASE change no family in the hall, so a hold costs nobody their place in line. RELEASE changes nothing about a bus but whom it's for. That a bus gets the groups or districts that were typed is only tested.
 - A family's wait begins at its latest arrival. A new arrival comes after those of all earlier commands. A pilgrim keeps their arrival through a second report or an AMEND, though a family can move up the line if an AMEND drops the member who came last. That the right pilgrims are recorded, and their order within one command, is only tested.
 - A swap sets aside the family that got off, on that bus alone, for exactly as long as the family stays complete.
 - A sealed bus's printed list has exactly one line for each passenger, under the stop at their family's hotel. Each hotel has one stop, and none comes after a farther one. A bus is sealed with the district and distance that each hotel has at that moment. The wording, the families' headings, the stops' numbers and totals, the order of ties, and joining the lines into a reply are only tested.
@@ -106,4 +121,4 @@ The proofs about saved data cover every change that the server can save, startin
 
 **Checked on every change,** which isn't saved if it breaks one: no family or passport is on two buses, nobody is twice on one or both on a bus and in the hall, a family gets on or off whole, and one that becomes complete again is told apart from one that stayed so. The proofs rely on one more check, that a bus or a family is typed in with nobody aboard or through.
 
-**Only tested:** the rest, including the rules for a person's name, opening an older data folder, the quotas, sign-in, consoles that race, and crashes and power cuts. Random shifts are compared with a plain model, down to the advice's minutes and each word of a sealed list. They have several tour groups, hotels that are corrected, every kind of swap, and a clock that moves both ways. test/run.stet runs the built server with 50,000 families waiting.
+**Only tested:** the rest, including the rules for a person's name, what HALL, GROUPS and GROUP show, opening an older data folder, the quotas, sign-in, consoles that race, and crashes and power cuts. Random shifts are compared with a plain model, down to the advice's minutes and each word of a sealed list. They have several tour groups, buses that are chartered and released, hotels that are corrected, every kind of swap, and a clock that moves both ways. test/run.stet runs the built server with 50,000 families waiting.

@@ -56,6 +56,20 @@ test "a client that opens with something else is cut off, but a later slip is fo
   })
 }
 
+test "HELP has the commands for tour groups" {
+  with_server(() => {
+    help = send("desk", "HELP")
+    for usage in [
+      "CHARTER bus seats wheelchairs bags group...",
+      "RELEASE bus district...",
+      "GROUPS",
+      "GROUP group",
+    ] {
+      expect help.contains("\n  {usage}\n")
+    }
+  })
+}
+
 test "a line that's too long closes the console" {
   with_server(() => {
     expect send("desk", "HOTEL {"a".repeat(20_000)}") == "BYE that line is too long"
