@@ -219,14 +219,15 @@ pub fn Bus.count_heads(edit self, heads: Int, now: Moment) {
   @first_counted_at = if @parties.is_empty() { none } else { @first_counted_at else now }
 }
 
+// A released bus keeps its passengers and their check-ins, its stage, its swaps and its wait.
+pub spec fn Bus.is_release_of(self, was: Bus) -> Bool {
+  @groups.is_empty() and identical(self, Bus { ..was, districts: @districts, groups: @groups })
+}
+
 // Turns a chartered bus into an ordinary one.
 pub fn Bus.release(edit self, districts: [Name]) {
   claim succeeds == (old @is_chartered() and old @stage is :open | :counted)
-
-  // It keeps its passengers and their check-ins, its stage, its swaps and the time it has waited.
-  claim if succeeds {
-    identical(self, Bus { ..old self, districts: @districts, groups: [] })
-  }
+  claim if succeeds { @is_release_of(old self) }
 
   if @stage is not :open | :counted { fail @wrong_stage() }
   if not @is_chartered() { fail Refusal(:stage, "{@name} isn't chartered") }

@@ -38,7 +38,13 @@ pub fn release(edit state: State, name: Name, districts: [Name]) {
   claim state.keeps_sealed_buses_of(old state)
   claim if succeeds { state.may_follow(old state) }
 
-  claim identical(state.hall, old state.hall)
+  // It changes whom this bus is for, and nothing else about any bus or family.
+  claim identical(state.hall, old state.hall) and state.buses.differs_only_at(old state.buses, name)
+  claim if succeeds {
+    (old state).buses.row(name) is some(was)
+      and state.buses.row(name) is some(released)
+      and released.is_release_of(was)
+  }
 
   var bus = state.bus(name)
   bus.release(districts)
