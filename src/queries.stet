@@ -49,7 +49,7 @@ fn hall_summary(state: State) -> Text {
     total = families.size
     if total == 0 { continue }
 
-    families.retain(family => not state.is_held(family.group))
+    if state.has_holds() { families.retain(family => not state.is_held(family.group)) }
     ready = families.filter(family => family.still_to_come == 0)
     var line = "{district}: {tally(ready, "ready")}, {families.size - ready.size} incomplete"
     if families.size < total { line.add(", {total - families.size} held") }

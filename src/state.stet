@@ -69,8 +69,11 @@ pub BusIndexes is store.Indexes<Name, Bus> {
         == ((old @held_group).has(key) or (bus.stage is not :sealed and bus.groups.has(key)))
     }
 
+    claim if bus.stage is not :sealed and bus.groups.size > 0 { @status.has("holding") }
+
     @status.add(if bus.stage is :sealed { "sealed" } else { "unsealed" })
     if bus.stage is not :sealed {
+      if bus.is_chartered() { @status.add("holding") }
       for group in bus.groups { @held_group.add(group) }
     }
 
@@ -302,7 +305,7 @@ pub fn State.families_from(self, bus: Bus, source: Name) -> List<Summary> {
 
   if bus.is_chartered() { return @families_of(source) }
   var families = @families_for(source)
-  families.retain(family => not @is_held(family.group))
+  if @has_holds() { families.retain(family => not @is_held(family.group)) }
   families
 }
 
@@ -313,7 +316,12 @@ pub fn State.is_held(self, group: Name) -> Bool {
   @buses.count_by(it => it.held_group, group) > 0
 }
 
-pub fn State.has_holds(self) -> Bool { @buses.all_by(it => it.held_group).limit(1).count() > 0 }
+// This spares a scan of the hall from asking about each family.
+pub fn State.has_holds(self) -> Bool {
+  claim result or every group: Name { not fairness.is_held(self, group) }
+
+  @buses.count_by(it => it.status, "holding") > 0
+}
 
 // Returns the first by name of the buses that hold a group.
 pub fn State.holder_of(self, group: Name) -> Name? {
