@@ -1,7 +1,7 @@
 # Notes
 
 ## Open questions
-None.
+- Should PASSPORT reach a sealed or a boarding bus? Its ticket says "in the hall or on a bus", but names neither rule 6 nor rule 5, so those stand and it's refused there. A slip that's found at the door is checked in under the listed number, and corrected between COUNT and SEAL. One that's found after SEAL stays on the list.
 
 ## Rules that must always hold
 1. A family is never divided between buses, and no bus leaves with only part of one.
@@ -13,6 +13,7 @@ None.
 7. Nothing that the desk has confirmed is lost, even if the power fails.
 8. A list is sealed with its hotels as they then stand, nearest first.
 9. A chartered bus takes only its groups' families, and no ordinary bus takes a family while its group is held.
+10. A passport correction changes one pilgrim's number and nothing else. It never costs a family its place in line, or its place on a bus.
 
 ## Other rules
 - Commands, names and passports ignore case. A name is up to 32 letters, digits and hyphens, and a passport up to 20 letters and digits. Where two countries' numbers clash, put the country's code in front.
@@ -22,6 +23,7 @@ None.
 - A name in an older data folder stays as it was written, and its family can travel. An AMEND of that family has to meet today's rules.
 - Each family and each departure needs a name of its own, even after it has left.
 - Passenger lists are kept for good, and a passport that has traveled can't be registered again. So each season needs a new data folder.
+- PASSPORT refuses a pilgrim on a boarding or a sealed bus with "ERR stage", from any console. That's checked last, so a number that's taken still gets "ERR exists", and correcting a number to itself is still accepted.
 - A wheelchair user takes one wheelchair place, and no seat.
 - Two families suit a bus equally well when both fit the room that's left, both or neither need a wheelchair place, and their hotels are in the same district or, on a chartered bus, they're in the same group. A family doesn't suit a bus while a swap sets it aside, nor an ordinary bus while its group is held.
 - A family's wait begins when its last member is reported through, in the order of the reports. If AMEND drops members, it waits from the last arrival of those who stay, and so can move up the line.
