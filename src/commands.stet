@@ -1,10 +1,12 @@
 // Carries out a request on the State, and words its reply. Nothing here waits.
+import ./correction
 import ./dispatch
 import ./fairness
 import ./hall
 import ./names { Name }
 import ./prospects { Prospects }
 import ./protocol { Change, Verb }
+import ./queries
 import ./sheets { advice_line, heading, prospect_lines, sheet }
 import ./state { State }
 import ./views { family_text, listing, waiting_text }
@@ -36,6 +38,10 @@ pub fn apply(edit state: State, change: Change, now: Moment) -> Text {
     :amend(family) => {
       hall.amend(edit state, family)
       noted(state, [family.name], now)
+    }
+    :correct_passport(wrong, right) => {
+      correction.correct_passport(edit state, wrong, right)
+      queries.answer(state, :find_pilgrim(right), now)
     }
     :remove(name) => {
       hall.remove(edit state, name)

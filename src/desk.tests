@@ -63,6 +63,15 @@ pub const three_groups: List<Str> = [
   "FAMILY musa kano safwa 1; NG1 Bello Musa",
 ]
 
+// These leave three families of two, with nobody through. SHAH alone is for AZIZIYAH.
+pub const three_couples: List<Str> = [
+  "HOTEL safwa ajyad 96",
+  "HOTEL rawda aziziyah 103",
+  "FAMILY khan lahore safwa 2; PK1 Amina Khan; PK2 Said Khan",
+  "FAMILY shah lahore rawda 1; PK3 Ali Shah; PK4 Hawa Shah +wheelchair",
+  "FAMILY sari solo safwa 2; ID1 Dewi Sari; ID2 Agus Sari",
+]
+
 // Returns the names of the families that a bus's sheet shows, in order.
 pub fn families_in(sheet: Str) -> Text {
   var names = List<Text>()

@@ -125,6 +125,17 @@ pub fn Family.set_arrivals(edit self, passports: [Passport], arrival: Arrival?) 
     @members.map(one => if passports.has(one.passport) { Pilgrim { ..one, arrival } } else { one })
 }
 
+pub fn Family.correct_passport(edit self, wrong: Passport, right: Passport) {
+  require @member(right) is none
+
+  // allow(slow-guard): a family has at most 60 passports to compare
+  @members = @members.map(one => if one.passport == wrong {
+    Pilgrim { ..one, passport: right }
+  } else {
+    one
+  })
+}
+
 // A family without its members' details, which is cheap to gather for a whole district.
 pub data Summary {
   name: Name,

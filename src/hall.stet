@@ -50,11 +50,7 @@ fn check_details(state: State, family: Family) {
     fail Refusal(:exists, "there's already a family {family.name}")
   }
 
-  for member in family.members {
-    if state.find_family_of(member.passport) is some(other) {
-      fail Refusal(:exists, "{member.passport} is already in family {other}")
-    }
-  }
+  for member in family.members { state.check_unused(member.passport) }
 }
 
 // Replaces a family's details. Members who stay keep their arrivals, and so the family its place.

@@ -3,7 +3,7 @@ import tasks
 import server/scenarios {
   checkpoint, power_loss, send_sigterm, set_disk_fault, start, wait, write_bytes, write_file,
 }
-import ./desk { families_in, khan_and_sari, khan_swapped_off, three_groups }
+import ./desk { families_in, khan_and_sari, khan_swapped_off, three_couples, three_groups }
 
 with scenarios
 
@@ -67,6 +67,12 @@ test "HELP has the commands for tour groups" {
     ] {
       expect help.contains("\n  {usage}\n")
     }
+  })
+}
+
+test "HELP has the command that corrects a passport" {
+  with_server(() => {
+    expect send("desk", "HELP").contains("\n  PASSPORT old new\n")
   })
 }
 
@@ -466,6 +472,24 @@ test "a hold outlasts a power cut" {
     expect send("door", "SWAP sari khan") == "ERR held: LAHORE is held for B1"
     run("desk", ["CANCEL b1"])
     run("door", ["SWAP sari khan"])
+  })
+}
+
+test "a corrected passport outlasts a power cut, and its family keeps its wait and its place" {
+  with_server(() => {
+    run("first", three_couples)
+    run("first", ["READY khan sari"])
+    wait(10m)
+    expect send("first", "PASSPORT pk1 pk7") == """
+      OK KHAN of LAHORE for SAFWA (2 seats, 0 wheelchairs, 2 bags): ready for 10 min
+        PK7 Amina Khan: through
+        PK2 Said Khan: through
+      """
+    power_loss()
+    start([])
+
+    expect send("second", "WHO PK1").starts_with("ERR not_found")
+    expect families_in(send("second", "OPEN b1 2 0 9 ajyad")) == "KHAN"
   })
 }
 

@@ -19,6 +19,7 @@ pub table Verb | usage: Str                                    | purpose: Str {
   groups       | "GROUPS"                                      | "list the tour groups that have a family without a bus"
   group        | "GROUP group"                                 | "show where each of a tour group's families is"
   amend        | "AMEND family group hotel bags; passport full name [+wheelchair]; ..." | "correct a family that isn't on a bus"
+  passport     | "PASSPORT old new"                            | "correct the number of a pilgrim in the hall or on a counted bus"
   remove       | "REMOVE family"                               | "forget a family that needs no bus"
   open         | "OPEN bus seats wheelchairs bags district..." | "open a bus, and see who is proposed for it"
   charter      | "CHARTER bus seats wheelchairs bags group..." | "open a bus for these tour groups alone"
@@ -55,6 +56,7 @@ pub type Change =
   | ready(List<Name>)
   | missing(Passport)
   | amend(Family)
+  | correct_passport(wrong: Passport, right: Passport)
   | remove(family: Name)
   | open(Bus)
   | release(bus: Name, districts: List<Name>)
@@ -135,6 +137,8 @@ fn parse_at_desk(verb: Verb, line: Str) -> Request {
     (:group, [name]) => :query(:group(parse_name(name)))
     (:amend, [_, _, _, _]) if members is some(list) =>
       :change(:amend(parse_family(words[1..], list)))
+    (:passport, [wrong, right]) =>
+      :change(:correct_passport(parse_passport(wrong), parse_passport(right)))
     (:remove, [name]) => :change(:remove(parse_name(name)))
     (:open | :charter, [_, _, _, _, _, ..]) => :change(:open(parse_bus(verb, words[1..])))
     (:release, [name, _, ..]) =>

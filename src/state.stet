@@ -235,6 +235,12 @@ pub fn State.family_of(self, passport: Passport) -> Name {
   @find_family_of(passport) else fail Refusal(:not_found, "nobody has passport {passport}")
 }
 
+pub fn State.check_unused(self, passport: Passport) {
+  if @find_family_of(passport) is some(family) {
+    fail Refusal(:exists, "{passport} is already in family {family}")
+  }
+}
+
 // Returns a family that isn't on a bus.
 pub fn State.waiting_family(self, name: Name) -> Family {
   if @bus_of(name) is some(bus) { fail Refusal(:on_bus, "{name} is on the list of {bus.name}") }
