@@ -23,6 +23,11 @@ pub fn Party.is_aboard(self) -> Bool {
   @family.members.all(member => @checked_in.has(member.passport))
 }
 
+fn Party.correct_passport(edit self, wrong: Passport, right: Passport) {
+  @family.correct_passport(wrong, right)
+  @checked_in = @checked_in.map(passport => if passport == wrong { right } else { passport })
+}
+
 pub type Bus {
   pub readonly name: Name,
   pub readonly capacity: Room,
@@ -183,6 +188,12 @@ pub fn Bus.swap_off(edit self, name: Name) -> Family {
   @parties.remove(at).family
 }
 
+// Returns where a pilgrim's family comes in the list.
+fn Bus.party_of(self, passport: Passport) -> Size {
+  @parties.find_where(party => party.family.member(passport) is not none)
+    else fail Refusal(:not_listed, "{passport} isn't on the list of {@name}")
+}
+
 // A second check-in changes nothing.
 pub fn Bus.check_in(edit self, passport: Passport) {
   // Nobody else is ticked off.
@@ -193,8 +204,7 @@ pub fn Bus.check_in(edit self, passport: Passport) {
   }
 
   if @stage is not :boarding { fail @wrong_stage() }
-  at = @parties.find_where(party => party.family.member(passport) is not none)
-    else fail Refusal(:not_listed, "{passport} isn't on the list of {@name}")
+  at = @party_of(passport)
   @parties[at].checked_in.push_unique(passport)
 }
 
@@ -217,6 +227,13 @@ pub fn Bus.count_heads(edit self, heads: Int, now: Moment) {
 
   @stage = :counted
   @first_counted_at = if @parties.is_empty() { none } else { @first_counted_at else now }
+}
+
+// A boarding bus takes only check-ins and swaps, and a sealed list is final, slips and all.
+pub fn Bus.correct_passport(edit self, wrong: Passport, right: Passport) {
+  if @stage is not :counted { fail @wrong_stage() }
+  at = @party_of(wrong)
+  @parties[at].correct_passport(wrong, right)
 }
 
 // A released bus keeps its passengers and their check-ins, its stage, its swaps and its wait.

@@ -7,7 +7,13 @@ pub fn correct_passport(edit state: State, wrong: Passport, right: Passport) {
   if right == wrong { return }
   state.check_unused(right)
 
-  var family = state.waiting_family(name)
-  family.correct_passport(wrong, right)
-  state.hall.put(name, family)
+  if state.buses.find(it => it.passport, wrong) is some((bus_name, found)) {
+    var bus = copy found
+    bus.correct_passport(wrong, right)
+    state.buses.put(bus_name, bus)
+  } else {
+    var family = state.waiting_family(name)
+    family.correct_passport(wrong, right)
+    state.hall.put(name, family)
+  }
 }

@@ -67,3 +67,58 @@ test "two numbers are exchanged by way of a third, and an arrival stays with its
       PK1 Said Khan: expected
     """
 }
+
+// Leaves KHAN counted on a half-full B1, with SARI as a straggler.
+fn counted_desk(lines: [Str]) -> Desk {
+  var desk = couples_desk(["READY khan", "ARRIVED ID1", "OPEN b1 4 0 9 ajyad", "BOARD b1"])
+  desk.run(["CHECKIN PK1 PK2", "COUNT 2"])
+  desk.run(lines)
+  desk
+}
+
+test "a counted bus keeps its check-ins, its head count and its time waited" {
+  var desk = counted_desk([])
+  desk.now += 10m
+  expect desk.send("PASSPORT PK1 PK7") == """
+    OK KHAN of LAHORE for SAFWA (2 seats, 0 wheelchairs, 2 bags): on B1, which is counted
+      [x] PK7 Amina Khan
+      [x] PK2 Said Khan
+    """
+  reply = desk.send("SEAL b1")
+  expect reply.starts_with("WAIT") and reply.ends_with("advice: wait up to 20 min for stragglers")
+  expect desk.send("SEAL b1 NOW").contains("\n      PK7 Amina Khan\n      PK2 Said Khan\n")
+}
+
+test "whoever is given a passenger's old number doesn't get their check-in" {
+  var desk = counted_desk(["PASSPORT PK1 PK7", "PASSPORT ID2 PK1", "READY sari", "BOARD b1"])
+  expect desk.send("COUNT 4") == "ERR count: not checked in: ID1 PK1"
+  expect desk.refusal("CHECKIN ID2") == "not_listed"
+  desk.run(["CHECKIN ID1 PK1", "COUNT 4"])
+}
+
+test "a family that was corrected on a bus goes back to its place in line" {
+  var desk = counted_desk(["READY sari", "PASSPORT PK1 PK7", "CANCEL b1"])
+  expect families_in(desk.send("OPEN b2 4 0 9 ajyad")) == "KHAN SARI"
+  expect desk.send("WHO PK7").lines()[1] == "  PK7 Amina Khan: through"
+}
+
+test "a sealed or a boarding bus takes no correction, and that's the last thing checked" {
+  (line, stage) = each(("SEAL b1 NOW", "sealed"), ("BOARD b1", "boarding"))
+  var desk = counted_desk([line])
+  desk.reconnect()
+  list = desk.send("SHOW b1")
+  expect desk.send("PASSPORT PK1 PK7") == "ERR stage: B1 is {stage}"
+  expect desk.refusal("WHO PK7") == "not_found"
+
+  expect desk.send("PASSPORT PK1 ID1") == "ERR exists: ID1 is already in family SARI"
+  expect desk.send("PASSPORT ID1 PK1") == "ERR exists: PK1 is already in family KHAN"
+  expect desk.send("PASSPORT PK1 PK1") == desk.send("FIND khan")
+  expect desk.send("SHOW b1") == list
+}
+
+test "a console in boarding mode corrects nobody, but another can correct those in the hall" {
+  var desk = counted_desk(["BOARD b1"])
+  for rest in ["PK1 PK7", "PK1 PK1", "ID1 ID7"] { expect desk.refusal("PASSPORT {rest}") == "mode" }
+  desk.reconnect()
+  desk.run(["PASSPORT ID1 ID7"])
+}

@@ -136,6 +136,19 @@ pub fn Family.correct_passport(edit self, wrong: Passport, right: Passport) {
   })
 }
 
+// Whether one member's number is all that tells two families apart.
+pub fn Family.differs_by_one_passport(self, other: Family) -> Bool {
+  if @name != other.name or @members.size != other.members.size { return false }
+
+  var differences = 0
+  for at, member in @members {
+    if member != Pilgrim { ..other.members[at], passport: member.passport } { return false }
+    if member.passport != other.members[at].passport { differences += 1 }
+  }
+
+  differences == 1 and other == Family { ..self, members: other.members }
+}
+
 // A family without its members' details, which is cheap to gather for a whole district.
 pub data Summary {
   name: Name,

@@ -203,12 +203,15 @@ fn is_each_in_one_place(before: State, after: State) -> Bool {
   none_on_a_bus and none_in_the_hall
 }
 
-// Whether each family on `bus` is found, just as it is, on `other` or in the hall of `state`.
+// Whether each family on `bus` is found, just as it is, on `other` or in the hall of `state`. One
+// that stays on the bus may have had a passport corrected.
 fn are_accounted_for(bus: Bus?, other: Bus?, state: State) -> Bool {
   listed = bus else return true
   listed.parties.all(party => {
     (other is some(known) and known.parties.any(one => one.family == party.family))
       or state.hall.get(party.family.name) == party.family
+      or (other is some(known)
+        and known.parties.any(one => one.family.differs_by_one_passport(party.family)))
   })
 }
 

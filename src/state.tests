@@ -4,6 +4,7 @@ import server/rules
 import server/scenarios
 import ./commands
 import ./desk { busy_desk }
+import ./family { Pilgrim }
 import ./protocol
 
 // Returns whether the rules allow this edit, when SHAH is on sealed bus B1, ABDI is on boarding bus
@@ -80,6 +81,36 @@ test "a family gets off whole" {
     family = take_off_b2(edit state)
     state.hall.insert("ABDI", if is_whole { family } else { first_half(family) })
   })
+}
+
+test "a family that stays on a bus can have one number corrected in a change, and not two" {
+  has_second = each(true, false)
+  expect has_second != is_allowed(state => {
+    var bus = state.bus("B2")
+    for passport in bus.passports() { bus.check_in(passport) }
+    bus.count_heads(2, Moment.epoch())
+    bus.correct_passport("SO1", "SO7")
+    if has_second { bus.correct_passport("SO2", "SO8") }
+    state.buses.put("B2", bus)
+  })
+}
+
+test "no other change to a family passes for a corrected number" {
+  family = busy_desk([]).state.waiting_family("ABDI")
+  (omar, sahra) = (Pilgrim { ..family.members[0], passport: "SO7" }, family.members[1])
+  corrected = Family { ..family, members: [omar, sahra] }
+  expect family.differs_by_one_passport(corrected)
+
+  for other in [
+    Family { ..family, members: [omar] },
+    Family { ..family, members: [sahra, omar] },
+    Family { ..family, members: [Pilgrim { ..omar, name: "Yusuf" }, sahra] },
+    Family { ..family, members: [omar, Pilgrim { ..sahra, arrival: none }] },
+    Family { ..corrected, name: "OTHER" },
+    Family { ..corrected, bags: 9 },
+  ] {
+    expect not family.differs_by_one_passport(other)
+  }
 }
 
 test "a family begins a new spell if it becomes complete, and not if it stays so" {
