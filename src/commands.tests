@@ -4,6 +4,7 @@ import random
 import ./desk { Desk, families_in }
 
 const family_count = 12
+const max_family_size = 3
 const bus_count = 3
 const hotel_count = 5
 const group_count = 3
@@ -11,7 +12,7 @@ const district_names: List<Str> = ["AJYAD", "AZIZIYAH"]
 
 data ModelHotel { district: Int, km: Int }
 
-// Family f has the passports F{f}M0, F{f}M1 and so on, with any wheelchair user first.
+// Any wheelchair user is the first member.
 data ModelFamily {
   group: Int,
   hotel: Int,
@@ -20,10 +21,6 @@ data ModelFamily {
 }
 
 fn ModelFamily.size(self) -> Int { @needs[0] + @needs[1] }
-
-fn ModelFamily.member_text(self, f: Int, m: Int) -> Text {
-  "F{f}M{m} Name{if m < @needs[1] { " +wheelchair" } else { "" }}"
-}
 
 type ModelStage = open | boarding | counted | sealed
 
@@ -49,6 +46,15 @@ data Model {
   last_heard_from: Map<Int, Int> = Map(),  // The time of each tour group's latest report.
   now: Int = 0,
   swaps_ended: Int = 0,
+  corrected: Map<(Int, Int), Text> = Map(),
+}
+
+// The model knows a pilgrim as member m of family f, and only uses passports to talk to the desk.
+// A family that has no member m keeps that number for one who may join it.
+fn Model.passport(self, f: Int, m: Int) -> Text { @corrected.get((f, m)) else "F{f}M{m}" }
+
+fn Model.member_text(self, family: ModelFamily, f: Int, m: Int) -> Text {
+  "{@passport(f, m)} Name{if m < family.needs[1] { " +wheelchair" } else { "" }}"
 }
 
 fn Model.to_come(self, f: Int) -> Int {
@@ -207,7 +213,7 @@ fn Model.passenger_list(self, b: Int) -> Text {
     for f in guests {
       family = @families[f]
       text.add("\n    family F{f} of G{family.group}, {amount(family.needs[2], "bag")}")
-      for m in 0..family.size() { text.add("\n      {family.member_text(f, m)}") }
+      for m in 0..family.size() { text.add("\n      {@member_text(family, f, m)}") }
     }
   }
 
@@ -239,6 +245,16 @@ type CharterSituation =
   | released_with_stranger
   | released_with_swap
 
+type PassportSituation =
+  | unknown
+  | unchanged
+  | taken
+  | held
+  | set_aside
+  | boarding
+  | counted
+  | sealed
+
 data Shift {
   rng: random.Rng,
   desk: Desk,
@@ -246,6 +262,7 @@ data Shift {
   model: Model = Model {},
   reached: Set<Situation> = Set(),
   reached_by_charter: Set<CharterSituation> = Set(),
+  reached_by_passport: Set<PassportSituation> = Set(),
 }
 
 // With few distances to draw from, hotels often tie.
@@ -257,7 +274,7 @@ fn Shift.describe_hotel(edit self, h: Int) -> ModelHotel {
 
 // Draws a family's details, and sends them with FAMILY or AMEND.
 fn Shift.describe_family(edit self, verb: Str, f: Int) -> ModelFamily {
-  (hotel, size, bags) = (@rng.below(hotel_count), 1 + @rng.below(3), @rng.below(4))
+  (hotel, size, bags) = (@rng.below(hotel_count), 1 + @rng.below(max_family_size), @rng.below(4))
   wheelchairs = if @rng.below(4) == 0 { 1 } else { 0 }
   family = ModelFamily {
     group: @rng.below(group_count),
@@ -266,7 +283,7 @@ fn Shift.describe_family(edit self, verb: Str, f: Int) -> ModelFamily {
   }
 
   var line = "{verb} f{f} g{family.group} h{hotel} {bags}"
-  for m in 0..size { line.add("; {family.member_text(f, m)}") }
+  for m in 0..size { line.add("; {@model.member_text(family, f, m)}") }
   @desk.run([line])
   family
 }
@@ -324,7 +341,7 @@ fn Shift.attempt(edit self, line: Str, should_accept: Bool) -> Bool {
 fn Shift.report(edit self, f: Int, is_through: Bool) {
   m = @rng.below(@model.families[f].size())
   verb = if is_through { "ARRIVED" } else { "MISSING" }
-  if not @attempt("{verb} f{f}m{m}", not @model.is_listed(f)) { return }
+  if not @attempt("{verb} {@model.passport(f, m)}", not @model.is_listed(f)) { return }
 
   if not is_through {
     @model.through.retain(one => one.family != f or one.member != m)
@@ -355,6 +372,44 @@ fn Shift.amend(edit self, f: Int) {
   family = @describe_family("AMEND", f)
   @model.through.retain(one => one.family != f or one.member < family.size())
   @model.families[f] = family
+}
+
+fn Shift.correct_passport(edit self) {
+  (f, m) = (@rng.below(family_count), @rng.below(max_family_size))
+  (g, n) = (@rng.below(family_count), @rng.below(max_family_size))
+  (wrong, right) = (@model.passport(f, m), @model.passport(g, n))
+  @desk.reconnect()
+  found = @desk.send("FIND f{f}")
+  reply = @desk.send("PASSPORT {wrong} {right}")
+
+  if m >= @model.families[f].size() {
+    expect reply == "ERR not_found: nobody has passport {wrong}"
+    @reached_by_passport.add(:unknown)
+  } else if wrong == right {
+    expect reply == found
+    @reached_by_passport.add(:unchanged)
+  } else if n < @model.families[g].size() {
+    expect reply == "ERR exists: {right} is already in family F{g}"
+    @reached_by_passport.add(:taken)
+  } else if @model.buses.find_where(bus => bus.listed.has(f)) is some(b)
+      and @model.buses[b].stage is :boarding | :sealed {
+    stage = @model.buses[b].stage
+    expect reply == "ERR stage: B{b} is {stage.name}"
+    @reached_by_passport.add(if stage is :sealed { :sealed } else { :boarding })
+  } else {
+    expect reply == found.replace(" {wrong} ", " {right} ") and reply == @desk.send("WHO {right}")
+    expect @desk.refusal("WHO {wrong}") == "not_found"
+    @model.corrected[(f, m)] = right
+    @model.corrected[(g, n)] = wrong
+
+    if @model.is_listed(f) {
+      @reached_by_passport.add(:counted)
+    } else if @model.buses.any(bus => bus.set_aside.has(f)) {
+      @reached_by_passport.add(:set_aside)
+    } else if @model.holder(@model.families[f].group) is not none {
+      @reached_by_passport.add(:held)
+    }
+  }
 }
 
 // Removes the family, and registers another under its name.
@@ -448,7 +503,7 @@ fn Shift.work_at_door(edit self, b: Int) {
 
   for f in copy @model.buses[b].listed {
     if @rng.below(8) == 0 { continue }
-    for m in 0..@model.families[f].size() { @desk.run(["CHECKIN f{f}m{m}"]) }
+    for m in 0..@model.families[f].size() { @desk.run(["CHECKIN {@model.passport(f, m)}"]) }
     @model.families[f].is_checked_in = true
   }
 
@@ -615,7 +670,7 @@ fn Shift.compare_advice(edit self, b: Int, sheet: Str) {
   }
 }
 
-fn run_shift(seed: Int, has_charters: Bool) -> Shift {
+fn run_shift(seed: Int, has_charters: Bool, corrects_passports: Bool = false) -> Shift {
   var shift = Shift { rng: random.new(u64(seed)), desk: Desk([]), has_charters }
   for h in 0..hotel_count {
     hotel = shift.describe_hotel(h)
@@ -640,6 +695,7 @@ fn run_shift(seed: Int, has_charters: Bool) -> Shift {
 
   for _ in 0..250 {
     shift.step()
+    if corrects_passports { shift.correct_passport() }
     shift.compare()
   }
 
@@ -663,5 +719,13 @@ test "the desk agrees with the model when some buses are chartered" {
   shifts = List.filled_by(60, seed => run_shift(seed, has_charters: true))
   for situation in CharterSituation.all {
     expect shifts.count(shift => shift.reached_by_charter.has(situation)) >= 3
+  }
+}
+
+test "the desk agrees with the model when passports are corrected between its other commands" {
+  set_time_limit(120s)
+  shifts = List.filled_by(30, seed => run_shift(seed, has_charters: true, corrects_passports: true))
+  for situation in PassportSituation.all {
+    expect shifts.count(shift => shift.reached_by_passport.has(situation)) >= 3
   }
 }
