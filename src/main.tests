@@ -493,6 +493,61 @@ test "a corrected passport outlasts a power cut, and its family keeps its wait a
   })
 }
 
+test "when several consoles give out one number at once, one succeeds" {
+  with_server(() => {
+    run("desk", khan_swapped_off)
+    lines = ["PASSPORT PK1 X1", "PASSPORT PK3 X1", "FAMILY noor kano safwa 1; X1 Noor"]
+    replies = simulate(only: [], () => tasks.map(lines, line => send(line, line)))
+
+    winner = replies.find_where(reply => reply.starts_with("OK")) else panic("none succeeded")
+    family = ["KHAN", "SHAH", "NOOR"][winner]
+    expect replies.count(reply => reply == "ERR exists: X1 is already in family {family}") == 2
+    expect send("desk", "WHO X1").starts_with("OK {family} ")
+  })
+}
+
+test "a passport correction that races a SEAL is on the final list exactly if it's confirmed" {
+  with_server(() => {
+    run("desk", khan_swapped_off)
+    lines = ["SEAL b1 NOW", "PASSPORT PK3 PK7"]
+    replies = simulate(only: [], () => tasks.map(lines, line => send(line, line)))
+
+    list = send("desk", "SHOW b1")
+    expect list == replies[0].cut_last('\n').0
+    if replies[1].starts_with("OK") {
+      expect list.contains(" PK7 Ali Shah")
+    } else {
+      expect replies[1] == "ERR stage: B1 is sealed" and list.contains(" PK3 Ali Shah")
+    }
+  })
+}
+
+test "whatever fails during a correction, a passenger has one number and is checked in" {
+  with_server(() => {
+    run("desk", khan_swapped_off)
+    reply = simulate(() => send("desk", "PASSPORT PK3 PK7"))
+
+    // After this change, one that lost its console can't land between the two reads.
+    if not reply.starts_with("OK") { run("reader", ["HOTEL noor ajyad 94"]) }
+
+    is_corrected = send("reader", "WHO PK3").starts_with("ERR not_found")
+    passport = if is_corrected { "PK7" } else { "PK3" }
+    expect send("reader", "WHO {passport}").contains("is counted\n  [x] {passport} Ali Shah\n")
+    if reply.starts_with("OK") { expect is_corrected }
+    if reply.starts_with("ERR unsaved") { expect not is_corrected }
+  })
+}
+
+test "a passport in an older data folder is corrected with its name kept, unless it's sealed" {
+  scenarios.run(main, autostart: false, settings: ["--listen", "127.0.0.1:8090"], () => {
+    for (name, contents) in old_data { write_file("data/{name}", contents) }
+    start([])
+    expect send("desk", "PASSPORT PK3 X3") == "ERR stage: B1 is sealed"
+    expect send("desk", "PASSPORT PK5 X5").ends_with("is counted\n  [x] X5 Noor 2nd")
+    expect send("desk", "PASSPORT PK7 X7").ends_with("\n  X7 Ali\u{61b} Hawa: expected")
+  })
+}
+
 test "the advice follows the server's clock" {
   with_server(() => {
     prepare_two_buses()

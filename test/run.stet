@@ -34,10 +34,20 @@ fn Client.ask(edit self, request: Str, status: Str = "OK") -> List<Text> {
 
 // Takes the largest bus from opening to sealing, and returns the passports on its passenger list.
 fn Client.send_off(edit self, bus: Str, verb: Str = "OPEN", sources: Str = "ajyad") -> List<Text> {
+  _ = @load(bus, verb, sources)
+  @seal(bus)
+}
+
+// Takes the largest bus as far as its head count, and returns its passengers' passports.
+fn Client.load(edit self, bus: Str, verb: Str = "OPEN", sources: Str = "ajyad") -> List<Text> {
   _ = @ask("{verb} {bus} 200 200 2000 {sources}")
   called = @ask("BOARD {bus}").filter_map(line => passport_after("    [ ] ", line))
   _ = @ask("CHECKIN {called.join(" ")}")
   _ = @ask("COUNT {called.size}")
+  called
+}
+
+fn Client.seal(edit self, bus: Str) -> List<Text> {
   @ask("SEAL {bus}").filter_map(line => passport_after("      ", line))
 }
 
@@ -55,7 +65,12 @@ fn try_largest_families(edit desk: Client) {
     _ = desk.ask("READY large-{family}")
   }
 
-  if desk.send_off("large-1").size != 360 { panic("six of the families fit") }
+  wrong = desk.load("large-1").last() else panic("nobody was called")
+  right = "X".repeat(20)
+  _ = desk.ask("PASSPORT {wrong} {right}")
+  passengers = desk.seal("large-1")
+  if passengers.size != 360 { panic("six of the families fit") }
+  if passengers.last() != right { panic("the list doesn't have the corrected number") }
   if desk.send_off("large-2").size != 60 { panic("the seventh takes the next bus") }
 }
 
@@ -112,6 +127,7 @@ fn main() {
   fill_hall(port)
   _ = desk.ask("FAMILY extra tour safwa 1; x1 Extra", "ERR full")
   if desk.ask("HALL ajyad").last() != "  and 49800 more" { panic("the queue isn't cut short") }
+  _ = desk.ask("PASSPORT a49999 c49999", "OK F49999 ")
   try_overfull_hall(edit desk, port)
   try_charters(edit desk)
 
