@@ -23,6 +23,14 @@ pub fn Party.is_aboard(self) -> Bool {
   @family.members.all(member => @checked_in.has(member.passport))
 }
 
+pub spec fn Party.is_correction_of(self, was: Party, wrong: Passport, right: Passport) -> Bool {
+  @family.is_correction_of(was.family, wrong, right)
+    and @hotel == was.hotel
+    and every i, member in was.family.members {
+      @checked_in.has(@family.members[i].passport) == was.checked_in.has(member.passport)
+    }
+}
+
 fn Party.correct_passport(edit self, wrong: Passport, right: Passport) {
   @family.correct_passport(wrong, right)
   @checked_in = @checked_in.map(passport => if passport == wrong { right } else { passport })
@@ -229,8 +237,29 @@ pub fn Bus.count_heads(edit self, heads: Int, now: Moment) {
   @first_counted_at = if @parties.is_empty() { none } else { @first_counted_at else now }
 }
 
+pub spec fn Bus.lists_nobody_twice(self) -> Bool {
+  every i, party in @parties {
+    every j, other in @parties { i == j or party.family.is_apart_from(other.family) }
+  }
+}
+
+// A corrected bus keeps its families in their order, their check-ins, its stage and its wait.
+pub spec fn Bus.is_correction_of(self, was: Bus, wrong: Passport, right: Passport) -> Bool {
+  (@name, @capacity, @districts, @groups) == (was.name, was.capacity, was.districts, was.groups)
+    and (@stage, @first_counted_at, @sealed_at) == (was.stage, was.first_counted_at, was.sealed_at)
+    and identical(@swapped_off, was.swapped_off)
+    and @parties.size == was.parties.size
+    and every i, party in was.parties { @parties[i].is_correction_of(party, wrong, right) }
+}
+
 // A boarding bus takes only check-ins and swaps, and a sealed list is final, slips and all.
 pub fn Bus.correct_passport(edit self, wrong: Passport, right: Passport) {
+  claim succeeds
+    == (old @stage is :counted and any party in old @parties { party.family.has_passport(wrong) })
+  claim if succeeds and (old self).lists_nobody_twice() {
+    @is_correction_of(old self, wrong, right)
+  }
+
   if @stage is not :counted { fail @wrong_stage() }
   at = @party_of(wrong)
   @parties[at].correct_passport(wrong, right)

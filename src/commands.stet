@@ -14,7 +14,12 @@ import ./views { family_text, listing, waiting_text }
 // `state` is a draft that's discarded if the change is refused, so no edit has to be undone.
 pub fn apply(edit state: State, change: Change, now: Moment) -> Text {
   claim state.keeps_sealed_buses_of(old state)
-  claim if succeeds { state.may_follow(old state) }
+  claim if succeeds {
+    match change {
+      :correct_passport(wrong, right) => state.may_correct(old state, wrong, right)
+      else => state.may_follow(old state)
+    }
+  }
 
   // BOARD calls the next in line until the bus is full, and so does a SWAP that names nobody.
   claim if succeeds and (old state).files_by_name() {

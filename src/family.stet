@@ -125,8 +125,21 @@ pub fn Family.set_arrivals(edit self, passports: [Passport], arrival: Arrival?) 
     @members.map(one => if passports.has(one.passport) { Pilgrim { ..one, arrival } } else { one })
 }
 
+// Whoever had the number `wrong` now has `right`, and all else is as it was.
+pub spec fn Family.is_correction_of(self, was: Family, wrong: Passport, right: Passport) -> Bool {
+  identical(self, Family { ..was, members: @members })
+    and @members.size == was.members.size
+    and every i, member in was.members {
+      identical(
+        @members[i],
+        if member.passport == wrong { Pilgrim { ..member, passport: right } } else { member },
+      )
+    }
+}
+
 pub fn Family.correct_passport(edit self, wrong: Passport, right: Passport) {
   require @member(right) is none
+  claim @is_correction_of(old self, wrong, right)
 
   // allow(slow-guard): a family has at most 60 passports to compare
   @members = @members.map(one => if one.passport == wrong {

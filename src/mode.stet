@@ -20,7 +20,7 @@ pub fn apply(
   now: Moment,
 ) -> (Text, Boarding?) {
   claim state.keeps_sealed_buses_of(old state)
-  claim if succeeds { state.may_follow(old state) }
+  claim if succeeds { state.may_be_saved(old state) }
 
   // Another console's count may have been saved since this line was read.
   if boarding is some(joined) and joined.is_over(state) {

@@ -4,6 +4,7 @@ part whereabouts
 import server/saved_state
 import server/store
 import ./bus { Bus, Party }
+import ./correction
 import ./fairness
 import ./family { Family, Summary }
 import ./hotel { Hotel }
@@ -151,13 +152,20 @@ pub State is saved_state.Stored {
 
     // Only a test can skip this.
     if not tx.skips_proof {
-      proved require after.may_follow(before)
+      proved require after.may_be_saved(before)
     }
   }
 }
 
 // What's proved of every change. It takes for granted only what a new desk starts with, and what
 // each change is proved to keep.
+pub spec fn State.may_be_saved(self, before: State) -> Bool {
+  @may_follow(before) or any wrong: Passport {
+    any right: Passport { @may_correct(before, wrong, right) }
+  }
+}
+
+// Any change but a correction knows a pilgrim by their passport.
 pub spec fn State.may_follow(self, before: State) -> Bool {
   if before.has_everyone_once() {
     @has_everyone_once()
@@ -165,6 +173,15 @@ pub spec fn State.may_follow(self, before: State) -> Bool {
       and fairness.keeps_the_queue(before, self)
       and turns.are_kept(before, self)
       and @has_sealed_current_hotels_since(before)
+  }
+}
+
+// A correction changes one number, and so moves no family and no arrival.
+pub spec fn State.may_correct(self, before: State, wrong: Passport, right: Passport) -> Bool {
+  if before.has_everyone_once() {
+    @has_everyone_once()
+      and correction.changes_only_a_number(before, self, wrong, right)
+      and if turns.are_past(before) { turns.are_past(self) }
   }
 }
 
