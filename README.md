@@ -50,6 +50,7 @@ What the dispatcher types is marked with `>`.
 | `HOTEL hotel district km` | Add or correct a hotel. A correction reaches every bus that isn't sealed yet. |
 | `FAMILY family group hotel bags; passport full name [+wheelchair]; ...` | Register a whole family of a tour group. |
 | `AMEND ...`, `REMOVE family` | Correct a family, written as for FAMILY, or forget it. It can't be on a bus. |
+| `PASSPORT old new` | Correct the number of a pilgrim who is in the hall or on a counted bus. |
 | `ARRIVED passport...`, `READY family...` | Report pilgrims, or whole families, as through passport control. |
 | `MISSING passport` | Take a report back. |
 | `HALL [district]`, `FIND family`, `WHO passport` | See who is waiting, or where somebody is. |
@@ -83,6 +84,16 @@ Nor can the desk notice a member who is left out altogether. Check the seats and
 
 A whole member can be pasted. The invisible direction marks that pasted Arabic often has (U+061C, U+200E, U+200F, U+202A to U+202E, and U+2066 to U+2069) are dropped from its passport, its name and its `+wheelchair`. A name with only white space left is refused as a missing one is.
 
+## Correcting a passport number
+    > PASSPORT PK1 PK7
+    OK KHAN of LAHORE for SAFWA (1 seat, 1 wheelchair, 3 bags): on B1, which is counted
+      [x] PK7 Amina Khan
+      [x] PK2 Said Khan +wheelchair
+
+AMEND takes a new number for a new person. PASSPORT keeps the person, with their arrival and their check-in, and replies as `WHO new` then would. The family keeps its place in line or on its bus, and no wait begins again. The old number is then free for somebody else, so exchange two numbers by way of a third. A number that another pilgrim has is refused.
+
+A boarding bus takes only check-ins and swaps, and a sealed list never changes, so a passenger's number can't be changed on either (`ERR stage`). If a slip shows at the door, check the pilgrim in under the listed number, and **correct it after COUNT and before SEAL.**
+
 ## Who boards, and when to go
 A bus takes its districts in the order given. In each it takes the families that need a wheelchair place and then the others, longest wait first. A family that doesn't fit is passed over, and keeps its place for the next bus.
 
@@ -109,6 +120,7 @@ A bus holds its groups until it's sealed, canceled or released. RELEASE keeps it
 - A chartered bus takes only its groups' families, and no ordinary bus takes a family while its group is held.
 - CHARTER and RELEASE change no family in the hall, so a hold costs nobody their place in line. RELEASE changes nothing about a bus but whom it's for. That a bus gets the groups or districts that were typed is only tested.
 - A family's wait begins at its latest arrival. A new arrival comes after those of all earlier commands. A pilgrim keeps their arrival through a second report or an AMEND, though a family can move up the line if an AMEND drops the member who came last. That the right pilgrims are recorded, and their order within one command, is only tested.
+- PASSPORT changes one pilgrim's number and nothing else, and costs no family its place in line or on a bus. It changes no boarding bus. A new number is accepted exactly when nobody has it, and the pilgrim is in the hall or on a counted bus. Reading the two numbers from the line, the reply and the reason for a refusal are only tested.
 - A swap sets aside the family that got off, on that bus alone, for exactly as long as the family stays complete.
 - A sealed bus's printed list has exactly one line for each passenger, under the stop at their family's hotel. Each hotel has one stop, and none comes after a farther one. A bus is sealed with the district and distance that each hotel has at that moment. The wording, the families' headings, the stops' numbers and totals, the order of ties, and joining the lines into a reply are only tested.
 - No bus ever lists more than its seats, its wheelchair places or its luggage room.
@@ -117,8 +129,8 @@ A bus holds its groups until it's sealed, canceled or released. RELEASE keeps it
 - A line that's read in boarding mode can only ask for a check-in, a swap or a count on that bus, or for something that changes no record. Entering and leaving the mode is only tested.
 - The advice never holds passengers for over an hour, for over 30 minutes in a bus that's at least half full, or for nobody. Finding the stragglers, timing the wait and SEAL's following the advice are only tested.
 
-The proofs about saved data cover every change that the server can save, starting from an empty desk. They take the store library on trust, and take it that a data folder from an older build obeys the same rules. src/whereabouts.stet, src/fairness.stet, src/turns.stet and src/manifest.stet have their exact terms.
+The proofs about saved data cover every change that the server can save, starting from an empty desk. They take the store library on trust, and take it that a data folder from an older build obeys the same rules. src/whereabouts.stet, src/fairness.stet, src/turns.stet, src/manifest.stet and src/proofs/corrections.stet have their exact terms.
 
 **Checked on every change,** which isn't saved if it breaks one: no family or passport is on two buses, nobody is twice on one or both on a bus and in the hall, a family gets on or off whole, and one that becomes complete again is told apart from one that stayed so. The proofs rely on one more check, that a bus or a family is typed in with nobody aboard or through.
 
-**Only tested:** the rest, including the rules for a person's name, what HALL, GROUPS and GROUP show, opening an older data folder, the quotas, sign-in, consoles that race, and crashes and power cuts. Random shifts are compared with a plain model, down to the advice's minutes and each word of a sealed list. They have several tour groups, buses that are chartered and released, hotels that are corrected, every kind of swap, and a clock that moves both ways. test/run.stet runs the built server with 50,000 families waiting.
+**Only tested:** the rest, including the rules for a person's name, what HALL, GROUPS and GROUP show, opening an older data folder, the quotas, sign-in, consoles that race, and crashes and power cuts. Random shifts are compared with a plain model, down to the advice's minutes and each word of a sealed list. They have several tour groups, buses that are chartered and released, hotels and passports that are corrected, every kind of swap, and a clock that moves both ways. test/run.stet runs the built server with 50,000 families waiting.
