@@ -113,24 +113,41 @@ A bus holds its groups until it's sealed, canceled or released. RELEASE keeps it
 
 ## How sure it is
 **Proved**
-- Nobody is on two passenger lists, twice on one, in two families, or both on a bus and in the hall.
+
+Passengers
+- Nobody is on two passenger lists, twice on one, in two families, or both on a bus and in the hall. The desk knows a pilgrim by their passport number, so it can't tell if one is registered again under another.
 - A family is never divided. It gets on a bus whole, once all of it is through, and gets off whole. BOARD, SWAP and CANCEL neither lose nor alter one. A family is whoever FAMILY or AMEND last said it was, so a dispatcher can still register its members apart.
-- No family gets on, even by a named swap, while another that fits has waited longer and suits the bus at least as well. A family that the bus has set aside doesn't count, nor does a held one on an ordinary bus. That a fair named swap is accepted, and moves the families named, is only tested.
-- A proposal, a BOARD that starts boarding and a SWAP that calls the next in line all go by district or chartered group, then wheelchairs, then the longest wait, and leave out nobody in line who would still fit. BOARD turns a bus down only if it's sealed, or would have nobody on it. The reason that it gives is only tested.
+- No bus ever lists more than its seats, its wheelchair places or its luggage room. That these stay as they were when it was opened is only tested.
+- PASSPORT changes one pilgrim's number and nothing else, and costs no family its place in line or on a bus. It accepts a new number exactly when nobody has it, and the pilgrim is in the hall or on a counted bus.
+
+Who boards first
+- No family gets on, even by a named swap, ahead of one that fits, has waited longer and suits the bus at least as well. Families that the bus has set aside don't count, nor do held ones on an ordinary bus.
+- A bus proposes and calls families by district or chartered group, then wheelchairs, then the longest wait. It leaves out nobody in line who would still fit. That covers a BOARD that starts boarding, and a SWAP that calls the next in line.
+- BOARD turns a bus down only if it's sealed, or would have nobody on it.
+- A family's wait begins when its last member is through, and a new arrival comes after those of all earlier commands. That a report marks the pilgrims it names, in the order named, is only tested.
+- A pilgrim keeps their arrival through a second report or an AMEND. A family can still move up the line, if an AMEND drops the member who came last.
+- A family that's swapped off is set aside by that bus alone, for exactly as long as it stays complete. That SWAP moves the families it names, and accepts a fair swap, is only tested.
 - A chartered bus takes only its groups' families, and no ordinary bus takes a family while its group is held.
-- CHARTER and RELEASE change no family in the hall, so a hold costs nobody their place in line. RELEASE changes nothing about a bus but whom it's for. That a bus gets the groups or districts that were typed is only tested.
-- A family's wait begins at its latest arrival. A new arrival comes after those of all earlier commands. A pilgrim keeps their arrival through a second report or an AMEND, though a family can move up the line if an AMEND drops the member who came last. That the right pilgrims are recorded, and their order within one command, is only tested.
-- PASSPORT changes one pilgrim's number and nothing else, and costs no family its place in line or on a bus. It changes no boarding bus. A new number is accepted exactly when nobody has it, and the pilgrim is in the hall or on a counted bus. Reading the two numbers from the line, the reply and the reason for a refusal are only tested.
-- A swap sets aside the family that got off, on that bus alone, for exactly as long as the family stays complete.
-- A sealed bus's printed list has exactly one line for each passenger, under the stop at their family's hotel. Each hotel has one stop, and none comes after a farther one. A bus is sealed with the district and distance that each hotel has at that moment. The wording, the families' headings, the stops' numbers and totals, the order of ties, and joining the lines into a reply are only tested.
-- No bus ever lists more than its seats, its wheelchair places or its luggage room.
-- A bus is sealed only after a head count, and a count agrees exactly when every member of every listed family has checked in and the number matches.
-- No command changes or removes a sealed bus, and its printed list depends on nothing else.
-- A line that's read in boarding mode can only ask for a check-in, a swap or a count on that bus, or for something that changes no record. Entering and leaving the mode is only tested.
-- The advice never holds passengers for over an hour, for over 30 minutes in a bus that's at least half full, or for nobody. Finding the stragglers, timing the wait and SEAL's following the advice are only tested.
+- CHARTER and RELEASE cost nobody their place in line, and RELEASE changes nothing about a bus but whom it's for. That a bus gets the groups or districts that were typed is only tested.
 
-The proofs about saved data cover every change that the server can save, starting from an empty desk. They take the store library on trust, and take it that a data folder from an older build obeys the same rules. src/whereabouts.stet, src/fairness.stet, src/turns.stet, src/manifest.stet and src/proofs/corrections.stet have their exact terms.
+Boarding and sealing
+- A console in boarding mode can change nothing but its own bus, by a check-in, a swap or a count. Entering and leaving the mode is only tested, and so is that another console can't cancel a boarding bus.
+- A bus is sealed only after a head count. A count agrees exactly when everyone on the list has checked in and the number matches.
+- A sealed list has exactly one line for each passenger, under their hotel's stop. Each hotel has one stop, nearest first, with the district and distance that it had at sealing. The families' headings, the stops' numbers and totals, and the order of ties are only tested.
+- No command changes or removes a sealed bus, and its list always prints the same.
+- The advice is never to wait for nobody, for over an hour in all, or for over 30 minutes in a bus that's at least half full. Finding the stragglers, counting the empty places, timing the wait and SEAL's following the advice are only tested. Setting the clock back can make the real wait longer.
 
-**Checked on every change,** which isn't saved if it breaks one: no family or passport is on two buses, nobody is twice on one or both on a bus and in the hall, a family gets on or off whole, and one that becomes complete again is told apart from one that stayed so. The proofs rely on one more check, that a bus or a family is typed in with nobody aboard or through.
+All of these proofs share some limits:
+- They're about the desk's records. Reading names and numbers from a line, putting a reply into words and choosing the reason for a refusal are only tested.
+- Where a rule says that a command is accepted, it still has to pass the checks below and be saved. That those checks let every good change through is only tested.
+- They cover every change that the server can save, starting from an empty desk. They trust the store library, and assume that a data folder from an older build obeys the same rules.
+
+Their exact terms are in src/whereabouts.stet, src/fairness.stet, src/turns.stet, src/bus.stet, src/manifest.stet, src/advice.stet and src/proofs/corrections.stet.
+
+**Checked on every change,** which isn't saved if it breaks one of these:
+- No family or passport is on two buses, twice on one, or both on a bus and in the hall.
+- A family gets on or off whole.
+- A family that becomes complete again is told apart from one that stayed complete, so that its old swaps stay ended.
+- A new bus has nobody aboard, and a family that's typed in has nobody through. The proofs rely on this check.
 
 **Only tested:** the rest, including the rules for a person's name, what HALL, GROUPS and GROUP show, opening an older data folder, the quotas, sign-in, consoles that race, and crashes and power cuts. Random shifts are compared with a plain model, down to the advice's minutes and each word of a sealed list. They have several tour groups, buses that are chartered and released, hotels and passports that are corrected, every kind of swap, and a clock that moves both ways. test/run.stet runs the built server with 50,000 families waiting.
