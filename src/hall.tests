@@ -1,4 +1,4 @@
-import ./desk { Desk, khan_and_sari }
+import ./desk { Desk, khan_and_sari, three_couples }
 
 const khan = "FAMILY khan lahore safwa 4; pk1 Amina Khan; pk2 Sa'id Khan +wheelchair; pk3 يوسف خان"
 
@@ -117,6 +117,26 @@ test "an amended family keeps its arrivals, and waits for any new member" {
   expect desk.refusal("AMEND khan lahore noor 2; pk1 Amina; so1 Abdi") == "exists"
   expect desk.send("AMEND khan lahore noor 2; pk1 Amina; pk4 Hawa").ends_with(": 1 of 2 through")
   expect desk.refusal("AMEND shah lahore noor 2; pk9 Ali") == "not_found"
+}
+
+test "an amendment names the members that it drops, as FIND last showed them" {
+  var desk = Desk(three_couples)
+  desk.run(["ARRIVED PK1", "READY shah"])
+  expect desk.send("AMEND khan lahore safwa 2; PK1 Aminah Khan") == """
+    OK noted
+      KHAN of LAHORE for SAFWA (1 seat, 0 wheelchairs, 2 bags): ready for 0 min
+      dropped PK2 Said Khan: expected
+    """
+  expect desk.send("AMEND shah lahore rawda 1; PK5 Omar Shah") == """
+    OK noted
+      SHAH of LAHORE for RAWDA (1 seat, 0 wheelchairs, 1 bag): 0 of 1 through
+      dropped PK3 Ali Shah: through
+      dropped PK4 Hawa Shah +wheelchair: through
+    """
+  expect desk.send("AMEND sari solo safwa 3; ID2 Agus Sari; ID1 Dewi Sary") == """
+    OK noted
+      SARI of SOLO for SAFWA (2 seats, 0 wheelchairs, 3 bags): 0 of 2 through
+    """
 }
 
 test "a removed family frees its name and its passports" {
