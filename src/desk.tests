@@ -1,7 +1,7 @@
 // A desk for tests, which handles lines as talk.stet does, with no network or disk.
 import server/saved_state
 import ./mode { Boarding }
-import ./protocol
+import ./protocol { Change }
 import ./queries
 import ./state { State }
 
@@ -109,10 +109,27 @@ fn Desk.respond(edit self, line: Str) -> Text {
       (reply, boarding) = mode.apply(edit draft, @boarding, change, @now)
       saved_state.run_rules(@state, draft, edit tx)
       expect tx.broken_rule is none
+      expect_nobody_lost(@state, draft, change, reply)
       @state = draft
       @boarding = boarding
       reply
     }
     else => panic("only a real console takes that")
   }
+}
+
+// Whatever the command, the desk forgets a waiting pilgrim only if it's told to, or names them.
+fn expect_nobody_lost(before: State, after: State, change: Change, reply: Str) {
+  _ = after.hall.all_changes(before.hall, (name, was, _) => {
+    family = was else return true
+    if change == :remove(name) { return true }
+    for member in family.members {
+      if change is :correct_passport(wrong, _) and wrong == member.passport { continue }
+      if after.find_family_of(member.passport) is none {
+        expect reply.contains(" {member.passport} {member.name}")
+      }
+    }
+
+    true
+  })
 }

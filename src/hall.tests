@@ -139,6 +139,44 @@ test "an amendment names the members that it drops, as FIND last showed them" {
     """
 }
 
+type Person = amina | said | hawa | omar | ali
+data Entry { person: Person, uses_wheelchair: Bool, is_through: Bool }
+type Entries = List<Entry> where 1 <= it.size <= 6
+
+// Sends FAMILY or AMEND, with each person once.
+fn Desk.describe_khan(edit self, verb: Str, entries: Entries, surname: Str) -> Text {
+  var line = "{verb} khan lahore safwa 2", typed = Set<Person>()
+  for Entry { person, uses_wheelchair, .. } in entries {
+    if not typed.add(person) { continue }
+    line.add("; PK{Int(person)} {person.name} {surname}")
+    if uses_wheelchair { line.add(" +wheelchair") }
+  }
+
+  @send(line)
+}
+
+test "however a family is amended, the reply ends with just those whom it has lost" (
+  earlier: Entries,
+  later: Entries,
+) {
+  var desk = Desk([])
+  expect desk.describe_khan("FAMILY", earlier, "Kahn").starts_with("OK")
+  for entry in earlier {
+    if entry.is_through { desk.run(["ARRIVED PK{Int(entry.person)}"]) }
+  }
+
+  found = desk.send("FIND khan")
+  reply = desk.describe_khan("AMEND", later, "Khan")
+  var expected = "OK noted\n  {desk.send("FIND khan").lines()[0].trim_prefix("OK ")}"
+  for line in found.lines()[1..] {
+    if not later.any(entry => line.contains(" {entry.person.name} ")) {
+      expected.add("\n  dropped {line.trim()}")
+    }
+  }
+
+  expect reply == expected
+}
+
 test "a removed family frees its name and its passports" {
   var desk = Desk([khan, "REMOVE khan"])
   expect desk.refusal("REMOVE khan") == "not_found"
