@@ -14,6 +14,7 @@
 8. A list is sealed with its hotels as they then stand, nearest first.
 9. A chartered bus takes only its groups' families, and no ordinary bus takes a family while its group is held.
 10. A passport correction changes one pilgrim's number and nothing else. It never costs a family its place in line, or its place on a bus.
+11. AMEND never drops a pilgrim without naming them.
 
 ## Other rules
 - Commands, names and passports ignore case. A name is up to 32 letters, digits and hyphens, and a passport up to 20 letters and digits. Where two countries' numbers clash, put the country's code in front.

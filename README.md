@@ -82,6 +82,8 @@ So two members with a comma, a space or any other mark in place of the `;` still
 
 Nor can the desk notice a member who is left out altogether. Check the seats and wheelchairs in the reply against the family in front of you.
 
+AMEND takes the whole family again, and drops any member whose passport isn't in it. Its reply ends with a line for each of those, such as `dropped PK2 Said Khan: expected`.
+
 A whole member can be pasted. The invisible direction marks that pasted Arabic often has (U+061C, U+200E, U+200F, U+202A to U+202E, and U+2066 to U+2069) are dropped from its passport, its name and its `+wheelchair`. A name with only white space left is refused as a missing one is.
 
 ## Correcting a passport number

@@ -2,6 +2,7 @@
 import ./correction
 import ./dispatch
 import ./fairness
+import ./family { Pilgrim }
 import ./hall
 import ./names { Name }
 import ./prospects { Prospects }
@@ -9,7 +10,7 @@ import ./protocol { Change, Verb }
 import ./queries
 import ./sheets { advice_line, heading, prospect_lines, sheet }
 import ./state { State }
-import ./views { family_text, listing, waiting_text }
+import ./views { arrival_text, family_text, listing, waiting_text }
 
 // `state` is a draft that's discarded if the change is refused, so no edit has to be undone.
 pub fn apply(edit state: State, change: Change, now: Moment) -> Text {
@@ -31,6 +32,15 @@ pub fn apply(edit state: State, change: Change, now: Moment) -> Text {
     }
   }
 
+  // AMEND never drops a pilgrim without naming them.
+  claim if succeeds
+      and change is :amend(family)
+      and (old state).hall.row(family.name) is some(was) {
+    state.hall.row(family.name) is some(amended) and every member in was.members {
+      amended.has_passport(member.passport) or result.contains(dropped_line(member))
+    }
+  }
+
   match change {
     :set_hotel(name, hotel) => {
       hall.set_hotel(edit state, name, hotel)
@@ -41,8 +51,8 @@ pub fn apply(edit state: State, change: Change, now: Moment) -> Text {
       "OK {family_text(family.summary())}"
     }
     :amend(family) => {
-      hall.amend(edit state, family)
-      noted(state, [family.name], now)
+      dropped = hall.amend(edit state, family)
+      listing(noted(state, [family.name], now), dropped.map(member => dropped_line(member)))
     }
     :correct_passport(wrong, right) => {
       correction.correct_passport(edit state, wrong, right)
@@ -110,6 +120,8 @@ fn seal(edit state: State, name: Name, overrules_advice: Bool, now: Moment) -> T
   advice = prospects.advice else panic("a counted bus with passengers has advice")
   listing(sheet(state, state.bus(name), now), [advice_line(advice)])
 }
+
+fn dropped_line(member: Pilgrim) -> Text { "dropped {arrival_text(member)}" }
 
 // Says how each of these families now stands.
 fn noted(state: State, names: [Name], now: Moment) -> Text {

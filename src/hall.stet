@@ -1,5 +1,5 @@
 // The arrivals hall: the hotels, and the families that aren't on a bus.
-import ./family { Arrival, Family }
+import ./family { Arrival, Family, Pilgrim }
 import ./hotel { Hotel }
 import ./names { Name, Passport }
 import ./reply { Refusal }
@@ -54,7 +54,8 @@ fn check_details(state: State, family: Family) {
 }
 
 // Replaces a family's details. Members who stay keep their arrivals, and so the family its place.
-pub fn amend(edit state: State, take family: Family) {
+// Returns the members who were dropped, as they were.
+pub fn amend(edit state: State, take family: Family) -> List<Pilgrim> {
   require family.is_new()
   claim if succeeds { state.may_follow(old state) }
 
@@ -65,6 +66,15 @@ pub fn amend(edit state: State, take family: Family) {
       and turns.has_arrivals_of(amended, was.members)
   }
 
+  // Nobody who was in the family is lost without being reported.
+  claim if succeeds {
+    (old state).hall.row(old family.name) is some(was)
+      and state.hall.row(old family.name) is some(amended)
+      and every member in was.members {
+        amended.has_passport(member.passport) != result.has(member)
+      }
+  }
+
   earlier = state.waiting_family(family.name)
   keep_arrivals(edit family, earlier)
 
@@ -73,6 +83,7 @@ pub fn amend(edit state: State, take family: Family) {
   state.hall.remove(family.name)
   check_details(state, family)
   state.hall.insert(family.name, family)
+  earlier.members.filter(member => family.member(member.passport) is none)
 }
 
 fn keep_arrivals(edit family: Family, earlier: Family) {

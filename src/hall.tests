@@ -111,11 +111,13 @@ test "an amended family keeps its arrivals, and waits for any new member" {
   expect desk.send("AMEND khan lahore noor 2; pk1 Amina; pk2 Said") == """
     OK noted
       KHAN of LAHORE for NOOR (2 seats, 0 wheelchairs, 2 bags): ready for 9 min
+      dropped PK3 يوسف خان: expected
     """
   expect desk.refusal("WHO pk3") == "not_found"
 
   expect desk.refusal("AMEND khan lahore noor 2; pk1 Amina; so1 Abdi") == "exists"
-  expect desk.send("AMEND khan lahore noor 2; pk1 Amina; pk4 Hawa").ends_with(": 1 of 2 through")
+  expect desk.send("AMEND khan lahore noor 2; pk1 Amina; pk4 Hawa")
+    .ends_with(": 1 of 2 through\n  dropped PK2 Said: through")
   expect desk.refusal("AMEND shah lahore noor 2; pk9 Ali") == "not_found"
 }
 

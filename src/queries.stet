@@ -7,7 +7,7 @@ import ./reply { Refusal }
 import ./room
 import ./sheets
 import ./state { State }
-import ./views { family_text, first_lines, listing, pilgrim_text, waiting_text }
+import ./views { arrival_text, family_text, first_lines, listing, waiting_text }
 
 const max_lines_shown = 200
 
@@ -31,10 +31,7 @@ fn find(state: State, name: Name, now: Moment) -> Text {
   }
 
   family = state.waiting_family(name)
-  lines = family.members.map(member => {
-    "{pilgrim_text(member)}: {if member.arrival is none { "expected" } else { "through" }}"
-  })
-
+  lines = family.members.map(member => arrival_text(member))
   listing("OK {waiting_text(family.summary(), now)}", lines)
 }
 

@@ -4,6 +4,8 @@ import ./elapsed { time_since }
 import ./room { Room }
 
 pub fn listing(status: Str, lines: [Text]) -> Text {
+  claim every line in lines { result.contains(line) }
+
   var text: Text = status
   for line in lines { text.add("\n  {line}") }
   text
@@ -35,4 +37,8 @@ pub fn waiting_text(family: Summary, now: Moment) -> Text {
 
 pub fn pilgrim_text(pilgrim: Pilgrim) -> Text {
   "{pilgrim.passport} {pilgrim.name}{if pilgrim.uses_wheelchair { " +wheelchair" } else { "" }}"
+}
+
+pub fn arrival_text(pilgrim: Pilgrim) -> Text {
+  "{pilgrim_text(pilgrim)}: {if pilgrim.arrival is none { "expected" } else { "through" }}"
 }
