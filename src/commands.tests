@@ -158,6 +158,25 @@ fn Model.stragglers(self, b: Int) -> List<Int> {
   })
 }
 
+// Returns the lines for the ready families that the bus has to say that it's leaving.
+fn Model.left_behind(self, b: Int) -> List<Text> {
+  var filled = copy self
+  filled.fill(b)
+
+  var lines = List<Text>()
+  for f in @line() {
+    if filled.is_listed(f) or @choice(b, f) is none or @is_kept_from(b, f) { continue }
+    is_too_big = [0, 1, 2].any(kind => @families[f].needs[kind] > @buses[b].space[kind])
+    if @buses[b].set_aside.has(f) {
+      lines.push("set aside {@waiting_text(f)}")
+    } else if @is_chartered(b) or is_too_big {
+      lines.push("no room for {@waiting_text(f)}")
+    }
+  }
+
+  if lines.size <= 10 { lines } else { lines[..10] + ["and {lines.size - 10} more"] }
+}
+
 fn Model.advice(self, b: Int) -> Text? {
   bus = @buses[b]
   if bus.stage is not :counted or bus.listed.is_empty() { return none }
@@ -234,12 +253,16 @@ type Situation =
   | straggler
   | straggler_of_quiet_group
   | quiet_group
+  | set_aside_shown
+  | too_big_shown
+  | sealed_leaving_some
 
 type CharterSituation =
   | sealed_charter
   | refused_charter
   | outsider_named
   | charter_set_aside
+  | no_room_on_charter
   | all_held
   | held_named
   | released_with_stranger
@@ -427,6 +450,7 @@ fn Shift.board(edit self, b: Int) -> Bool {
     expect reply == "ERR stage: B{b} is sealed"
   } else if stage is :boarding or @model.heads(b) > 0 {
     expect reply.starts_with("OK")
+    @compare_left_behind(b, reply)
     @model.buses[b].stage = :boarding
   } else if @model.line().any(f => @model.could_take(b, f)) {
     verb = if @model.is_chartered(b) { "CHARTER" } else { "OPEN" }
@@ -509,7 +533,10 @@ fn Shift.work_at_door(edit self, b: Int) {
 
   extra_heads = @rng.below(2)
   agrees = extra_heads == 0 and @model.buses[b].listed.all(f => @model.families[f].is_checked_in)
-  if @attempt("COUNT {@model.heads(b) + extra_heads}", agrees) {
+  reply = @desk.send("COUNT {@model.heads(b) + extra_heads}")
+  expect reply.starts_with("OK") == agrees
+  if agrees {
+    @compare_left_behind(b, reply)
     now = @model.now
     edit bus = @model.buses[b]
     bus.stage = :counted
@@ -530,9 +557,12 @@ fn Shift.seal(edit self, b: Int) {
   }
 
   expect reply.starts_with(status)
+  if status != "ERR" { @compare_left_behind(b, reply) }
   if status == "OK" {
     @model.buses[b].hotels = @model.hotels
-    expect reply.contains(" with {@model.passenger_list(b)}\n  advice: ")
+    left = indented(@model.left_behind(b))
+    expect reply.contains(" with {@model.passenger_list(b)}{left}\n  advice: ")
+    if not left.is_empty() { @reached.add(:sealed_leaving_some) }
     @model.buses[b].stage = :sealed
     if @model.is_chartered(b) { @reached_by_charter.add(:sealed_charter) }
   }
@@ -576,6 +606,7 @@ fn Shift.compare(edit self) {
       if sheet.count("  family ") > sheet.count("  stop ") { @reached.add(:shared_stop) }
     } else {
       @compare_families(b, sheet)
+      @compare_left_behind(b, sheet)
       @compare_advice(b, sheet)
     }
   }
@@ -652,6 +683,26 @@ fn lines_of(kind: Str, sheet: Str) -> List<Text> {
   }
 
   found
+}
+
+fn indented(lines: [Text]) -> Text { lines.map(line => "\n  {line}").join("") }
+
+// Those who are left behind come after everything but the advice, and nowhere else.
+fn Shift.compare_left_behind(edit self, b: Int, reply: Str) {
+  expected = indented(@model.left_behind(b))
+  body = reply.cut_text("\n  advice: ").0
+  expect body.ends_with(expected)
+  rest = body.trim_suffix(expected)
+  expect not rest.contains("set aside") and not rest.contains("no room for")
+
+  if expected.contains("set aside") { @reached.add(:set_aside_shown) }
+  if expected.contains("no room for") {
+    if @model.is_chartered(b) {
+      @reached_by_charter.add(:no_room_on_charter)
+    } else {
+      @reached.add(:too_big_shown)
+    }
+  }
 }
 
 fn Shift.compare_advice(edit self, b: Int, sheet: Str) {
