@@ -2,6 +2,7 @@
 
 ## Open questions
 - Should PASSPORT reach a sealed or a boarding bus? Its ticket says "in the hall or on a bus", but names neither rule 6 nor rule 5, so those stand and it's refused there. A slip that's found at the door is checked in under the listed number, and corrected between COUNT and SEAL. One that's found after SEAL stays on the list.
+- Should the SEAL that seals a bus name a ready family that would still fit? It doesn't, since the ticket's lines are for those that the bus doesn't propose. So one that became ready after the head count goes unmentioned in that reply, after `SEAL bus NOW` or once the bus has waited long enough. SHOW has it as proposed until then.
 
 ## Rules that must always hold
 1. A family is never divided between buses, and no bus leaves with only part of one.
@@ -15,6 +16,7 @@
 9. A chartered bus takes only its groups' families, and no ordinary bus takes a family while its group is held.
 10. A passport correction changes one pilgrim's number and nothing else. It never costs a family its place in line, or its place on a bus.
 11. AMEND never drops a pilgrim without naming them.
+12. Until it leaves, a chartered bus shows or counts every ready family of its groups that it won't call.
 
 ## Other rules
 - Commands, names and passports ignore case. A name is up to 32 letters, digits and hyphens, and a passport up to 20 letters and digits. Where two countries' numbers clash, put the country's code in front.
@@ -50,7 +52,7 @@
 - Neither an AMEND nor a repeated report renews a straggler's 15 minutes. A member who is MISSING, or whom AMEND dropped, no longer counts as the family's own arrival.
 - An arrival counts for the tour group that its family had at the time, even after MISSING or an AMEND.
 - Setting the clock back can lengthen the advice to wait, but never reorders the line.
-- `HALL district`, GROUPS and GROUP cut their lists at 200, and a bus shows its first 10 stragglers.
+- `HALL district`, GROUPS and GROUP cut their lists at 200, and a bus shows its first 10 stragglers and the first 10 whom it leaves behind. Each list counts its own rest.
 - HALL's summary counts held families apart from the ready and the incomplete. GROUPS puts the groups with a ready family first, by their longest-waiting one, and then the rest by name.
 - The quotas are 10,000 hotels, 50,000 families without a bus and 1,000 unsealed buses. A full hall still takes a family back from a bus, and an AMEND. A family has up to 60 members and 1,000 bags, a bus up to 200 seats, 200 wheelchair places and 2,000 bags, and a hotel is up to 2,000 km away.
 - A console is closed after two idle hours, a line of over 16,384 bytes, a failed sign-in, or a first line that isn't a command. Blank lines are ignored, but one in place of LOGIN is a failed sign-in.

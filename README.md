@@ -101,6 +101,10 @@ A bus takes its districts in the order given. In each it takes the families that
 
 A family that's swapped off is *set aside*: that bus doesn't propose it, though a swap can name it. This lasts only while the family stays complete. Once MISSING or AMEND makes it incomplete, every bus treats it as any other family, until it's swapped off afresh. A new family with a removed one's name isn't set aside.
 
+After its stragglers, a bus shows the ready families of its districts or groups that it's leaving behind, longest wait first. So does the SEAL that seals it, though they're no part of the passenger list.
+- `set aside KHAN ...` is one that it has set aside, whether or not it fits.
+- `no room for SHAH ...` is one that wouldn't fit even were the bus empty or, on a chartered bus, any other that it doesn't propose.
+
 From its first head count, a bus waits at most an hour times the share of its places that are empty, so 30 minutes when it's half full. It waits only for a family that would fit: a ready one, or a *straggler*, which is an incomplete one with a recent arrival. Either one of its own members is through and arrived under 15 minutes ago, or its tour group has had an arrival in that time.
 
 ## Chartered buses

@@ -14,6 +14,7 @@ test "a chartered bus takes its groups in order, whatever their districts, and n
     OK B1 for LAHORE, SOLO is open, with room for 4 seats, 0 wheelchairs, 9 bags
       proposed SHAH of LAHORE for RAWDA (1 seat, 0 wheelchairs, 1 bag): ready for 0 min
       proposed KHAN of LAHORE for SAFWA (2 seats, 0 wheelchairs, 2 bags): ready for 0 min
+      no room for SARI of SOLO for SAFWA (2 seats, 0 wheelchairs, 2 bags): ready for 0 min
     """
 
   desk.run(["BOARD b1"])

@@ -8,7 +8,7 @@ import ./names { Name }
 import ./prospects { Prospects }
 import ./protocol { Change, Verb }
 import ./queries
-import ./sheets { advice_line, heading, prospect_lines, sheet }
+import ./sheets { departure_lines, heading, prospect_lines, sheet }
 import ./state { State }
 import ./views { arrival_text, family_text, listing, waiting_text }
 
@@ -117,8 +117,7 @@ fn seal(edit state: State, name: Name, overrules_advice: Bool, now: Moment) -> T
   }
 
   dispatch.seal(edit state, name, now)
-  advice = prospects.advice else panic("a counted bus with passengers has advice")
-  listing(sheet(state, state.bus(name), now), [advice_line(advice)])
+  listing(sheet(state, state.bus(name), now), departure_lines(prospects, now))
 }
 
 fn dropped_line(member: Pilgrim) -> Text { "dropped {arrival_text(member)}" }

@@ -513,7 +513,9 @@ test "a passport correction that races a SEAL is on the final list exactly if it
     replies = simulate(only: [], () => tasks.map(lines, line => send(line, line)))
 
     list = send("desk", "SHOW b1")
-    expect list == replies[0].cut_last('\n').0
+    set_aside =
+      "set aside KHAN of LAHORE for SAFWA (2 seats, 0 wheelchairs, 2 bags): ready for 0 min"
+    expect "{list}\n  {set_aside}" == replies[0].cut_last('\n').0
     if replies[1].starts_with("OK") {
       expect list.contains(" PK7 Ali Shah")
     } else {

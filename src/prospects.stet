@@ -1,17 +1,37 @@
-// Who else a bus could take, and so whether it should wait.
+// Who else a bus could take, whom it leaves behind, and whether it should wait.
 import ./advice { Advice, Outlook, quiet_after }
 import ./bus { Bus }
 import ./dispatch
 import ./elapsed { time_since }
 import ./family { Summary }
+import ./names { Name }
 import ./state { State }
 
-// There's advice only for a bus that could be sealed.
-pub data Prospects { proposed: List<Summary>, stragglers: List<Summary>, advice: Advice? }
+// A ready family that a bus doesn't propose, because it's set aside or else for lack of room.
+pub data LeftBehind { family: Summary, is_set_aside: Bool }
+
+pub data Prospects {
+  proposed: List<Summary>,
+  stragglers: List<Summary>,
+  left_behind: List<LeftBehind>,
+  advice: Advice?,  // Only for a bus that could be sealed.
+}
 
 pub fn Prospects.new(state: State, bus: Bus, now: Moment) -> Prospects {
+  // A chartered bus accounts for every ready family of its groups.
+  claim every name: Name {
+    if state.hall.row(name) is some(family)
+        and family.is_complete()
+        and bus.groups.has(family.group) {
+      (any one in result.proposed { one.name == family.name })
+        or any one in result.left_behind { one.family.is_of(family) }
+    }
+  }
+
   proposed = dispatch.propose(state, bus).map(family => family.summary())
-  stragglers = find_stragglers(state, bus, now)
+  waiting = bus.sources().flat_map(source => state.families_from(bus, source))
+  left_behind = find_left_behind(bus, waiting, proposed)
+  stragglers = find_stragglers(state, bus, waiting, now)
   var verdict: Advice? = none
   if bus.stage is :counted and bus.first_counted_at is some(counted_at) {
     verdict = advice.advise(Outlook {
@@ -23,16 +43,45 @@ pub fn Prospects.new(state: State, bus: Bus, now: Moment) -> Prospects {
     })
   }
 
-  Prospects { proposed, stragglers, advice: verdict }
+  Prospects { proposed, stragglers, left_behind, advice: verdict }
 }
 
 pub fn Prospects.should_wait(self) -> Bool { @advice is some(:board_more | :wait(_)) }
 
+// Returns them with the longest wait first. An ordinary bus doesn't mention a family that's only
+// crowded out, since the next bus like it can take that one.
+fn find_left_behind(bus: Bus, waiting: [Summary], proposed: [Summary]) -> List<LeftBehind> {
+  claim every family in waiting {
+    if bus.is_chartered() and family.still_to_come == 0 {
+      (any one in proposed { one.name == family.name })
+        or any one in result { one.family == family }
+    }
+  }
+
+  called = Set.of(proposed.map(family => family.name))
+  var left = List<LeftBehind>()
+  for family in waiting {
+    if family.still_to_come > 0 { continue }
+    is_set_aside = bus.sets_aside(family)
+    is_worth_a_line = is_set_aside or bus.is_chartered() or not family.needs.fits_in(bus.capacity)
+    if is_worth_a_line and not called.has(family.name) {
+      left.push(LeftBehind { family, is_set_aside })
+    }
+  }
+
+  left.sort_by_int(one => one.family.ready_since?.turn else panic("it's complete"))
+  left
+}
+
 // Returns the incomplete families that would each fit, with the fewest members to come first. An
 // ordinary bus counts only those whose own members or groups are still coming through.
-fn find_stragglers(state: State, bus: Bus, now: Moment) -> List<Summary> {
+fn find_stragglers(
+  state: State,
+  bus: Bus,
+  take families: List<Summary>,
+  now: Moment,
+) -> List<Summary> {
   free_room = bus.free_room()
-  var families = bus.sources().flat_map(source => state.families_from(bus, source))
   families.retain(family => {
     family.still_to_come > 0
       and family.needs.fits_in(free_room)

@@ -6,7 +6,7 @@ import ./prospects { Prospects }
 import ./state { State }
 import ./views { family_text, first_lines, listing, pilgrim_text, room_text, waiting_text }
 
-const max_stragglers_shown = 10
+const max_families_shown = 10  // Of the stragglers, and of those who are left behind.
 
 pub fn heading(bus: Bus) -> Text {
   purpose = "{if bus.is_chartered() { "for" } else { "to" }} {bus.sources().join(", ")}"
@@ -27,14 +27,23 @@ pub fn prospect_lines(prospects: Prospects, now: Moment) -> List<Text> {
   var lines = prospects.proposed.map(family => "proposed {waiting_text(family, now)}")
   lines += first_lines(
     prospects.stragglers,
-    max_stragglers_shown,
+    max_families_shown,
     family => "straggler {waiting_text(family, now)}",
   )
+  lines + departure_lines(prospects, now)
+}
+
+// Says whom the bus would leave behind, and whether it should go.
+pub fn departure_lines(prospects: Prospects, now: Moment) -> List<Text> {
+  var lines = first_lines(prospects.left_behind, max_families_shown, left => {
+    "{if left.is_set_aside { "set aside" } else { "no room for" }} {waiting_text(left.family, now)}"
+  })
+
   if prospects.advice is some(advice) { lines.push(advice_line(advice)) }
   lines
 }
 
-pub fn advice_line(advice: Advice) -> Text {
+fn advice_line(advice: Advice) -> Text {
   match advice {
     :board_more => "advice: wait, and BOARD again for the proposed families"
     :wait(at_most) =>
