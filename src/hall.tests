@@ -185,6 +185,26 @@ test "a removed family frees its name and its passports" {
   desk.run([khan])
 }
 
+test "correcting a hotel says what it was, and how many families haven't left for it" {
+  var desk = Desk(three_couples)
+  desk.run(["READY khan", "OPEN b1 2 0 9 ajyad", "BOARD b1", "CHECKIN PK1 PK2", "COUNT 2"])
+  expect desk.send("HOTEL safwa aziziyah 110") == """
+    OK SAFWA is in AZIZIYAH, 110 km away
+      changed from AJYAD, 96 km, for 2 families
+    """
+  expect desk.send("HOTEL safwa aziziyah 110") == "OK SAFWA is in AZIZIYAH, 110 km away"
+
+  desk.run(["SEAL b1"])
+  expect desk.send("HOTEL safwa aziziyah 111") == """
+    OK SAFWA is in AZIZIYAH, 111 km away
+      changed from AZIZIYAH, 110 km, for 1 family
+    """
+
+  desk.run(["REMOVE sari"])
+  expect desk.send("HOTEL safwa mina 111").ends_with(" from AZIZIYAH, 111 km, for 0 families")
+  expect desk.send("HOTEL ritz mina 111") == "OK RITZ is in MINA, 111 km away"
+}
+
 test "the desk takes 10,000 hotels, and can then still correct one" {
   var desk = Desk([])
   for i in 3..10_000 {
