@@ -12,6 +12,8 @@ const district_names: List<Str> = ["AJYAD", "AZIZIYAH"]
 
 data ModelHotel { district: Int, km: Int }
 
+fn ModelHotel.place(self) -> Text { "{district_names[@district]}, {@km} km" }
+
 // Any wheelchair user is the first member.
 data ModelFamily {
   group: Int,
@@ -70,6 +72,10 @@ fn Model.line(self) -> List<Int> {
 fn Model.district(self, f: Int) -> Int { @hotels[@families[f].hotel].district }
 
 fn Model.is_listed(self, f: Int) -> Bool { @buses.any(bus => bus.listed.has(f)) }
+
+fn Model.has_left(self, f: Int) -> Bool {
+  @buses.any(bus => bus.stage is :sealed and bus.listed.has(f))
+}
 
 fn Model.heads(self, b: Int) -> Int { @buses[b].listed.sum(f => @families[f].size()) }
 
@@ -204,6 +210,10 @@ fn Model.end_swaps(edit self) {
 
 fn amount(count: Int, noun: Str) -> Text { "{count} {noun}{if count == 1 { "" } else { "s" }}" }
 
+fn families_text(count: Int) -> Text {
+  if count == 1 { "1 family" } else { "{count} families" }
+}
+
 fn Model.load_text(self, families: [Int]) -> Text {
   nouns = ["seat", "wheelchair", "bag"]
   [0, 1, 2].map(kind => amount(families.sum(f => @families[f].needs[kind]), nouns[kind])).join(", ")
@@ -227,7 +237,7 @@ fn Model.passenger_list(self, b: Int) -> Text {
   hotels = Set.of(bus.listed.map(f => @families[f].hotel)).keys()
   for index, h in hotels.sorted_by(each => (bus.hotels[each].km, each)) {
     guests = bus.listed.filter(f => @families[f].hotel == h)
-    place = "H{h} in {district_names[bus.hotels[h].district]}, {bus.hotels[h].km} km"
+    place = "H{h} in {bus.hotels[h].place()}"
     text.add("\n  stop {index + 1}: {place} ({@load_text(guests)})")
     for f in guests {
       family = @families[f]
@@ -291,7 +301,18 @@ data Shift {
 // With few distances to draw from, hotels often tie.
 fn Shift.describe_hotel(edit self, h: Int) -> ModelHotel {
   hotel = ModelHotel { district: @rng.below(2), km: [9, 95, 100][@rng.below(3)] }
-  @desk.run(["HOTEL h{h} {district_names[hotel.district]} {hotel.km}"])
+  reply = @desk.send("HOTEL h{h} {district_names[hotel.district]} {hotel.km}")
+
+  var expected = "OK H{h} is in {hotel.place()} away"
+  if @model.hotels.get(h) is some(earlier) and earlier != hotel {
+    guests = List
+      .filled_by(family_count, f => f)
+      .count(f => { @model.families[f].hotel == h and not @model.has_left(f) })
+
+    expected.add("\n  changed from {earlier.place()}, for {families_text(guests)}")
+  }
+
+  expect reply == expected
   hotel
 }
 
@@ -646,7 +667,7 @@ fn Shift.compare_group(edit self, g: Int) {
     return
   }
 
-  var expected = "OK {own.size} {if own.size == 1 { "family" } else { "families" }} of G{g}"
+  var expected = "OK {families_text(own.size)} of G{g}"
   for f in own.sorted_by(each => "F{each}") {
     found = @desk.send("FIND f{f}")
     expected.add("\n  {found.lines()[0].trim_prefix("OK ")}")
