@@ -47,6 +47,7 @@
 - A head count that agrees ends boarding mode for every console at that bus, and only a console's own BOARD puts it back.
 - When the advice is to wait, SEAL gives it and leaves the bus unsealed. `SEAL bus NOW` overrules it.
 - Boarding a counted bus again takes a new head count, and doesn't restart its wait.
+- A changed hotel's count of families has all that are in the hall or on an unsealed bus, whether or not they're through.
 - Correcting a hotel takes nobody off a bus, even if the hotel leaves the bus's districts, and undoes no check-in or head count. It reaches an unsealed bus in an older data folder too.
 - Stops at the same distance are in the order of their hotels' names.
 - Neither an AMEND nor a repeated report renews a straggler's 15 minutes. A member who is MISSING, or whom AMEND dropped, no longer counts as the family's own arrival.

@@ -47,7 +47,7 @@ What the dispatcher types is marked with `>`.
 ## Commands
 | At the desk | |
 |-|-|
-| `HOTEL hotel district km` | Add or correct a hotel. A correction reaches every bus that isn't sealed yet. |
+| `HOTEL hotel district km` | Add or correct a hotel. A correction reaches every bus that isn't sealed yet, and its reply gives the old district and distance, and how many families that changes. A chain's second branch needs a name of its own. |
 | `FAMILY family group hotel bags; passport full name [+wheelchair]; ...` | Register a whole family of a tour group. |
 | `AMEND ...`, `REMOVE family` | Correct a family, written as for FAMILY, or forget it. It can't be on a bus. |
 | `PASSPORT old new` | Correct the number of a pilgrim who is in the hall or on a counted bus. |

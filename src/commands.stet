@@ -43,8 +43,15 @@ pub fn apply(edit state: State, change: Change, now: Moment) -> Text {
 
   match change {
     :set_hotel(name, hotel) => {
+      earlier = state.hotels.get(name)
       hall.set_hotel(edit state, name, hotel)
-      "OK {name} is in {hotel.district}, {hotel.km} km away"
+      status = "OK {name} is in {hotel.district}, {hotel.km} km away"
+      if earlier is some(was) and was != hotel {
+        guests = state.guest_count(name).with_noun("family", "families")
+        listing(status, ["changed from {was.district}, {was.km} km, for {guests}"])
+      } else {
+        status
+      }
     }
     :register(family) => {
       hall.register(edit state, family)

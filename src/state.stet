@@ -383,6 +383,15 @@ fn State.families_in(self, group: Name) -> List<Name> {
   @hall.all_with_key(it => it.group, group).keys()
 }
 
+// Returns how many of a hotel's families aren't on a sealed bus.
+pub fn State.guest_count(self, hotel: Name) -> Int {
+  on_buses = @buses.all_with_key(it => it.status, "unsealed").map(row => {
+    row.read(bus => bus.parties.count(party => party.family.hotel == hotel))
+  })
+
+  @hall.count_by(it => it.hotel, hotel) + on_buses.sum()
+}
+
 pub fn State.check_district(self, district: Name) {
   if @hotels.count_by(it => it.district, district) == 0 {
     fail Refusal(:not_found, "no hotel is in district {district}")
