@@ -40,6 +40,19 @@ test "two members with no semicolon between them aren't taken for one" {
     == "OK SHAH of LAHORE for SAFWA (1 seat, 0 wheelchairs, 2 bags)"
 }
 
+test "a first name isn't taken for a new passport" {
+  var desk = Desk(three_couples)
+  line = each(
+    "FAMILY noor kano safwa 1; Amina Bello",
+    "AMEND sari solo safwa 2; ID1 Dewi Sari; Agus Sari",
+    "PASSPORT PK1 hawa",
+    "PASSPORT PK9 hawa",
+  )
+  expect desk.send(line).starts_with("ERR usage: a passport must hold a digit from 0 to 9")
+  expect desk.refusal("WHO hawa") == "not_found"
+  desk.run(["FAMILY noor kano safwa 1; 7 Amina Bello"])
+}
+
 test "a pasted name loses its direction marks" {
   var desk = Desk(khan_and_sari)
   desk.run(["FAMILY shah lahore safwa 2; PK3 \u{200f}علي\u{200e}"])

@@ -384,6 +384,26 @@ test "an older data folder's bus is ordinary, and keeps a family whose group is 
   })
 }
 
+// The last build that took a passport of letters alone wrote this one. It has `three_couples`, and
+// `FAMILY noor kano safwa 1; Amina Bello; Musa Bello`.
+const letters_data = embed "letters_data/"
+
+test "a passport of letters alone in an older data folder can be corrected, and can travel" {
+  scenarios.run(main, autostart: false, settings: ["--listen", "127.0.0.1:8090"], () => {
+    for (name, contents) in letters_data { write_file("data/{name}", contents) }
+    start([])
+    run("desk", ["WHO musa", "MISSING musa"])
+    expect send("desk", "ARRIVED amina musa").ends_with(": ready for 0 min")
+    expect send("desk", "PASSPORT amina NG1")
+      .ends_with("\n  NG1 Bello: through\n  MUSA Bello: through")
+
+    run("desk", ["OPEN b1 2 0 9 ajyad", "BOARD b1"])
+    expect send("desk", "CHECKIN NG1 musa") == "OK 2 of 2 checked in"
+    run("desk", ["COUNT 2"])
+    expect send("desk", "SEAL b1").contains(" NG1 Bello\n      MUSA Bello\n")
+  })
+}
+
 test "the end of a swap outlasts a power cut, and so does a fresh swap" {
   with_server(() => {
     run("first", khan_swapped_off)
