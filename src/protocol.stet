@@ -74,6 +74,9 @@ pub fn parse(bytes: [u8], boarding: Name? = none) -> Request {
     change.is_at_door_of(bus)
   }
 
+  // No word without a digit can become anybody's passport.
+  claim if succeeds and result is :change(change) { change.gives_only_numbers() }
+
   verb = parse_verb(bytes) else fail Refusal(:unknown, "no such command, try HELP")
   line = bytes.utf8() else fail Refusal(:usage, "the line isn't UTF-8")
   match verb {
@@ -96,6 +99,18 @@ spec fn Change.is_at_door_of(self, bus: Name) -> Bool {
     :check_in(name, _) | :swap(name, _, _) | :count(name, _) => name == bus
     else => false
   }
+}
+
+spec fn Change.gives_only_numbers(self) -> Bool {
+  match self {
+    :register(family) | :amend(family) => every one in family.members { has_digit(one.passport) }
+    :correct_passport(_, right) => has_digit(right)
+    else => true
+  }
+}
+
+spec fn has_digit(passport: Passport) -> Bool {
+  any c in passport.bytes { c is '0'..='9' }
 }
 
 fn parse_at_door(verb: Verb, line: Str, bus: Name) -> Request {
