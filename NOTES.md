@@ -1,7 +1,6 @@
 # Notes
 
 ## Open questions
-- Should PASSPORT reach a sealed or a boarding bus? Its ticket says "in the hall or on a bus", but names neither rule 6 nor rule 5, so those stand and it's refused there. A slip that's found at the door is checked in under the listed number, and corrected between COUNT and SEAL. One that's found after SEAL stays on the list.
 - Should the SEAL that seals a bus name a ready family that would still fit? It doesn't, since the ticket's lines are for those that the bus doesn't propose. So one that became ready after the head count goes unmentioned in that reply, after `SEAL bus NOW` or once the bus has waited long enough. SHOW has it as proposed until then.
 
 ## Rules that must always hold
@@ -23,7 +22,8 @@
 - A person's name is up to 200 bytes in any script. It can't hold `;`, `+` or the word "wheelchair", so that a mistyped flag is noticed. Nor can it hold control characters.
 - Direction marks are dropped from anywhere in a member of FAMILY or AMEND, and nowhere else. That comes before anything else is checked, so they don't count toward a name's size. Zero-width spaces and joiners count as white space, so they alone aren't a name.
 - FAMILY and AMEND refuse a name that holds a digit from 0 to 9 or the Arabic semicolon, and say so before anything else that's wrong with it. Commas are allowed.
-- A name in an older data folder stays as it was written, and its family can travel. An AMEND of that family has to meet today's rules.
+- A new passport's digit is checked after the rest of its member, and before anybody is looked up. So PASSPORT refuses a number of letters alone even as a correction to itself.
+- A name, or a passport of letters alone, in an older data folder stays as it was written, and its family can travel. An AMEND of that family has to meet today's rules.
 - Each family and each departure needs a name of its own, even after it has left.
 - Passenger lists are kept for good, and a passport that has traveled can't be registered again. So each season needs a new data folder.
 - PASSPORT refuses a pilgrim on a boarding or a sealed bus with "ERR stage", from any console. That's checked last, so a number that's taken still gets "ERR exists", and correcting a number to itself is still accepted.

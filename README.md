@@ -73,6 +73,8 @@ What the dispatcher types is marked with `>`.
 HELP and QUIT work in both. A reply is a line that begins with `OK`, `WAIT`, `ERR reason:` or `BYE`, then any indented lines, and then an empty one. src/reply.stet lists the reasons. A refused command changes nothing, except that after `ERR unsure` the change may have been saved.
 
 ## Typing a family
+Each member begins with a passport, which must hold a digit from 0 to 9, so that a first name isn't taken for one. So must PASSPORT's new number. **A real number without a digit needs one added.** One of letters alone in an older data folder still works in the other commands, and PASSPORT can correct it.
+
 Put `;` between members. To catch a missing one, FAMILY and AMEND refuse a person's name that holds a digit from 0 to 9, or the Arabic semicolon (U+061B). Commas are allowed, as in `PK3 Shah, Ali`.
 
 So two members with a comma, a space or any other mark in place of the `;` still become one pilgrim if the second has:

@@ -153,7 +153,7 @@ fn parse_at_desk(verb: Verb, line: Str) -> Request {
     (:amend, [_, _, _, _]) if members is some(list) =>
       :change(:amend(parse_family(words[1..], list)))
     (:passport, [wrong, right]) =>
-      :change(:correct_passport(parse_passport(wrong), parse_passport(right)))
+      :change(:correct_passport(parse_passport(wrong), parse_new_passport(right)))
     (:remove, [name]) => :change(:remove(parse_name(name)))
     (:open | :charter, [_, _, _, _, _, ..]) => :change(:open(parse_bus(verb, words[1..])))
     (:release, [name, _, ..]) =>
@@ -200,6 +200,10 @@ fn parse_family(words: [Str], members: Str) -> Family {
 }
 
 fn parse_members(text: Str) -> Members {
+  claim if succeeds {
+    every one in result { has_digit(one.passport) }
+  }
+
   var members = List<Pilgrim>()
   for part in text.split(';') { members.push(parse_pilgrim(part)) }
   Members.of(members) else fail Refusal(
@@ -209,6 +213,8 @@ fn parse_members(text: Str) -> Members {
 }
 
 fn parse_pilgrim(text: Str) -> Pilgrim {
+  claim if succeeds { has_digit(result.passport) }
+
   usage =
     Refusal(:usage, "a member is a passport, a name of up to 200 bytes, and +wheelchair if needed")
   unmarked = without_direction_marks(text)
@@ -231,7 +237,7 @@ fn parse_pilgrim(text: Str) -> Pilgrim {
 
   // A mistyped flag mustn't pass for part of the name, or its owner would be given a seat.
   if name.has('+') or name.lower_ascii().contains("wheelchair") { fail usage }
-  Pilgrim { passport: parse_passport(passport), name, uses_wheelchair }
+  Pilgrim { passport: parse_new_passport(passport), name, uses_wheelchair }
 }
 
 fn without_direction_marks(text: Str) -> Text {
@@ -249,6 +255,17 @@ fn without_direction_marks(text: Str) -> Text {
 fn parse_passport(word: Str) -> Passport {
   Passport.of(word.upper_ascii())
     else fail Refusal(:usage, "a passport is 1 to 20 letters and digits")
+}
+
+// A word of letters alone is probably the first name of a member who was typed with no passport.
+// Older data folders have such passports, so they're refused only when they're given out.
+fn parse_new_passport(word: Str) -> Passport {
+  passport = parse_passport(word)
+  if not passport.bytes.any(c => c.is_digit()) {
+    fail Refusal(:usage, "a passport must hold a digit from 0 to 9, and {passport} has none")
+  }
+
+  passport
 }
 
 fn parse_name(word: Str) -> Name {

@@ -52,8 +52,8 @@ type LaterMembers = List<LaterMember> where it.size <= 3
 test "however members are separated, a family has all who were typed, or is refused" (
   others: LaterMembers,
 ) {
-  var line = "{each("FAMILY", "AMEND")} shah lahore safwa 2; PK Shah, Ali"
-  var passports: List<Text> = ["PK"]
+  var line = "{each("FAMILY", "AMEND")} shah lahore safwa 2; PK3 Shah, Ali"
+  var passports: List<Text> = ["PK3"]
   for index, member in others {
     // Without a digit in the passport, only a semicolon of either kind can show a new member.
     is_marked = member.separator is :semicolon | :arabic_semicolon
@@ -64,8 +64,15 @@ test "however members are separated, a family has all who were typed, or is refu
     passports.push(passport)
   }
 
-  if others.all(member => member.separator is :semicolon) {
+  slip = others.find_where(member => member.separator is not :semicolon or member.digit is none)
+  at = slip else {
     expect members_in(line).map(member => member.passport).join(" ") == passports.join(" ")
+    return
+  }
+
+  // A member's passport is checked after their name, which the next member may have run into.
+  if others[at..].first_items(2).all(member => member.separator is :semicolon) {
+    expect refusal_of(line).ends_with("a digit from 0 to 9, and {passports[at + 1]} has none")
   } else {
     expect refusal_of(line).ends_with("Put ; between members")
   }

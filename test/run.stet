@@ -66,7 +66,7 @@ fn try_largest_families(edit desk: Client) {
   }
 
   wrong = desk.load("large-1").last() else panic("nobody was called")
-  right = "X".repeat(20)
+  right = "X1".repeat(10)
   _ = desk.ask("PASSPORT {wrong} {right}")
   passengers = desk.seal("large-1")
   if passengers.size != 360 { panic("six of the families fit") }
