@@ -94,6 +94,45 @@ test "a report with one unknown passport changes nothing" {
   expect desk.send("FIND khan").contains(": 0 of 3 through")
 }
 
+test "a report that names somebody on a bus notes the rest, and checks nobody in" {
+  var desk = Desk(three_couples)
+  desk.run(["READY khan", "OPEN b1 4 0 9 ajyad", "BOARD b1"])
+  desk.reconnect()
+  expect desk.send("ARRIVED ID1 PK1") == """
+    OK noted
+      SARI of SOLO for SAFWA (2 seats, 0 wheelchairs, 2 bags): 1 of 2 through
+      KHAN of LAHORE for SAFWA (2 seats, 0 wheelchairs, 2 bags): on B1, which is boarding
+    """
+
+  desk.run(["READY khan"])
+  expect desk.refusal("ARRIVED ID2 PK1 PK9") == "not_found"
+  expect desk.refusal("READY sari khan noor") == "not_found"
+  expect desk.refusal("MISSING PK1") == "on_bus"
+  expect desk.send("FIND sari").contains(": 1 of 2 through")
+  expect not desk.send("SHOW b1").contains("[x]")
+}
+
+test "a report of somebody who has left renews nobody's 15 minutes" {
+  var desk = Desk(three_couples)
+  desk.run([
+    "READY khan",
+    "OPEN b1 2 0 9 ajyad",
+    "BOARD b1",
+    "CHECKIN PK1 PK2",
+    "COUNT 2",
+    "SEAL b1",
+  ])
+  desk.now += 14m
+  expect desk.send(each("ARRIVED PK1 PK2 PK1", "READY khan khan")) == """
+    OK noted
+      KHAN of LAHORE for SAFWA (2 seats, 0 wheelchairs, 2 bags): on B1, which is sealed
+    """
+
+  expect desk.send("OPEN b2 4 1 9 aziziyah").contains("straggler SHAH")
+  desk.now += 1m
+  expect not desk.send("SHOW b2").contains("SHAH")
+}
+
 test "the queue is in the order of the first reports, even if the clock is set back" {
   var desk = Desk([
     khan,
