@@ -41,6 +41,11 @@ pub fn apply(edit state: State, change: Change, now: Moment) -> Text {
     }
   }
 
+  // A repeated report is accepted, and changes nothing.
+  claim if (old state).has_everyone_once() and is_repeated_report(old state, change) {
+    succeeds and identical(state, old state)
+  }
+
   match change {
     :set_hotel(name, hotel) => {
       earlier = state.hotels.get(name)
@@ -112,6 +117,14 @@ pub fn apply(edit state: State, change: Change, now: Moment) -> Text {
       listing("OK {heading(bus)}", prospect_lines(Prospects(state, bus, now), now))
     }
     :seal(name, overrules_advice) => seal(edit state, name, overrules_advice, now)
+  }
+}
+
+spec fn is_repeated_report(state: State, change: Change) -> Bool {
+  match change {
+    :arrived(passports) => every passport in passports { state.has_seen(passport) }
+    :ready(names) => every name in names { state.has_seen_all_of(name) }
+    else => false
   }
 }
 

@@ -69,6 +69,13 @@ fn Model.line(self) -> List<Int> {
   latest_first.reversed().filter(f => @to_come(f) == 0)
 }
 
+// Anybody who is on a bus is through already.
+fn Model.note(edit self, f: Int, m: Int) {
+  if @through.any(one => one.family == f and one.member == m) { return }
+  @through.push(Report { family: f, member: m, at: @now })
+  @last_heard_from[@families[f].group] = @now
+}
+
 fn Model.district(self, f: Int) -> Int { @hotels[@families[f].hotel].district }
 
 fn Model.is_listed(self, f: Int) -> Bool { @buses.any(bus => bus.listed.has(f)) }
@@ -219,6 +226,10 @@ fn Model.load_text(self, families: [Int]) -> Text {
   [0, 1, 2].map(kind => amount(families.sum(f => @families[f].needs[kind]), nouns[kind])).join(", ")
 }
 
+fn Model.family_text(self, f: Int) -> Text {
+  "F{f} of G{@families[f].group} for H{@families[f].hotel} ({@load_text([f])})"
+}
+
 fn Model.waiting_text(self, f: Int) -> Text {
   (family, reports) = (@families[f], @through.filter(one => one.family == f))
   status = if @to_come(f) == 0 {
@@ -227,7 +238,12 @@ fn Model.waiting_text(self, f: Int) -> Text {
     "{reports.size} of {family.size()} through"
   }
 
-  "F{f} of G{family.group} for H{family.hotel} ({@load_text([f])}): {status}"
+  "{@family_text(f)}: {status}"
+}
+
+fn Model.whereabouts(self, f: Int) -> Text {
+  b = @buses.find_where(bus => bus.listed.has(f)) else return @waiting_text(f)
+  "{@family_text(f)}: on B{b}, which is {@buses[b].stage.name}"
 }
 
 // Returns a sealed bus's list, from just after the time on its first line.
@@ -266,6 +282,8 @@ type Situation =
   | set_aside_shown
   | too_big_shown
   | sealed_leaving_some
+  | newcomer_with_passenger
+  | newcomer_with_departed
 
 type CharterSituation =
   | sealed_charter
@@ -385,14 +403,49 @@ fn Shift.attempt(edit self, line: Str, should_accept: Bool) -> Bool {
 fn Shift.report(edit self, f: Int, is_through: Bool) {
   m = @rng.below(@model.families[f].size())
   verb = if is_through { "ARRIVED" } else { "MISSING" }
-  if not @attempt("{verb} {@model.passport(f, m)}", not @model.is_listed(f)) { return }
-
-  if not is_through {
-    @model.through.retain(one => one.family != f or one.member != m)
-  } else if not @model.through.any(one => one.family == f and one.member == m) {
-    @model.through.push(Report { family: f, member: m, at: @model.now })
-    @model.last_heard_from[@model.families[f].group] = @model.now
+  if not @attempt("{verb} {@model.passport(f, m)}", is_through or not @model.is_listed(f)) {
+    return
   }
+
+  if is_through {
+    @model.note(f, m)
+  } else {
+    @model.through.retain(one => one.family != f or one.member != m)
+  }
+}
+
+// Reads out a list of pilgrims or of families, wherever they are. It may repeat a name, or end with
+// an unknown one.
+fn Shift.read_out(edit self) {
+  by_family = @rng.below(3) == 0
+  named = List.filled_by(2 + @rng.below(3), _ => @rng.below(family_count))
+  var line = if by_family { "READY" } else { "ARRIVED" }, noted = copy @model
+  for f in named {
+    size = @model.families[f].size()
+    if by_family {
+      line.add(" f{f}")
+      for m in 0..size { noted.note(f, m) }
+    } else {
+      m = @rng.below(size)
+      line.add(" {@model.passport(f, m)}")
+      noted.note(f, m)
+    }
+  }
+
+  if @rng.below(4) == 0 {
+    expect @desk.refusal("{line} X9") == "not_found"
+    return
+  }
+
+  expect @desk.send(line) == "OK noted{indented(Set.of(named).map(f => noted.whereabouts(f)))}"
+  if noted.through.size > @model.through.size {
+    if named.any(f => noted.has_left(f)) { @reached.add(:newcomer_with_departed) }
+    if named.any(f => noted.is_listed(f) and not noted.has_left(f)) {
+      @reached.add(:newcomer_with_passenger)
+    }
+  }
+
+  @model = noted
 }
 
 // These steps often end a wait at a limit, or a second short of it. The last sets the clock back.
@@ -610,6 +663,7 @@ fn Shift.step(edit self) {
     10 => @replace_family(f)
     11 | 12 => @correct_hotel()
     13..=16 => @pass_time()
+    17 => @read_out()
     31 => @release(b)
     else => @report(f, true)
   }

@@ -86,4 +86,18 @@ pub spec fn State.divides_no_family_of(self, before: State) -> Bool {
   }
 }
 
+// Whether a pilgrim is in the hall and through passport control, or is on any bus.
+pub spec fn State.has_seen(self, passport: Passport) -> Bool {
+  any name: Name {
+    (@hall.row(name) is some(family)
+      and any member in family.members { member.passport == passport and member.arrival is not none })
+      or any party in @list_of(name) { party.family.has_passport(passport) }
+  }
+}
+
+pub spec fn State.has_seen_all_of(self, name: Name) -> Bool {
+  (@hall.row(name) is some(family) and family.is_complete())
+    or any bus: Name { any party in @list_of(bus) { party.family.name == name } }
+}
+
 pub proof fn a_new_desk_has_everyone_once() { claim State {}.has_everyone_once() }
