@@ -16,6 +16,7 @@
 10. A passport correction changes one pilgrim's number and nothing else. It never costs a family its place in line, or its place on a bus.
 11. AMEND never drops a pilgrim without naming them.
 12. Until it leaves, a chartered bus shows or counts every ready family of its groups that it won't call.
+13. A repeated report changes nothing.
 
 ## Other rules
 - Commands, names and passports ignore case. A name is up to 32 letters, digits and hyphens, and a passport up to 20 letters and digits. Where two countries' numbers clash, put the country's code in front.
@@ -37,7 +38,7 @@
 - Where several buses hold a group, replies give the first by name. Names are ordered character by character, so B10 comes before B2.
 - A swap that names a held family for an ordinary bus is refused just after its district is checked, so even if the family is incomplete or doesn't fit.
 - RELEASE keeps a bus's passengers, whatever their districts, and its check-ins, head count, families set aside and time waited. It checks the bus before the districts, and a repeated district counts once.
-- A repeated report or check-in changes nothing. A report that names anybody who is on a bus is refused whole. A family with a MISSING member goes to the back of the line when that member is reported again.
+- A repeated check-in changes nothing. A family with a MISSING member goes to the back of the line when that member is reported again.
 - A family that's swapped off, or whose bus is canceled, keeps its place in line and loses its check-ins.
 - A swap that MISSING ended stays ended, even if an AMEND makes the family complete by dropping its missing members.
 - Where an older data folder doesn't say when a swap was made, a swapped-off family that's complete counts as having stayed so. It can be named in a swap.

@@ -51,8 +51,8 @@ What the dispatcher types is marked with `>`.
 | `FAMILY family group hotel bags; passport full name [+wheelchair]; ...` | Register a whole family of a tour group. |
 | `AMEND ...`, `REMOVE family` | Correct a family, written as for FAMILY, or forget it. It can't be on a bus. |
 | `PASSPORT old new` | Correct the number of a pilgrim who is in the hall or on a counted bus. |
-| `ARRIVED passport...`, `READY family...` | Report pilgrims, or whole families, as through passport control. |
-| `MISSING passport` | Take a report back. |
+| `ARRIVED passport...`, `READY family...` | Report pilgrims, or whole families, as through passport control. A repeated name changes nothing, even if it's on a bus or has left. An unknown one refuses the whole report. |
+| `MISSING passport` | Take a report back, for a pilgrim who isn't on a bus. |
 | `HALL [district]`, `FIND family`, `WHO passport` | See who is waiting, or where somebody is. |
 | `GROUPS`, `GROUP group` | See the tour groups that have a family without a bus, or all of one group's families, even those that have left. |
 | `OPEN bus seats wheelchairs bags district...` | Open a bus, and see who is proposed. |

@@ -10,7 +10,7 @@ import ./protocol { Change, Verb }
 import ./queries
 import ./sheets { departure_lines, heading, prospect_lines, sheet }
 import ./state { State }
-import ./views { arrival_text, family_text, listing, waiting_text }
+import ./views { arrival_text, family_text, listing }
 
 // `state` is a draft that's discarded if the change is refused, so no edit has to be undone.
 pub fn apply(edit state: State, change: Change, now: Moment) -> Text {
@@ -144,10 +144,9 @@ fn dropped_line(member: Pilgrim) -> Text { "dropped {arrival_text(member)}" }
 
 // Says how each of these families now stands.
 fn noted(state: State, names: [Name], now: Moment) -> Text {
-  listing(
-    "OK noted",
-    Set.of(names).map(name => waiting_text(state.waiting_family(name).summary(), now)),
-  )
+  claim if every name in names { state.has_family(name) } { succeeds }
+
+  listing("OK noted", Set.of(names).map(name => queries.family_line(state, name, now)))
 }
 
 pub fn help() -> Text {

@@ -104,12 +104,22 @@ pub fn remove(edit state: State, name: Name) {
   state.hall.remove(name)
 }
 
-// Returns the name of each pilgrim's family.
+// Returns the name of each pilgrim's family. Anybody who is on a bus was reported before, so here
+// and in `report_families` they count as a repeat.
 pub fn report_arrivals(edit state: State, passports: [Passport], now: Moment) -> List<Name> {
+  spec is_repeat = (old state).has_everyone_once()
+    and every one in passports { (old state).has_seen(one) }
   claim if succeeds { state.may_follow(old state) }
+  claim if is_repeat {
+    succeeds and identical(state, old state) and every name in result { state.has_family(name) }
+  }
 
   var names = List<Name>()
   for passport in passports {
+    invariant if is_repeat {
+      identical(state, old state) and every name in names { state.has_family(name) }
+    }
+
     invariant turns.only_adds_arrivals(old state, state)
     invariant if (old state).has_everyone_once() { state.has_everyone_once() }
 
@@ -122,9 +132,13 @@ pub fn report_arrivals(edit state: State, passports: [Passport], now: Moment) ->
 }
 
 pub fn report_families(edit state: State, names: [Name], now: Moment) {
+  spec is_repeat = (old state).has_everyone_once()
+    and every one in names { (old state).has_seen_all_of(one) }
   claim if succeeds { state.may_follow(old state) }
+  claim if is_repeat { succeeds and identical(state, old state) }
 
   for name in names {
+    invariant if is_repeat { identical(state, old state) }
     invariant turns.only_adds_arrivals(old state, state)
     invariant if (old state).has_everyone_once() { state.has_everyone_once() }
 
@@ -137,16 +151,26 @@ pub fn report_families(edit state: State, names: [Name], now: Moment) {
 fn report_arrival(edit state: State, passport: Passport, now: Moment) -> Name {
   claim if succeeds { turns.only_adds_arrivals(old state, state) }
   claim if succeeds and (old state).has_everyone_once() { state.has_everyone_once() }
+  claim if (old state).has_everyone_once() and (old state).has_seen(passport) {
+    succeeds and identical(state, old state) and state.has_family(result)
+  }
 
   name = state.family_of(passport)
-  record_arrivals(edit state, state.waiting_family(name), [passport], now)
+  if not state.is_on_a_bus(name) {
+    record_arrivals(edit state, state.waiting_family(name), [passport], now)
+  }
+
   name
 }
 
 fn report_family(edit state: State, name: Name, now: Moment) {
   claim if succeeds { turns.only_adds_arrivals(old state, state) }
   claim if succeeds and (old state).has_everyone_once() { state.has_everyone_once() }
+  claim if (old state).has_everyone_once() and (old state).has_seen_all_of(name) {
+    succeeds and identical(state, old state)
+  }
 
+  if state.is_on_a_bus(name) { return }
   family = state.waiting_family(name)
   record_arrivals(edit state, family, family.members.map(member => member.passport), now)
 }

@@ -128,6 +128,22 @@ test "when two buses call one family at once, only one gets it" {
   })
 }
 
+test "a leader's list that races a BOARD is noted either way, and outlasts a power cut" {
+  with_server(() => {
+    run("desk", three_couples)
+    run("desk", ["READY khan", "OPEN b1 4 0 9 ajyad"])
+    lines = ["BOARD b1", "ARRIVED ID1 PK1", "READY khan shah"]
+    replies = simulate(only: [], () => tasks.map(lines, line => send(line, line)))
+    expect replies.all(reply => reply.starts_with("OK"))
+    power_loss()
+    start([])
+
+    expect send("later", "FIND sari").contains(": 1 of 2 through")
+    expect send("later", "FIND shah").contains(": ready for ")
+    expect send("later", "FIND khan").ends_with("[ ] PK1 Amina Khan\n  [ ] PK2 Said Khan")
+  })
+}
+
 test "two consoles share a bus's boarding, and one head count ends it for both" {
   with_server(() => {
     prepare_two_buses()

@@ -26,13 +26,23 @@ pub fn answer(state: State, query: Query, now: Moment) -> Text {
 
 fn find(state: State, name: Name, now: Moment) -> Text {
   if state.bus_of(name) is some(bus) {
-    party = bus.parties.first_where(one => one.family.name == name) else panic("the index is right")
+    party = party_on(bus, name)
     return listing("OK {aboard_text(party.family.summary(), bus)}", sheets.member_lines(party))
   }
 
   family = state.waiting_family(name)
   lines = family.members.map(member => arrival_text(member))
   listing("OK {waiting_text(family.summary(), now)}", lines)
+}
+
+// Says how a family stands, as FIND's first line does.
+pub fn family_line(state: State, name: Name, now: Moment) -> Text {
+  bus = state.bus_of(name) else return waiting_text(state.waiting_family(name).summary(), now)
+  aboard_text(party_on(bus, name).family.summary(), bus)
+}
+
+fn party_on(bus: Bus, family: Name) -> read Party {
+  bus.parties.first_where(party => party.family.name == family) else panic("the index is right")
 }
 
 fn aboard_text(family: Summary, bus: Bus) -> Text {

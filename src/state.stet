@@ -419,6 +419,10 @@ pub fn State.bus_of(self, family: Name) -> Bus? {
   bus
 }
 
+pub fn State.is_on_a_bus(self, family: Name) -> Bool {
+  @buses.count_by(it => it.family, family) > 0
+}
+
 pub spec fn State.is_boarding(self, bus: Name) -> Bool { @buses.get(bus)?.stage == :boarding }
 
 pub spec fn State.is_sealed(self, bus: Name) -> Bool { @buses.row(bus)?.stage == :sealed }

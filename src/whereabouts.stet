@@ -89,15 +89,20 @@ pub spec fn State.divides_no_family_of(self, before: State) -> Bool {
 // Whether a pilgrim is in the hall and through passport control, or is on any bus.
 pub spec fn State.has_seen(self, passport: Passport) -> Bool {
   any name: Name {
-    (@hall.row(name) is some(family)
-      and any member in family.members { member.passport == passport and member.arrival is not none })
-      or any party in @list_of(name) { party.family.has_passport(passport) }
+    (@hall.row(name) is some(family) and any member in family.members {
+      member.passport == passport and member.arrival is not none
+    }) or any party in @list_of(name) { party.family.has_passport(passport) }
   }
 }
 
 pub spec fn State.has_seen_all_of(self, name: Name) -> Bool {
-  (@hall.row(name) is some(family) and family.is_complete())
-    or any bus: Name { any party in @list_of(bus) { party.family.name == name } }
+  @has_family(name) and if @hall.row(name) is some(family) { family.is_complete() }
+}
+
+pub spec fn State.has_family(self, name: Name) -> Bool {
+  @hall.row(name) is not none or any bus: Name {
+    any party in @list_of(bus) { party.family.name == name }
+  }
 }
 
 pub proof fn a_new_desk_has_everyone_once() { claim State {}.has_everyone_once() }
