@@ -53,15 +53,20 @@ fn Client.seal(edit self, bus: Str) -> List<Text> {
 
 fn passport_after(prefix: Str, line: Str) -> Text? { (try line.strip_prefix(prefix)).cut(' ').0 }
 
+// Each batch has passports of its own.
+fn largest_family(verb: Str, name: Str, batch: Int) -> Text {
+  var line = "{verb} {name} tour safwa 300"
+  for member in 0..60 {
+    flag = if member % 2 == 0 { " +wheelchair" } else { "" }
+    line.add("; {(batch * 60 + member).zero_pad(20)} {"n".repeat(200)}{flag}")
+  }
+
+  line
+}
+
 fn try_largest_families(edit desk: Client) {
   for family in 0..7 {
-    var line = "FAMILY large-{family} tour safwa 300"
-    for member in 0..60 {
-      flag = if member % 2 == 0 { " +wheelchair" } else { "" }
-      line.add("; {(family * 60 + member).zero_pad(20)} {"n".repeat(200)}{flag}")
-    }
-
-    _ = desk.ask(line)
+    _ = desk.ask(largest_family("FAMILY", "large-{family}", family))
     _ = desk.ask("READY large-{family}")
   }
 
@@ -71,7 +76,12 @@ fn try_largest_families(edit desk: Client) {
   passengers = desk.seal("large-1")
   if passengers.size != 360 { panic("six of the families fit") }
   if passengers.last() != right { panic("the list doesn't have the corrected number") }
+  if desk.ask("ARRIVED {passengers.join(" ")}").size != 7 { panic("six families are repeated") }
   if desk.send_off("large-2").size != 60 { panic("the seventh takes the next bus") }
+
+  _ = desk.ask(largest_family("FAMILY", "retyped", 7))
+  if desk.ask(largest_family("AMEND", "retyped", 8)).size != 62 { panic("all 60 are dropped") }
+  _ = desk.ask("REMOVE retyped")
 }
 
 fn fill_hall(port: net.Port) {
@@ -101,7 +111,8 @@ fn try_overfull_hall(edit desk: Client, port: net.Port) {
 // Holds every group that has a ready family, and sends a chartered bus off from the full hall.
 fn try_charters(edit desk: Client) {
   groups = List.filled_by(consoles, console => "tour-{console}").join(" ")
-  _ = desk.ask("CHARTER all 200 200 2000 {groups}")
+  sheet = desk.ask("CHARTER all 200 200 2000 {groups}")
+  if sheet.last() != "  and 49890 more" { panic("those who are left behind aren't all counted") }
   _ = desk.ask("OPEN ordinary 200 200 2000 ajyad")
   _ = desk.ask("BOARD ordinary", "ERR empty: the ready families that fit on ORDINARY are held")
   if not desk.ask("HALL")[1].ends_with("1 incomplete, 50000 held") { panic("somebody isn't held") }
@@ -128,6 +139,11 @@ fn main() {
   _ = desk.ask("FAMILY extra tour safwa 1; x1 Extra", "ERR full")
   if desk.ask("HALL ajyad").last() != "  and 49800 more" { panic("the queue isn't cut short") }
   _ = desk.ask("PASSPORT a49999 c49999", "OK F49999 ")
+  moved = desk.ask("HOTEL safwa ajyad 97").last()
+  if moved != "  changed from AJYAD, 96 km, for 50,000 families" {
+    panic("the guests are miscounted")
+  }
+
   try_overfull_hall(edit desk, port)
   try_charters(edit desk)
 
