@@ -126,7 +126,10 @@ Passengers
 - Nobody is on two passenger lists, twice on one, in two families, or both on a bus and in the hall. The desk knows a pilgrim by their passport number, so it can't tell if one is registered again under another.
 - A family is never divided. It gets on a bus whole, once all of it is through, and gets off whole. BOARD, SWAP and CANCEL neither lose nor alter one. A family is whoever FAMILY or AMEND last said it was, so a dispatcher can still register its members apart.
 - No bus ever lists more than its seats, its wheelchair places or its luggage room. That these stay as they were when it was opened is only tested.
-- PASSPORT changes one pilgrim's number and nothing else, and costs no family its place in line or on a bus. It accepts a new number exactly when nobody has it, and the pilgrim is in the hall or on a counted bus.
+- PASSPORT changes one pilgrim's number and nothing else, and costs no family its place in line or on a bus. It accepts a well-formed new number exactly when nobody has it, and the pilgrim is in the hall or on a counted bus.
+- AMEND's reply has a line for every pilgrim that it drops. That line's wording, the lines' order, and that nobody else gets one are only tested.
+- FAMILY, AMEND and PASSPORT never give anybody a passport without a digit. That they take one that has a digit is only tested.
+- A report that names only pilgrims or families who are already through, in the hall or on any bus, is accepted and changes nothing. One that mixes them with newcomers is only tested.
 
 Who boards first
 - No family gets on, even by a named swap, ahead of one that fits, has waited longer and suits the bus at least as well. Families that the bus has set aside don't count, nor do held ones on an ordinary bus.
@@ -136,6 +139,7 @@ Who boards first
 - A pilgrim keeps their arrival through a second report or an AMEND. A family can still move up the line, if an AMEND drops the member who came last.
 - A family that's swapped off is set aside by that bus alone, for exactly as long as it stays complete. That SWAP moves the families it names, and accepts a fair swap, is only tested.
 - A chartered bus takes only its groups' families, and no ordinary bus takes a family while its group is held.
+- Each ready family of a chartered bus's groups is either proposed or among those that it leaves behind. Printing or counting those, their labels and their order are only tested, and so is whom an ordinary bus leaves behind.
 - CHARTER and RELEASE cost nobody their place in line, and RELEASE changes nothing about a bus but whom it's for. That a bus gets the groups or districts that were typed is only tested.
 
 Boarding and sealing
@@ -146,11 +150,11 @@ Boarding and sealing
 - The advice is never to wait for nobody, for over an hour in all, or for over 30 minutes in a bus that's at least half full. Finding the stragglers, counting the empty places, timing the wait and SEAL's following the advice are only tested. Setting the clock back can make the real wait longer.
 
 All of these proofs share some limits:
-- They're about the desk's records. Reading names and numbers from a line, putting a reply into words and choosing the reason for a refusal are only tested.
+- They're about the desk's records. Except as said above, reading names and numbers from a line, putting a reply into words and choosing the reason for a refusal are only tested.
 - Where a rule says that a command is accepted, it still has to pass the checks below and be saved. That those checks let every good change through is only tested.
 - They cover every change that the server can save, starting from an empty desk. They trust the store library, and assume that a data folder from an older build obeys the same rules.
 
-Their exact terms are in src/whereabouts.stet, src/fairness.stet, src/turns.stet, src/bus.stet, src/manifest.stet, src/advice.stet and src/proofs/corrections.stet.
+Their exact terms are in src/whereabouts.stet, src/fairness.stet, src/turns.stet, src/bus.stet, src/manifest.stet, src/advice.stet, src/commands.stet, src/prospects.stet, src/protocol.stet and src/proofs/corrections.stet.
 
 **Checked on every change,** which isn't saved if it breaks one of these:
 - No family or passport is on two buses, twice on one, or both on a bus and in the hall.
@@ -158,4 +162,4 @@ Their exact terms are in src/whereabouts.stet, src/fairness.stet, src/turns.stet
 - A family that becomes complete again is told apart from one that stayed complete, so that its old swaps stay ended.
 - A new bus has nobody aboard, and a family that's typed in has nobody through. The proofs rely on this check.
 
-**Only tested:** the rest, including the rules for a person's name, what HALL, GROUPS and GROUP show, opening an older data folder, the quotas, sign-in, consoles that race, and crashes and power cuts. Random shifts are compared with a plain model, down to the advice's minutes and each word of a sealed list. They have several tour groups, buses that are chartered and released, hotels and passports that are corrected, every kind of swap, and a clock that moves both ways. test/run.stet runs the built server with 50,000 families waiting.
+**Only tested:** the rest, including the rules for a person's name, what HALL, GROUPS and GROUP show, what HOTEL says of a change, opening an older data folder, the quotas, sign-in, consoles that race, and crashes and power cuts. Random shifts are compared with a plain model, down to the advice's minutes and each word of a sealed list. They have several tour groups, buses that are chartered and released, hotels and passports that are corrected, lists that are read out again, every kind of swap, and a clock that moves both ways. test/run.stet runs the built server with 50,000 families waiting.
