@@ -98,6 +98,8 @@ fn by_hotel(parties: [Party]) -> List<List<Party>> {
 
   prove every party in route { parties.has(party) }
   var stops = groups.values()
+
+  // Each hotel has one group, and sorting the groups keeps that so.
   prove stops.all_distinct(group => group.first()?.family.hotel)
   spec unsorted = stops
   stops.sort_by(group => (group[0].hotel.km, group[0].family.hotel[..]))
