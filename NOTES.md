@@ -1,8 +1,5 @@
 # Notes
 
-## Open questions
-- Should the SEAL that seals a bus name a ready family that would still fit? It doesn't, since the ticket's lines are for those that the bus doesn't propose. So one that became ready after the head count goes unmentioned in that reply, after `SEAL bus NOW` or once the bus has waited long enough. SHOW has it as proposed until then.
-
 ## Rules that must always hold
 1. A family is never divided between buses, and no bus leaves with only part of one.
 2. Nobody appears on two passenger lists.
@@ -47,6 +44,7 @@
 - A dropped connection leaves its bus boarding. To give up a boarding bus, swap everyone off for `-`, COUNT 0 and CANCEL.
 - A head count that agrees ends boarding mode for every console at that bus, and only a console's own BOARD puts it back.
 - When the advice is to wait, SEAL gives it and leaves the bus unsealed. `SEAL bus NOW` overrules it.
+- The SEAL that seals a bus doesn't name a ready family that it still proposed.
 - Boarding a counted bus again takes a new head count, and doesn't restart its wait.
 - A changed hotel's count of families has all that are in the hall or on an unsealed bus, whether or not they're through.
 - Correcting a hotel takes nobody off a bus, even if the hotel leaves the bus's districts, and undoes no check-in or head count. It reaches an unsealed bus in an older data folder too.
