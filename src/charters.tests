@@ -1,5 +1,5 @@
 // Chartered buses, as a dispatcher sees them.
-import ./desk { Desk, families_in, three_groups }
+import ./desk { Desk, families_in, three_couples, three_groups }
 
 fn tour_desk(lines: [Str]) -> Desk {
   var desk = Desk(three_groups)
@@ -114,6 +114,30 @@ test "a group is held until the last of its buses is canceled or sealed" {
   expect families_in(desk.send("OPEN b3 9 0 9 ajyad")) == ""
   desk.run(["READY shah", "BOARD b2", "CHECKIN PK3", "COUNT 1", "SEAL b2"])
   expect families_in(desk.send("SHOW b3")) == "KHAN"
+}
+
+test "BUSES has the unsealed buses by name, and the first of those is a group's holder" {
+  var desk = Desk(three_couples)
+  desk.run(["READY khan", "CHARTER b2 2 0 9 lahore", "CHARTER b10 2 0 9 lahore"])
+  desk.run(["OPEN b1 2 0 9 ajyad", "BOARD b10", "CHECKIN PK1 PK2", "COUNT 2"])
+  expect desk.send("BUSES") == """
+    OK 3 unsealed, 0 sealed
+      B1 to AJYAD is open, with room for 2 seats, 0 wheelchairs, 9 bags
+      B10 for LAHORE is counted, with room for 0 seats, 0 wheelchairs, 7 bags
+      B2 for LAHORE is open, with room for 2 seats, 0 wheelchairs, 9 bags
+    """
+  expect desk.send("HALL aziziyah").ends_with("held for B10")
+
+  desk.run(["SEAL b10"])
+  expect desk.send("BUSES") == """
+    OK 2 unsealed, 1 sealed
+      B1 to AJYAD is open, with room for 2 seats, 0 wheelchairs, 9 bags
+      B2 for LAHORE is open, with room for 2 seats, 0 wheelchairs, 9 bags
+    """
+  expect desk.send("HALL aziziyah").ends_with("held for B2")
+
+  desk.run(["CANCEL b2"])
+  expect desk.send("HALL aziziyah").ends_with("0 of 2 through")
 }
 
 test "a family stays on an ordinary bus when its group is held, but can't get back on" {

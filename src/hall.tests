@@ -237,6 +237,19 @@ test "a removed family frees its name and its passports" {
   desk.run([khan])
 }
 
+test "a number that has left is taken for good, so its real holder needs a prefix" {
+  var desk = Desk(three_couples)
+  desk.run(["READY khan", "OPEN b1 2 0 9 ajyad", "BOARD b1"])
+  desk.run(["CHECKIN PK1 PK2", "COUNT 2", "SEAL b1"])
+  expect desk.send("REMOVE khan") == "ERR on_bus: KHAN is on the list of B1"
+  expect desk.send("FAMILY noor kano safwa 1; PK1 Noor Bello")
+    == "ERR exists: PK1 is already in family KHAN"
+
+  // The airlines' code for a wheelchair is only part of the name.
+  expect desk.send("FAMILY noor kano safwa 1; NGPK1 Noor Bello WCHR")
+    == "OK NOOR of KANO for SAFWA (1 seat, 0 wheelchairs, 1 bag)"
+}
+
 test "correcting a hotel says what it was, and how many families haven't left for it" {
   var desk = Desk(three_couples)
   desk.run(["READY khan", "OPEN b1 2 0 9 ajyad", "BOARD b1", "CHECKIN PK1 PK2", "COUNT 2"])

@@ -1,7 +1,7 @@
 // These tests run the real main on a simulated network, disk and clock.
 import tasks
 import server/scenarios {
-  checkpoint, power_loss, send_sigterm, set_disk_fault, start, wait, write_bytes, write_file,
+  checkpoint, close, power_loss, send_sigterm, set_disk_fault, start, wait, write_bytes, write_file,
 }
 import ./desk { families_in, khan_and_sari, khan_swapped_off, three_couples, three_groups }
 
@@ -79,6 +79,17 @@ test "HELP has the command that corrects a passport" {
 test "a line that's too long closes the console" {
   with_server(() => {
     expect send("desk", "HOTEL {"a".repeat(20_000)}") == "BYE that line is too long"
+  })
+}
+
+test "a last line that has no line ending is ignored" {
+  with_server(() => {
+    run("desk", three_couples)
+    reply = write_bytes("pipe", "HALL\nHOTEL noor mina 94", 1s)
+    close("pipe")
+    wait(1s)
+    expect reply.bytes() == "{send("desk", "HALL")}\n\n"
+    expect send("desk", "HALL mina") == "ERR not_found: no hotel is in district MINA"
   })
 }
 
@@ -165,6 +176,17 @@ test "a console that has counted its bus isn't drawn back in when another boards
     run("door", ["BOARD b1", "CHECKIN pk1 pk2", "COUNT 2"])
     run("desk", ["BOARD b1"])
     run("door", ["FAMILY shah lahore safwa 1; pk3 Ali", "ARRIVED pk3"])
+  })
+}
+
+test "a BOARD that was only meant to rejoin a counted bus takes a new count" {
+  with_server(() => {
+    run("first", three_couples)
+    run("first", ["READY khan", "OPEN b1 4 0 9 ajyad", "BOARD b1", "CHECKIN PK1 PK2", "COUNT 2"])
+    expect send("second", "BOARD b1").contains("[x] PK1 Amina Khan\n    [x] PK2 Said Khan")
+    expect send("first", "SEAL b1 NOW") == "ERR stage: B1 is boarding"
+    run("second", ["COUNT 2"])
+    expect send("first", "SEAL b1 NOW").starts_with("OK B1 was sealed")
   })
 }
 
@@ -417,6 +439,18 @@ test "a passport of letters alone in an older data folder can be corrected, and 
     expect send("desk", "CHECKIN NG1 musa") == "OK 2 of 2 checked in"
     run("desk", ["COUNT 2"])
     expect send("desk", "SEAL b1").contains(" NG1 Bello\n      MUSA Bello\n")
+  })
+}
+
+test "a passport of letters alone in an older data folder can't be kept through an AMEND" {
+  scenarios.run(main, autostart: false, settings: ["--listen", "127.0.0.1:8090"], () => {
+    for (name, contents) in letters_data { write_file("data/{name}", contents) }
+    start([])
+    expect send("desk", "AMEND noor kano safwa 2; AMINA Bello; MUSA Bello")
+      == "ERR usage: a passport must hold a digit from 0 to 9, and AMINA has none"
+    run("desk", ["PASSPORT amina NG1"])
+    expect send("desk", "AMEND noor kano safwa 2; NG1 Amina Bello")
+      .ends_with("\n  dropped MUSA Bello: expected")
   })
 }
 

@@ -73,3 +73,42 @@ test "those left behind make one list after the stragglers, by their wait, which
 
   expect lines[12..].join("\n") == if extras == 9 { "  and 1 more" } else { "" }
 }
+
+test "the SEAL that seals a bus doesn't name a family that it still proposed" {
+  var desk = couples_desk(["READY khan", "CHARTER c 9 1 9 lahore", "BOARD c"])
+  desk.run(["CHECKIN PK1 PK2", "COUNT 2", "READY shah"])
+  reply = desk.send("SEAL c")
+  expect reply.starts_with("WAIT") and reply.contains("\n  proposed SHAH ")
+
+  sealed = desk.send("SEAL c NOW")
+  expect sealed.starts_with("OK C was sealed") and not sealed.contains("SHAH")
+  expect sealed.ends_with("\n  advice: wait, and BOARD again for the proposed families")
+  expect desk.send("OPEN b2 2 1 9 aziziyah").contains("\n  proposed SHAH ")
+}
+
+test "once a family's group is held, an ordinary bus no longer says that it set it aside" {
+  var desk = couples_desk(["READY khan sari", "OPEN b1 4 0 9 ajyad", "BOARD b1"])
+  desk.run(["SWAP khan -", "SWAP sari -", "COUNT 0", "CHARTER c 2 0 9 lahore"])
+  sheet = desk.send("SHOW b1")
+  expect sheet.contains("\n  set aside SARI ") and not sheet.contains("KHAN")
+  expect desk.send("BOARD b1")
+    == "ERR empty: B1 has set aside every ready family that fits. CANCEL it and OPEN it again to take them"
+
+  desk.run(["CHARTER d 2 0 9 solo"])
+  expect desk.send("SHOW b1")
+    == "OK B1 to AJYAD is counted, with room for 4 seats, 0 wheelchairs, 9 bags"
+  expect desk.send("BOARD b1")
+    == "ERR empty: the ready families that fit on B1 are held for chartered buses"
+}
+
+test "a released bus shows whom it leaves behind as an ordinary one does" {
+  var desk = couples_desk(["READY shah khan sari", "CHARTER c 2 0 9 solo lahore"])
+  proposal = """
+    OK C to AJYAD, AZIZIYAH is open, with room for 2 seats, 0 wheelchairs, 9 bags
+      proposed KHAN of LAHORE for SAFWA (2 seats, 0 wheelchairs, 2 bags): ready for 0 min
+    """
+  expect desk.send("RELEASE c ajyad aziziyah") == "{proposal}\n{no_room_for_shah}"
+
+  desk.run(["HOTEL rawda mina 103"])
+  expect desk.send("SHOW c") == proposal
+}
