@@ -124,7 +124,7 @@ fn why_empty(state: State, bus: Bus) -> Text {
   }
 
   has_held = state.has_holds() and bus.districts.any(district => {
-    state.families_for(district).any(family => {
+    state.summaries_by_district(district).any(family => {
       family.still_to_come == 0
         and family.needs.fits_in(bus.capacity)
         and state.is_held(family.group)
@@ -357,7 +357,7 @@ fn candidates(state: State, bus: Bus) -> List<Candidate> {
       }
     }
 
-    families = state.families_from(bus, source)
+    families = state.summaries_by_source(bus, source)
     for at, family in families {
       invariant every name: Name {
         if state.hall.row(name) is some(waiting)

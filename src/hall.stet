@@ -46,7 +46,7 @@ fn check_details(state: State, family: Family) {
     fail Refusal(:not_found, "there's no hotel {family.hotel}")
   }
 
-  if state.hall.has(family.name) or state.bus_of(family.name) is not none {
+  if state.hall.has(family.name) or state.is_on_a_bus(family.name) {
     fail Refusal(:exists, "there's already a family {family.name}")
   }
 

@@ -39,7 +39,7 @@ pub fn State.waiting_family(self, name: Name) -> Family {
 pub spec fn State.district_of(self, family: Family) -> Name? { @hotels.row(family.hotel)?.district }
 
 // Returns the families without a bus whose hotels are in a district, complete or not.
-pub fn State.families_for(self, district: Name) -> List<Summary> {
+pub fn State.summaries_by_district(self, district: Name) -> List<Summary> {
   claim if @files_by_name() {
     every one in result {
       @hall.row(one.name) is some(family) and one.is_of(family) and @district_of(family) == district
@@ -52,8 +52,8 @@ pub fn State.families_for(self, district: Name) -> List<Summary> {
     }
   }
 
-  hotels = @hotels_in(district)
-  names = hotels.flat_map(hotel => @families_at(hotel))
+  hotels = @hotel_names_by_district(district)
+  names = hotels.flat_map(hotel => @family_names_by_hotel(hotel))
   prove every name in names { @hall.row(name) is some(family) and hotels.has(family.hotel) }
   prove every name: Name {
     if @hall.row(name) is some(family) and hotels.has(family.hotel) { names.has(name) }
@@ -63,7 +63,7 @@ pub fn State.families_for(self, district: Name) -> List<Summary> {
 }
 
 // Returns a tour group's families without a bus, complete or not.
-pub fn State.families_of(self, group: Name) -> List<Summary> {
+pub fn State.summaries_by_group(self, group: Name) -> List<Summary> {
   claim if @files_by_name() {
     every one in result {
       @hall.row(one.name) is some(family) and one.is_of(family) and family.group == group
@@ -76,7 +76,7 @@ pub fn State.families_of(self, group: Name) -> List<Summary> {
     }
   }
 
-  @families_in(group).map(name => @summary_of(name))
+  @family_names_by_group(group).map(name => @summary_of(name))
 }
 
 pub spec fn State.offers(self, bus: Bus, source: Name, family: Family) -> Bool {
@@ -85,7 +85,7 @@ pub spec fn State.offers(self, bus: Bus, source: Name, family: Family) -> Bool {
 }
 
 // Returns the families that a bus may take from one of its groups or districts, complete or not.
-pub fn State.families_from(self, bus: Bus, source: Name) -> List<Summary> {
+pub fn State.summaries_by_source(self, bus: Bus, source: Name) -> List<Summary> {
   claim if @files_by_name() {
     every one in result {
       @hall.row(one.name) is some(family) and one.is_of(family) and @offers(bus, source, family)
@@ -98,8 +98,8 @@ pub fn State.families_from(self, bus: Bus, source: Name) -> List<Summary> {
     }
   }
 
-  if bus.is_chartered() { return @families_of(source) }
-  var families = @families_for(source)
+  if bus.is_chartered() { return @summaries_by_group(source) }
+  var families = @summaries_by_district(source)
   if @has_holds() { families.retain(family => not @is_held(family.group)) }
   families
 }
@@ -132,7 +132,7 @@ fn State.summary_of(self, name: Name) -> Summary {
   @hall.read(name, family => family.summary()) else panic("the index is right")
 }
 
-fn State.hotels_in(self, district: Name) -> List<Name> {
+fn State.hotel_names_by_district(self, district: Name) -> List<Name> {
   claim every name: Name {
     result.has(name) == (@hotels.row(name)?.district == district)
   }
@@ -140,13 +140,13 @@ fn State.hotels_in(self, district: Name) -> List<Name> {
   @hotels.all_with_key(it => it.district, district).keys()
 }
 
-fn State.families_at(self, hotel: Name) -> List<Name> {
+fn State.family_names_by_hotel(self, hotel: Name) -> List<Name> {
   claim every name: Name { result.has(name) == (@hall.row(name)?.hotel == hotel) }
 
   @hall.all_with_key(it => it.hotel, hotel).keys()
 }
 
-fn State.families_in(self, group: Name) -> List<Name> {
+fn State.family_names_by_group(self, group: Name) -> List<Name> {
   claim every name: Name { result.has(name) == (@hall.row(name)?.group == group) }
 
   @hall.all_with_key(it => it.group, group).keys()
@@ -177,6 +177,7 @@ pub fn State.bus(self, name: Name) -> Bus {
   @buses.get(name) else fail Refusal(:not_found, "there's no bus {name}")
 }
 
+// This copies the whole bus, so ask `is_on_a_bus` if it doesn't matter which one it is.
 pub fn State.bus_of(self, family: Name) -> Bus? {
   claim if result is none {
     every name: Name {
@@ -189,6 +190,10 @@ pub fn State.bus_of(self, family: Name) -> Bus? {
 }
 
 pub fn State.is_on_a_bus(self, family: Name) -> Bool {
+  claim result == any name: Name {
+    any party in @list_of(name) { party.family.name == family }
+  }
+
   @buses.count_by(it => it.family, family) > 0
 }
 

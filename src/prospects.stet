@@ -29,7 +29,7 @@ pub fn Prospects.new(state: State, bus: Bus, now: Moment) -> Prospects {
   }
 
   proposed = dispatch.propose(state, bus).map(family => family.summary())
-  waiting = bus.sources().flat_map(source => state.families_from(bus, source))
+  waiting = bus.sources().flat_map(source => state.summaries_by_source(bus, source))
   left_behind = find_left_behind(bus, waiting, proposed)
   stragglers = find_stragglers(state, bus, waiting, now)
   var verdict: Advice? = none

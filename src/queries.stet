@@ -52,7 +52,7 @@ fn aboard_text(family: Summary, bus: Bus) -> Text {
 fn hall_summary(state: State) -> Text {
   var lines = List<Text>()
   for district in Set.of(state.hotels.all_by(it => it.district).map(row => row.value().district)) {
-    var families = state.families_for(district)
+    var families = state.summaries_by_district(district)
     total = families.size
     if total == 0 { continue }
 
@@ -78,7 +78,7 @@ fn hold_note(state: State, group: Name) -> Text {
 // their members are still to come.
 fn queue(state: State, district: Name, now: Moment) -> Text {
   state.check_district(district)
-  var families = state.families_for(district)
+  var families = state.summaries_by_district(district)
   families.sort_by(family => (family.still_to_come, family.ready_since?.turn else 0))
   listing(
     "OK {families.size.with_noun("family", "families")} for {district}",
@@ -105,7 +105,7 @@ fn waiting_groups(state: State) -> Text {
 }
 
 fn group_line(state: State, group: Name) -> Text {
-  families = state.families_of(group)
+  families = state.summaries_by_group(group)
   ready = tally(families.filter(family => family.still_to_come == 0), "ready")
   incomplete = tally(families.filter(family => family.still_to_come > 0), "incomplete")
   "{group}: {ready}, {incomplete}{hold_note(state, group)}"
@@ -113,7 +113,8 @@ fn group_line(state: State, group: Name) -> Text {
 
 // Lists all of a group's families by name, whether they're in the hall, on a bus or gone.
 fn group_families(state: State, group: Name, now: Moment) -> Text {
-  var lines = state.families_of(group).map(family => (family.name, waiting_text(family, now)))
+  var lines =
+    state.summaries_by_group(group).map(family => (family.name, waiting_text(family, now)))
   for row in state.buses.all_with_key(it => it.passenger_group, group) {
     bus = row.value()
     for Party { family, .. } in bus.parties {

@@ -159,7 +159,7 @@ test "a change that puts one pilgrim on two buses, or twice on one, isn't saved"
     fill_store()
     expect call_shah_to(["B1", "B2"]) fails error.Error { status: 409, .. }
     expect call_shah_to(["B1", "B1"]) fails error.Error { status: 500, .. }
-    expect database.state().hall.has("SHAH") and database.state().bus_of("SHAH") is none
+    expect database.state().hall.has("SHAH") and not database.state().is_on_a_bus("SHAH")
 
     call_shah_to(["B2"])
     expect database.state().bus("B2").passports() == ["PK3", "PK4"]
