@@ -27,7 +27,7 @@ pub fn open(edit state: State, bus: Bus) {
   if state.buses.has(bus.name) { fail Refusal(:exists, "there's already a bus {bus.name}") }
   for district in bus.districts { state.check_district(district) }
   for group in bus.groups { state.check_group(group) }
-  if state.buses.count_by(it => it.status, "unsealed") >= max_unsealed_buses {
+  if state.buses.count_by(it => it.is_sealed, false) >= max_unsealed_buses {
     fail Refusal(:full, "{max_unsealed_buses} buses are already waiting to be sealed")
   }
 

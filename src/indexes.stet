@@ -34,11 +34,12 @@ pub HallIndexes is store.Indexes<Name, Family> {
 }
 
 pub data BusIndexes {
-  status: store.Index<Text>,
+  is_sealed: store.Index<Bool>,
   family: store.Index<Name>,
   passport: store.Index<Passport>,
   passenger_group: store.Index<Name>,
   held_group: store.Index<Name>,
+  holds_a_group: store.Index<Bool>,
 }
 
 // The unique keys make the store refuse a change that puts a family or a pilgrim on two lists.
@@ -59,11 +60,11 @@ pub BusIndexes is store.Indexes<Name, Bus> {
         == ((old @held_group).has(key) or (bus.stage is not :sealed and bus.groups.has(key)))
     }
 
-    claim if bus.stage is not :sealed and bus.groups.size > 0 { @status.has("holding") }
+    claim if bus.stage is not :sealed and bus.groups.size > 0 { @holds_a_group.has(true) }
 
-    @status.add(if bus.stage is :sealed { "sealed" } else { "unsealed" })
-    if bus.stage is not :sealed {
-      if bus.is_chartered() { @status.add("holding") }
+    @is_sealed.add(bus.stage is :sealed)
+    if bus.stage is not :sealed and bus.is_chartered() {
+      @holds_a_group.add(true)
       for group in bus.groups { @held_group.add(group) }
     }
 

@@ -115,7 +115,7 @@ pub fn State.is_held(self, group: Name) -> Bool {
 pub fn State.has_holds(self) -> Bool {
   claim result or every group: Name { not fairness.is_held(self, group) }
 
-  @buses.count_by(it => it.status, "holding") > 0
+  @buses.count_by(it => it.holds_a_group, true) > 0
 }
 
 // Returns the first by name of the buses that hold a group.
@@ -154,7 +154,7 @@ fn State.family_names_by_group(self, group: Name) -> List<Name> {
 
 // Returns how many of a hotel's families aren't on a sealed bus.
 pub fn State.guest_count(self, hotel: Name) -> Int {
-  on_buses = @buses.all_with_key(it => it.status, "unsealed").map(row => {
+  on_buses = @buses.all_with_key(it => it.is_sealed, false).map(row => {
     row.read(bus => bus.parties.count(party => party.family.hotel == hotel))
   })
 

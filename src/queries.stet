@@ -134,6 +134,6 @@ fn group_families(state: State, group: Name, now: Moment) -> Text {
 
 fn unsealed_buses(state: State) -> Text {
   lines =
-    state.buses.all_with_key(it => it.status, "unsealed").map(row => sheets.heading(row.value()))
+    state.buses.all_with_key(it => it.is_sealed, false).map(row => sheets.heading(row.value()))
   listing("OK {lines.size} unsealed, {state.buses.size() - lines.size} sealed", lines)
 }
