@@ -106,14 +106,20 @@ fn is_each_in_one_place(before: State, after: State) -> Bool {
   none_on_a_bus and none_in_the_hall
 }
 
-// Whether each family on `bus` is found, just as it is, on `other` or in the hall of `state`. One
-// that stays on the bus may have had a passport corrected.
+// Whether each family on one version of a bus is on the other too, or else is whole in the hall of
+// that other version's `state`.
 fn are_accounted_for(bus: Bus?, other: Bus?, state: State) -> Bool {
   listed = bus else return true
   listed.parties.all(party => {
-    (other is some(known) and known.parties.any(one => one.family == party.family))
-      or state.hall.get(party.family.name) == party.family
-      or (other is some(known)
-        and known.parties.any(one => one.family.differs_by_one_passport(party.family)))
+    stays_on(other, party.family) or state.hall.get(party.family.name) == party.family
+  })
+}
+
+// One change can correct one passport of a family that stays on a bus, and nothing else about it.
+fn stays_on(bus: Bus?, family: Family) -> Bool {
+  listed = bus else return false
+  listed.parties.any(party => {
+    party.family.name == family.name
+      and (party.family == family or party.family.differs_by_one_passport(family))
   })
 }
