@@ -8,6 +8,7 @@ import ./bus { Bus, Party }
 import ./fairness
 import ./family { Family, Summary }
 import ./names { Name, Passport }
+import ./pool { Pool }
 import ./proposal { Candidate }
 import ./reply { Refusal }
 import ./room { Room }
@@ -100,38 +101,23 @@ pub fn board(edit state: State, name: Name) {
   if bus.stage is :boarding { return }
 
   bus.start_boarding()
-  call_proposed(edit state, edit bus)
-  if bus.parties.is_empty() { fail Refusal(:empty, why_empty(state, bus)) }
+  waiting = Pool(state, bus)
+  call_proposed(edit state, edit bus, waiting)
+  if bus.parties.is_empty() { fail Refusal(:empty, why_empty(bus, waiting)) }
   proof filling_jumps_nobody(old state, (old state).list_of(name), bus)
   prove turns.notes_swaps((old state).bus(name), bus)
   save_list(edit state, name, bus)
   proof turns.kept_by_a_trade(old state, state, name)
 }
 
-fn why_empty(state: State, bus: Bus) -> Text {
-  has_set_aside = bus.swapped_off.keys().any(name => {
-    state.hall.get(name) is some(family)
-      and bus.sets_aside(family.summary())
-      and bus.sources().has(state.source_of(bus, family))
-      and (bus.is_chartered() or not state.is_held(family.group))
-      and family.needs().fits_in(bus.capacity)
-  })
-
-  if has_set_aside {
+fn why_empty(bus: Bus, waiting: Pool) -> Text {
+  if waiting.has_ready(:set_aside, bus.capacity) {
     verb = if bus.is_chartered() { "CHARTER" } else { "OPEN" }
     remedy = "CANCEL it and {verb} it again to take them"
     return "{bus.name} has set aside every ready family that fits. {remedy}"
   }
 
-  has_held = state.has_holds() and bus.districts.any(district => {
-    state.summaries_by_district(district).any(family => {
-      family.still_to_come == 0
-        and family.needs.fits_in(bus.capacity)
-        and state.is_held(family.group)
-    })
-  })
-
-  if has_held {
+  if waiting.has_ready(:held, bus.capacity) {
     return "the ready families that fit on {bus.name} are held for chartered buses"
   }
 
@@ -147,7 +133,8 @@ fn save_list(edit state: State, name: Name, take bus: Bus) {
   state.buses.put(name, bus)
 }
 
-fn call_proposed(edit state: State, edit bus: Bus) {
+fn call_proposed(edit state: State, edit bus: Bus, waiting: Pool) {
+  proved require waiting.is_of(state, bus)
   claim if succeeds { only_gains(old bus, bus) }
   claim if (old state).files_by_name() and old bus.stage is :boarding { succeeds }
   claim if succeeds and (old state).files_by_name() {
@@ -156,7 +143,7 @@ fn call_proposed(edit state: State, edit bus: Bus) {
 
   claim if succeeds { is_trade(old state, old bus, state, bus) }
 
-  called = propose(state, bus)
+  called = propose(state, bus, waiting)
   for at, family in called {
     invariant every name: Name {
       state.hall.row(name) is none or identical(state.hall.row(name), (old state).hall.row(name))
@@ -229,7 +216,7 @@ pub fn swap(edit state: State, name: Name, off: Name?, on: Replacement) {
   spec midway = state
   spec emptier = bus
   match on {
-    :next_in_line => call_proposed(edit state, edit bus)
+    :next_in_line => call_proposed(edit state, edit bus, Pool(state, bus))
     :family(joining) => call_named(edit state, edit bus, joining)
     :nobody => {}
   }
@@ -260,7 +247,7 @@ fn call_named(edit state: State, edit bus: Bus, name: Name) {
 fn check_turn(state: State, bus: Bus, family: Family) {
   claim if succeeds { fairness.jumps_nobody(state, bus, bus.families(), family) }
 
-  source = state.source_of(bus, family)
+  source = pool.source_of(state, bus, family)
   position = bus.sources().find(source) else {
     if bus.is_chartered() {
       fail Refusal(:group, "{bus.name} isn't chartered for {source}")
@@ -269,13 +256,14 @@ fn check_turn(state: State, bus: Bus, family: Family) {
     fail Refusal(:district, "{bus.name} doesn't go to {source}")
   }
 
-  if not bus.is_chartered() and state.is_held(family.group) {
+  if pool.is_held_from(state, bus, family.group) {
     holder = state.holder_of(family.group) else panic("the index is right")
     fail Refusal(:held, "{family.group} is held for {holder}")
   }
 
   named = as_candidate(family.summary(), position) else fail family.incomplete()
-  if proposal.first_overtaken(candidates(state, bus), named, bus.free_room()) is some(other) {
+  line = candidates(state, bus, Pool(state, bus))
+  if proposal.first_overtaken(line, named, bus.free_room()) is some(other) {
     fail Refusal(:queue, "{other.family} has waited longer than {family.name}")
   }
 }
@@ -301,7 +289,9 @@ pub fn seal(edit state: State, name: Name, now: Moment) {
 
 // Returns the families that the bus would take now, in the order they're called. A proposal
 // reserves nobody, so only a charter keeps a family from another bus.
-pub fn propose(state: State, bus: Bus) -> List<Family> {
+pub fn propose(state: State, bus: Bus, waiting: Pool) -> List<Family> {
+  proved require waiting.is_of(state, bus)
+
   // Each family fits and is the next in line, and none that's left in the hall would fit.
   claim if state.files_by_name() {
     every i, family in result { fairness.has_room(bus, bus.families() + result[..i], family) }
@@ -315,7 +305,7 @@ pub fn propose(state: State, bus: Bus) -> List<Family> {
 
   claim if state.files_by_name() { fairness.leaves_nobody(state, bus, bus.families() + result) }
 
-  (line, space) = (candidates(state, bus), bus.free_room())
+  (line, space) = (candidates(state, bus, waiting), bus.free_room())
   chosen = proposal.choose(line, space)
   called = chosen.map(one => state.hall.get(one.family) else panic("candidates come from the hall"))
 
@@ -343,38 +333,18 @@ pub fn propose(state: State, bus: Bus) -> List<Family> {
   called
 }
 
-fn candidates(state: State, bus: Bus) -> List<Candidate> {
+fn candidates(state: State, bus: Bus, waiting: Pool) -> List<Candidate> {
+  proved require waiting.is_of(state, bus)
   claim if state.files_by_name() { are_in_line(state, bus, result) }
   claim is_whole_line(state, bus, result)
 
-  var found = List<Candidate>()
-  for position, source in bus.sources() {
-    invariant every name: Name {
-      if state.hall.row(name) is some(waiting)
-          and fairness.is_in_line(state, bus, waiting)
-          and (fairness.source_position(state, bus, waiting) else 0) < position {
-        is_among(state, bus, waiting, found)
-      }
+  waiting.entries.filter_map(entry => {
+    if entry.standing is :in_line {
+      as_candidate(entry.family, entry.source_position)
+    } else {
+      none
     }
-
-    families = state.summaries_by_source(bus, source)
-    for at, family in families {
-      invariant every name: Name {
-        if state.hall.row(name) is some(waiting)
-            and fairness.is_in_line(state, bus, waiting)
-            and fairness.source_position(state, bus, waiting) is some(own)
-            and (own < position
-              or (own == position and any i in 0..at { families[i].is_of(waiting) })) {
-          is_among(state, bus, waiting, found)
-        }
-      }
-
-      if bus.sets_aside(family) { continue }
-      if as_candidate(family, position) is some(candidate) { found.push(candidate) }
-    }
-  }
-
-  found
+  })
 }
 
 fn as_candidate(family: Summary, source_position: Size) -> Candidate? {

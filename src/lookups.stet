@@ -52,14 +52,7 @@ pub fn State.summaries_by_district(self, district: Name) -> List<Summary> {
     }
   }
 
-  hotels = @hotel_names_by_district(district)
-  names = hotels.flat_map(hotel => @family_names_by_hotel(hotel))
-  prove every name in names { @hall.row(name) is some(family) and hotels.has(family.hotel) }
-  prove every name: Name {
-    if @hall.row(name) is some(family) and hotels.has(family.hotel) { names.has(name) }
-  }
-
-  names.map(name => @summary_of(name))
+  @family_names_by_district(district).map(name => @summary_of(name))
 }
 
 // Returns a tour group's families without a bus, complete or not.
@@ -77,31 +70,6 @@ pub fn State.summaries_by_group(self, group: Name) -> List<Summary> {
   }
 
   @family_names_by_group(group).map(name => @summary_of(name))
-}
-
-pub spec fn State.offers(self, bus: Bus, source: Name, family: Family) -> Bool {
-  if bus.groups.size > 0 { return family.group == source }
-  @district_of(family) == source and not fairness.is_held(self, family.group)
-}
-
-// Returns the families that a bus may take from one of its groups or districts, complete or not.
-pub fn State.summaries_by_source(self, bus: Bus, source: Name) -> List<Summary> {
-  claim if @files_by_name() {
-    every one in result {
-      @hall.row(one.name) is some(family) and one.is_of(family) and @offers(bus, source, family)
-    }
-  }
-
-  claim every name: Name {
-    if @hall.row(name) is some(family) and @offers(bus, source, family) {
-      any one in result { one.is_of(family) }
-    }
-  }
-
-  if bus.is_chartered() { return @summaries_by_group(source) }
-  var families = @summaries_by_district(source)
-  if @has_holds() { families.retain(family => not @is_held(family.group)) }
-  families
 }
 
 // A held group's families in the hall are kept from every ordinary bus.
@@ -123,12 +91,7 @@ pub fn State.holder_of(self, group: Name) -> Name? {
   @buses.all_with_key(it => it.held_group, group).limit(1).keys().first()
 }
 
-// Returns the group or the district that a bus would have to fill from to take this family.
-pub fn State.source_of(self, bus: Bus, family: Family) -> Name {
-  if bus.is_chartered() { family.group } else { @hotel_of(family).district }
-}
-
-fn State.summary_of(self, name: Name) -> Summary {
+pub fn State.summary_of(self, name: Name) -> Summary {
   @hall.read(name, family => family.summary()) else panic("the index is right")
 }
 
@@ -146,7 +109,22 @@ fn State.family_names_by_hotel(self, hotel: Name) -> List<Name> {
   @hall.all_with_key(it => it.hotel, hotel).keys()
 }
 
-fn State.family_names_by_group(self, group: Name) -> List<Name> {
+pub fn State.family_names_by_district(self, district: Name) -> List<Name> {
+  claim every name: Name {
+    result.has(name) == (@hall.row(name) is some(family) and @district_of(family) == district)
+  }
+
+  hotels = @hotel_names_by_district(district)
+  names = hotels.flat_map(hotel => @family_names_by_hotel(hotel))
+  prove every name in names { @hall.row(name) is some(family) and hotels.has(family.hotel) }
+  prove every name: Name {
+    if @hall.row(name) is some(family) and hotels.has(family.hotel) { names.has(name) }
+  }
+
+  names
+}
+
+pub fn State.family_names_by_group(self, group: Name) -> List<Name> {
   claim every name: Name { result.has(name) == (@hall.row(name)?.group == group) }
 
   @hall.all_with_key(it => it.group, group).keys()

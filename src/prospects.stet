@@ -5,6 +5,7 @@ import ./dispatch
 import ./elapsed { time_since }
 import ./family { Summary }
 import ./names { Name }
+import ./pool { Entry, Pool }
 import ./state { State }
 
 // A ready family that a bus doesn't propose, because it's set aside or else for lack of room.
@@ -28,8 +29,8 @@ pub fn Prospects.new(state: State, bus: Bus, now: Moment) -> Prospects {
     }
   }
 
-  proposed = dispatch.propose(state, bus).map(family => family.summary())
-  waiting = bus.sources().flat_map(source => state.summaries_by_source(bus, source))
+  waiting = Pool(state, bus)
+  proposed = dispatch.propose(state, bus, waiting).map(family => family.summary())
   left_behind = find_left_behind(bus, waiting, proposed)
   stragglers = find_stragglers(state, bus, waiting, now)
   var verdict: Advice? = none
@@ -50,22 +51,25 @@ pub fn Prospects.should_wait(self) -> Bool { @advice is some(:board_more | :wait
 
 // Returns them with the longest wait first. An ordinary bus doesn't mention a family that's only
 // crowded out, since the next bus like it can take that one.
-fn find_left_behind(bus: Bus, waiting: [Summary], proposed: [Summary]) -> List<LeftBehind> {
-  claim every family in waiting {
-    if bus.is_chartered() and family.still_to_come == 0 {
-      (any one in proposed { one.name == family.name })
-        or any one in result { one.family == family }
+fn find_left_behind(bus: Bus, waiting: Pool, proposed: [Summary]) -> List<LeftBehind> {
+  claim every entry in waiting.entries {
+    if bus.is_chartered() and entry.standing is :set_aside | :in_line {
+      (any one in proposed { one.name == entry.family.name })
+        or any one in result { one.family == entry.family }
     }
   }
 
   called = Set.of(proposed.map(family => family.name))
   var left = List<LeftBehind>()
-  for family in waiting {
-    if family.still_to_come > 0 { continue }
-    is_set_aside = bus.sets_aside(family)
-    is_worth_a_line = is_set_aside or bus.is_chartered() or not family.needs.fits_in(bus.capacity)
+  for Entry { family, standing, .. } in waiting.entries {
+    is_worth_a_line = match standing {
+      :held | :incomplete => false
+      :set_aside => true
+      :in_line => bus.is_chartered() or not family.needs.fits_in(bus.capacity)
+    }
+
     if is_worth_a_line and not called.has(family.name) {
-      left.push(LeftBehind { family, is_set_aside })
+      left.push(LeftBehind { family, is_set_aside: standing is :set_aside })
     }
   }
 
@@ -75,20 +79,17 @@ fn find_left_behind(bus: Bus, waiting: [Summary], proposed: [Summary]) -> List<L
 
 // Returns the incomplete families that would each fit, with the fewest members to come first. An
 // ordinary bus counts only those whose own members or groups are still coming through.
-fn find_stragglers(
-  state: State,
-  bus: Bus,
-  take families: List<Summary>,
-  now: Moment,
-) -> List<Summary> {
+fn find_stragglers(state: State, bus: Bus, take waiting: Pool, now: Moment) -> List<Summary> {
   free_room = bus.free_room()
-  families.retain(family => {
-    family.still_to_come > 0
+  var families = List<Summary>()
+  for Entry { family, standing, .. } in take waiting.entries {
+    is_straggler = standing is :incomplete
       and family.needs.fits_in(free_room)
       and (bus.is_chartered()
         or is_recent(family.latest_arrival, now)
         or is_recent(state.latest_arrivals.get(family.group), now))
-  })
+    if is_straggler { families.push(family) }
+  }
 
   if bus.is_chartered() { families.sort_by(family => family.name[..]) }
   families.sort_by(family => family.still_to_come)
