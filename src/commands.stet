@@ -4,6 +4,7 @@ import ./dispatch
 import ./fairness
 import ./family { Pilgrim }
 import ./hall
+import ./hotel { Hotel }
 import ./names { Name }
 import ./prospects { Prospects }
 import ./protocol { Change, Verb }
@@ -47,17 +48,7 @@ pub fn apply(edit state: State, change: Change, now: Moment) -> Text {
   }
 
   match change {
-    :set_hotel(name, hotel) => {
-      earlier = state.hotels.get(name)
-      hall.set_hotel(edit state, name, hotel)
-      status = "OK {name} is in {hotel.district}, {hotel.km} km away"
-      if earlier is some(was) and was != hotel {
-        guests = state.guest_count(name).with_noun("family", "families")
-        listing(status, ["changed from {was.district}, {was.km} km, for {guests}"])
-      } else {
-        status
-      }
-    }
+    :set_hotel(name, hotel) => set_hotel(edit state, name, hotel)
     :register(family) => {
       hall.register(edit state, family)
       "OK {family_text(family.summary())}"
@@ -126,6 +117,18 @@ spec fn is_repeated_report(state: State, change: Change) -> Bool {
     :ready(names) => every name in names { state.has_seen_all_of(name) }
     else => false
   }
+}
+
+// A correction's reply says what the hotel was, since it may be another hotel with the same name.
+fn set_hotel(edit state: State, name: Name, hotel: Hotel) -> Text {
+  earlier = state.hotels.get(name)
+  hall.set_hotel(edit state, name, hotel)
+  status = "OK {name} is in {hotel.district}, {hotel.km} km away"
+  was = earlier else return status
+  if was == hotel { return status }
+
+  guests = state.guest_count(name).with_noun("family", "families")
+  listing(status, ["changed from {was.district}, {was.km} km, for {guests}"])
 }
 
 // A bus that waits gets no passenger list, so that only final lists are ever handed out.

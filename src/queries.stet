@@ -1,6 +1,6 @@
 // The commands that only read.
 import ./bus { Bus, Party }
-import ./family { Summary }
+import ./family { Family, Summary }
 import ./names { Name }
 import ./protocol { Query }
 import ./reply { Refusal }
@@ -24,25 +24,37 @@ pub fn answer(state: State, query: Query, now: Moment) -> Text {
   }
 }
 
-fn find(state: State, name: Name, now: Moment) -> Text {
-  if state.bus_of(name) is some(bus) {
-    party = party_on(bus, name)
-    return listing("OK {aboard_text(party.family.summary(), bus)}", sheets.member_lines(party))
-  }
+// Where a family is. On a bus, `at` is its position in the list.
+type Location = in_hall(Family) | on_bus(bus: Bus, at: Size)
 
-  family = state.waiting_family(name)
-  lines = family.members.map(member => arrival_text(member))
-  listing("OK {waiting_text(family.summary(), now)}", lines)
+fn locate(state: State, name: Name) -> Location {
+  bus = state.bus_of(name) else return :in_hall(state.waiting_family(name))
+  at = bus.parties.find_where(party => party.family.name == name) else panic("the index is right")
+  :on_bus(bus, at)
+}
+
+fn Location.family_line(self, now: Moment) -> Text {
+  match self {
+    :in_hall(family) => waiting_text(family.summary(), now)
+    :on_bus(bus, at) => aboard_text(bus.parties[at].family.summary(), bus)
+  }
+}
+
+fn Location.member_lines(self) -> List<Text> {
+  match self {
+    :in_hall(family) => family.members.map(member => arrival_text(member))
+    :on_bus(bus, at) => sheets.member_lines(bus.parties[at])
+  }
+}
+
+fn find(state: State, name: Name, now: Moment) -> Text {
+  location = locate(state, name)
+  listing("OK {location.family_line(now)}", location.member_lines())
 }
 
 // Says how a family stands, as FIND's first line does.
 pub fn family_line(state: State, name: Name, now: Moment) -> Text {
-  bus = state.bus_of(name) else return waiting_text(state.waiting_family(name).summary(), now)
-  aboard_text(party_on(bus, name).family.summary(), bus)
-}
-
-fn party_on(bus: Bus, family: Name) -> read Party {
-  bus.parties.first_where(party => party.family.name == family) else panic("the index is right")
+  locate(state, name).family_line(now)
 }
 
 fn aboard_text(family: Summary, bus: Bus) -> Text {
