@@ -32,6 +32,7 @@ pub spec fn Party.is_correction_of(self, was: Party, wrong: Passport, right: Pas
 }
 
 fn Party.correct_passport(edit self, wrong: Passport, right: Passport) {
+  // allow(slow-guard): checking that the new number is free looks at 60 members at most
   @family.correct_passport(wrong, right)
   @checked_in = @checked_in.map(passport => if passport == wrong { right } else { passport })
 }

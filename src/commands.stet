@@ -50,10 +50,12 @@ pub fn apply(edit state: State, change: Change, now: Moment) -> Text {
   match change {
     :set_hotel(name, hotel) => set_hotel(edit state, name, hotel)
     :register(family) => {
+      // allow(slow-guard): checking that nobody is through looks at 60 members at most
       hall.register(edit state, family)
       "OK {family_text(family.summary())}"
     }
     :amend(family) => {
+      // allow(slow-guard): checking that nobody is through looks at 60 members at most
       dropped = hall.amend(edit state, family)
       listing(noted(state, [family.name], now), dropped.map(member => dropped_line(member)))
     }

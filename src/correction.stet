@@ -43,6 +43,8 @@ fn correct_in_hall(edit state: State, name: Name, wrong: Passport, right: Passpo
   }
 
   var family = state.waiting_family(name)
+
+  // allow(slow-guard): checking that the new number is free looks at 60 members at most
   family.correct_passport(wrong, right)
   state.hall.put(name, family)
 }
