@@ -19,7 +19,7 @@ pub type Stage =
 // A family on a bus's list. Sealing brings its hotel up to date, and nothing shows that before.
 pub data Party { family: Family, hotel: Hotel, checked_in: List<Passport> = [] }
 
-pub fn Party.is_aboard(self) -> Bool {
+pub fn Party.is_checked_in(self) -> Bool {
   @family.members.all(member => @checked_in.has(member.passport))
 }
 
@@ -222,11 +222,11 @@ pub fn Bus.count_heads(edit self, heads: Int, now: Moment) {
   claim succeeds
     == (old @stage is :boarding
       and heads == @listed_count()
-      and @parties.all(party => party.is_aboard()))
+      and @parties.all(party => party.is_checked_in()))
   claim @stage == if succeeds { Stage.counted } else { old @stage }
 
   if @stage is not :boarding { fail @wrong_stage() }
-  if not @parties.all(party => party.is_aboard()) {
+  if not @parties.all(party => party.is_checked_in()) {
     fail Refusal(:count, "not checked in: {@absent().join(" ")}")
   }
 

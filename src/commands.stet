@@ -115,8 +115,8 @@ pub fn apply(edit state: State, change: Change, now: Moment) -> Text {
 
 spec fn is_repeated_report(state: State, change: Change) -> Bool {
   match change {
-    :arrived(passports) => every passport in passports { state.has_seen(passport) }
-    :ready(names) => every name in names { state.has_seen_all_of(name) }
+    :arrived(passports) => every passport in passports { state.is_pilgrim_through(passport) }
+    :ready(names) => every name in names { state.is_family_through(name) }
     else => false
   }
 }

@@ -38,16 +38,16 @@ pub spec fn is_in_line(state: State, bus: Bus, family: Family) -> Bool {
     and bus.swapped_off.get(family.name) != family.spell
 }
 
-pub spec fn has_room(bus: Bus, aboard: [Family], family: Family) -> Bool {
-  aboard.sum(one => one.seats()) + family.seats() <= bus.capacity.seats
-    and aboard.sum(one => one.wheelchairs()) + family.wheelchairs() <= bus.capacity.wheelchairs
-    and aboard.sum(one => one.bags) + family.bags <= bus.capacity.bags
+pub spec fn has_room(bus: Bus, listed: [Family], family: Family) -> Bool {
+  listed.sum(one => one.seats()) + family.seats() <= bus.capacity.seats
+    and listed.sum(one => one.wheelchairs()) + family.wheelchairs() <= bus.capacity.wheelchairs
+    and listed.sum(one => one.bags) + family.bags <= bus.capacity.bags
 }
 
-pub spec fn could_join(state: State, bus: Bus, aboard: [Family], family: Family) -> Bool {
+pub spec fn could_join(state: State, bus: Bus, listed: [Family], family: Family) -> Bool {
   is_in_line(state, bus, family)
-    and has_room(bus, aboard, family)
-    and every one in aboard { one.name != family.name }
+    and has_room(bus, listed, family)
+    and every one in listed { one.name != family.name }
 }
 
 pub spec fn goes_before(state: State, bus: Bus, one: Family, other: Family) -> Bool {
@@ -55,27 +55,27 @@ pub spec fn goes_before(state: State, bus: Bus, one: Family, other: Family) -> B
     or (not suits_better(state, bus, other, one) and has_waited_longer(one, other))
 }
 
-// Of the families that could join those aboard, none suits the bus better than this one, or suits
+// Of the families that could join those listed, none suits the bus better than this one, or suits
 // it as well and has waited longer.
-pub spec fn is_next(state: State, bus: Bus, aboard: [Family], family: Family) -> Bool {
+pub spec fn is_next(state: State, bus: Bus, listed: [Family], family: Family) -> Bool {
   is_in_line(state, bus, family) and every name: Name {
-    if state.hall.row(name) is some(other) and could_join(state, bus, aboard, other) {
+    if state.hall.row(name) is some(other) and could_join(state, bus, listed, other) {
       not goes_before(state, bus, other, family)
     }
   }
 }
 
-pub spec fn leaves_nobody(state: State, bus: Bus, aboard: [Family]) -> Bool {
+pub spec fn leaves_nobody(state: State, bus: Bus, listed: [Family]) -> Bool {
   every name: Name {
-    if state.hall.row(name) is some(other) { not could_join(state, bus, aboard, other) }
+    if state.hall.row(name) is some(other) { not could_join(state, bus, listed, other) }
   }
 }
 
-// No family that could join those aboard has waited longer than this one, and suits the bus as
+// No family that could join those listed has waited longer than this one, and suits the bus as
 // well.
-pub spec fn jumps_nobody(state: State, bus: Bus, aboard: [Family], family: Family) -> Bool {
+pub spec fn jumps_nobody(state: State, bus: Bus, listed: [Family], family: Family) -> Bool {
   source_position(state, bus, family) is not none and every name: Name {
-    if state.hall.row(name) is some(other) and could_join(state, bus, aboard, other) {
+    if state.hall.row(name) is some(other) and could_join(state, bus, listed, other) {
       suits_better(state, bus, family, other) or not has_waited_longer(other, family)
     }
   }

@@ -108,7 +108,7 @@ pub fn remove(edit state: State, name: Name) {
 // and in `report_families` they count as a repeat.
 pub fn report_arrivals(edit state: State, passports: [Passport], now: Moment) -> List<Name> {
   spec is_repeat = (old state).has_everyone_once()
-    and every one in passports { (old state).has_seen(one) }
+    and every one in passports { (old state).is_pilgrim_through(one) }
   claim if succeeds { state.may_follow(old state) }
   claim if is_repeat {
     succeeds and identical(state, old state) and every name in result { state.has_family(name) }
@@ -133,7 +133,7 @@ pub fn report_arrivals(edit state: State, passports: [Passport], now: Moment) ->
 
 pub fn report_families(edit state: State, names: [Name], now: Moment) {
   spec is_repeat = (old state).has_everyone_once()
-    and every one in names { (old state).has_seen_all_of(one) }
+    and every one in names { (old state).is_family_through(one) }
   claim if succeeds { state.may_follow(old state) }
   claim if is_repeat { succeeds and identical(state, old state) }
 
@@ -151,7 +151,7 @@ pub fn report_families(edit state: State, names: [Name], now: Moment) {
 fn report_arrival(edit state: State, passport: Passport, now: Moment) -> Name {
   claim if succeeds { turns.only_adds_arrivals(old state, state) }
   claim if succeeds and (old state).has_everyone_once() { state.has_everyone_once() }
-  claim if (old state).has_everyone_once() and (old state).has_seen(passport) {
+  claim if (old state).has_everyone_once() and (old state).is_pilgrim_through(passport) {
     succeeds and identical(state, old state) and state.has_family(result)
   }
 
@@ -166,7 +166,7 @@ fn report_arrival(edit state: State, passport: Passport, now: Moment) -> Name {
 fn report_family(edit state: State, name: Name, now: Moment) {
   claim if succeeds { turns.only_adds_arrivals(old state, state) }
   claim if succeeds and (old state).has_everyone_once() { state.has_everyone_once() }
-  claim if (old state).has_everyone_once() and (old state).has_seen_all_of(name) {
+  claim if (old state).has_everyone_once() and (old state).is_family_through(name) {
     succeeds and identical(state, old state)
   }
 

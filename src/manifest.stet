@@ -53,7 +53,7 @@ pub proof fn each_passenger_has_one_place(state: State, bus: Name, passport: Pas
   require state.has_everyone_once()
 
   claim places_of(state.list_of(bus), passport)
-    == if is_aboard(state.list_of(bus), passport) { 1 } else { 0 }
+    == if is_listed(state.list_of(bus), passport) { 1 } else { 0 }
 
   one_place_among(state.list_of(bus), passport)
 }
@@ -133,7 +133,7 @@ spec fn places_of(parties: [Party], passport: Passport) -> Int {
   parties.sum(party => party.family.members.count(one => one.passport == passport))
 }
 
-spec fn is_aboard(parties: [Party], passport: Passport) -> Bool {
+spec fn is_listed(parties: [Party], passport: Passport) -> Bool {
   any party in parties { party.family.has_passport(passport) }
 }
 

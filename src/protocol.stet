@@ -75,7 +75,7 @@ pub fn parse(bytes: [u8], boarding: Name? = none) -> Request {
   }
 
   // No word without a digit can become anybody's passport.
-  claim if succeeds and result is :change(change) { change.gives_only_numbers() }
+  claim if succeeds and result is :change(change) { change.has_a_digit_in_each_new_passport() }
 
   verb = parse_verb(bytes) else fail Refusal(:unknown, "no such command, try HELP")
   line = bytes.utf8() else fail Refusal(:usage, "the line isn't UTF-8")
@@ -101,7 +101,7 @@ spec fn Change.is_at_door_of(self, bus: Name) -> Bool {
   }
 }
 
-spec fn Change.gives_only_numbers(self) -> Bool {
+spec fn Change.has_a_digit_in_each_new_passport(self) -> Bool {
   match self {
     :register(family) | :amend(family) => every one in family.members { has_digit(one.passport) }
     :correct_passport(_, right) => has_digit(right)

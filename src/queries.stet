@@ -36,7 +36,7 @@ fn locate(state: State, name: Name) -> Location {
 fn Location.family_line(self, now: Moment) -> Text {
   match self {
     :in_hall(family) => waiting_text(family.summary(), now)
-    :on_bus(bus, at) => aboard_text(bus.parties[at].family.summary(), bus)
+    :on_bus(bus, at) => listed_text(bus.parties[at].family.summary(), bus)
   }
 }
 
@@ -57,7 +57,7 @@ pub fn family_line(state: State, name: Name, now: Moment) -> Text {
   locate(state, name).family_line(now)
 }
 
-fn aboard_text(family: Summary, bus: Bus) -> Text {
+fn listed_text(family: Summary, bus: Bus) -> Text {
   "{family_text(family)}: on {bus.name}, which is {bus.stage.name}"
 }
 
@@ -131,7 +131,7 @@ fn group_families(state: State, group: Name, now: Moment) -> Text {
     bus = row.value()
     for Party { family, .. } in bus.parties {
       if family.group == group {
-        lines.push((family.name, aboard_text(family.summary(), bus)))
+        lines.push((family.name, listed_text(family.summary(), bus)))
       }
     }
   }

@@ -1,5 +1,5 @@
-// The terms in which it's proved that everybody is in one place, with the rest of their family.
-// Nothing here runs.
+// The terms in which it's proved that everybody is in one place, with the rest of their family, and
+// that reporting somebody who is already through changes nothing. Nothing here runs.
 part of state
 
 pub spec fn State.list_of(self, bus: Name) -> [Party] {
@@ -55,7 +55,8 @@ pub spec fn State.is_on_no_bus_but(self, bus: Name, family: Family) -> Bool {
   }
 }
 
-// The same, partway through a change, where `parties` is about to be saved as a bus's list.
+// What `has_everyone_once` says, but partway through a change, where `parties` is about to be saved
+// as this bus's list.
 pub spec fn State.has_everyone_once_with(self, bus: Name, parties: [Party]) -> Bool {
   @hall_has_no_repeats()
     and @can_list(parties)
@@ -86,8 +87,8 @@ pub spec fn State.divides_no_family_of(self, before: State) -> Bool {
   }
 }
 
-// Whether a pilgrim is in the hall and through passport control, or is on any bus.
-pub spec fn State.has_seen(self, passport: Passport) -> Bool {
+// Whether a pilgrim is through passport control, as everybody on a bus is.
+pub spec fn State.is_pilgrim_through(self, passport: Passport) -> Bool {
   any name: Name {
     (@hall.row(name) is some(family) and any member in family.members {
       member.passport == passport and member.arrival is not none
@@ -95,7 +96,8 @@ pub spec fn State.has_seen(self, passport: Passport) -> Bool {
   }
 }
 
-pub spec fn State.has_seen_all_of(self, name: Name) -> Bool {
+// Whether there's such a family, and all of it is through passport control.
+pub spec fn State.is_family_through(self, name: Name) -> Bool {
   @has_family(name) and if @hall.row(name) is some(family) { family.is_complete() }
 }
 

@@ -26,7 +26,7 @@ proof fn one_place_among(parties: [Party], passport: Passport) {
     every i in 0..j { parties[i].family.is_apart_from(parties[j].family) }
   }
 
-  claim places_of(parties, passport) == if is_aboard(parties, passport) { 1 } else { 0 }
+  claim places_of(parties, passport) == if is_listed(parties, passport) { 1 } else { 0 }
 
   if parties.last() is some(last) { one_place_among(parties[..parties.size - 1], passport) }
 }
