@@ -1,4 +1,4 @@
-import ./desk { Desk, families_in, khan_and_sari }
+import ./desk { Desk, advice_in, families_in, khan_and_sari }
 
 // Leaves B1 counted and half full, with one of BUDI's two members through passport control.
 fn half_full_desk() -> Desk {
@@ -12,10 +12,6 @@ fn half_full_desk() -> Desk {
     "CHECKIN id1 id2",
     "COUNT 2",
   ])
-}
-
-fn advice_in(reply: Str) -> Text {
-  reply.cut_text("\n  advice: ").1 else panic("no advice in {reply}")
 }
 
 test "sealing holds a half-full bus for stragglers, unless the dispatcher insists" {

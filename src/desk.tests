@@ -82,6 +82,8 @@ pub fn families_in(sheet: Str) -> Text {
   names.join(" ")
 }
 
+pub fn advice_in(reply: Str) -> Text? { try reply.cut_text("\n  advice: ").1 }
+
 pub fn Desk.run(edit self, lines: [Str]) {
   for line in lines { expect @send(line).starts_with("OK") }
 }
