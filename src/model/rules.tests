@@ -10,22 +10,26 @@ pub const district_names: List<Str> = ["AJYAD", "AZIZIYAH"]
 
 pub data ModelHotel { district: Int, km: Int }
 
-// Any wheelchair user is the first member.
-pub data ModelFamily {
-  group: Int,
-  hotel: Int,
-  needs: [Int; 3],  // seats, wheelchairs and bags
-  is_checked_in: Bool = false,
+// What a family needs, or what a bus has.
+pub data Load { seats: Int, wheelchairs: Int, bags: Int }
+
+fn Load.places(self) -> Int { @seats + @wheelchairs }
+
+fn Load.is_within(self, space: Load) -> Bool {
+  @seats <= space.seats and @wheelchairs <= space.wheelchairs and @bags <= space.bags
 }
 
-pub fn ModelFamily.size(self) -> Int { @needs[0] + @needs[1] }
+// Any wheelchair user is the first member.
+pub data ModelFamily { group: Int, hotel: Int, needs: Load, is_checked_in: Bool = false }
+
+pub fn ModelFamily.size(self) -> Int { @needs.places() }
 
 pub type ModelStage = open | boarding | counted | sealed
 
 pub data ModelBus {
   districts: List<Int> = [],
   groups: List<Int>? = none,  // If it's chartered.
-  space: [Int; 3],
+  space: Load,
   stage: ModelStage = :open,
   listed: List<Int> = [],
   set_aside: List<Int> = [],      // Swapped off, and complete ever since.
@@ -78,6 +82,14 @@ pub fn Model.has_left(self, f: Int) -> Bool {
 
 pub fn Model.heads(self, b: Int) -> Int { @buses[b].listed.sum(f => @families[f].size()) }
 
+pub fn Model.load_of(self, families: [Int]) -> Load {
+  Load {
+    seats: families.sum(f => @families[f].needs.seats),
+    wheelchairs: families.sum(f => @families[f].needs.wheelchairs),
+    bags: families.sum(f => @families[f].needs.bags),
+  }
+}
+
 // Returns the first bus that holds a tour group.
 pub fn Model.holder(self, group: Int) -> Int? {
   @buses.find_where(bus => bus.stage is not :sealed and bus.groups is some(own) and own.has(group))
@@ -93,10 +105,7 @@ pub fn Model.could_take(self, b: Int, f: Int) -> Bool {
 
 // Whether the family is in the hall, is of one of the bus's groups or districts, and would fit.
 pub fn Model.has_place_for(self, b: Int, f: Int) -> Bool {
-  (family, bus) = (@families[f], @buses[b])
-  fits = [0, 1, 2].all(
-    kind => bus.listed.sum(g => @families[g].needs[kind]) + family.needs[kind] <= bus.space[kind]
-  )
+  fits = @load_of(@buses[b].listed + [f]).is_within(@buses[b].space)
   fits and @choice(b, f) is not none and not @is_listed(f)
 }
 
@@ -121,7 +130,7 @@ pub fn Model.can_call(self, b: Int, f: Int) -> Bool {
 
 // The lower this is, the better the family suits the bus.
 pub fn Model.preference(self, b: Int, f: Int) -> (Int, Bool) {
-  (@choice(b, f) else group_count, @families[f].needs[1] == 0)
+  (@choice(b, f) else group_count, @families[f].needs.wheelchairs == 0)
 }
 
 pub fn Model.put_on(edit self, b: Int, f: Int) { @buses[b].listed.push(f) }
@@ -161,6 +170,38 @@ pub fn Model.stragglers(self, b: Int) -> List<Int> {
   @expected_by(b).filter(f => {
     @is_group_coming(f) or @through.any(one => one.family == f and @since(one.at) < 15 * 60)
   })
+}
+
+// Returns the ready families that the bus has to say that it's leaving.
+pub fn Model.left_behind(self, b: Int) -> List<Int> {
+  var filled = copy self
+  filled.fill(b)
+  @line().filter(f => {
+    is_too_big = not @families[f].needs.is_within(@buses[b].space)
+    not filled.is_listed(f)
+      and @choice(b, f) is not none
+      and not @is_kept_from(b, f)
+      and (@buses[b].set_aside.has(f) or @is_chartered(b) or is_too_big)
+  })
+}
+
+pub type ModelAdvice = full | waited_enough | nobody_coming | board_again | wait(minutes: Int)
+
+pub fn Model.advice(self, b: Int) -> ModelAdvice? {
+  bus = @buses[b]
+  if bus.stage is not :counted or bus.listed.is_empty() { return none }
+
+  places = bus.space.places()
+  if @heads(b) == places { return :full }
+
+  // This counts off minutes until the wait's share of an hour reaches the empty share of the bus.
+  waited = @since(bus.waiting_since else panic("it was counted with passengers"))
+  var minutes = 0
+  while (waited + 60 * minutes) * places < 3_600 * (places - @heads(b)) { minutes += 1 }
+
+  if minutes == 0 { return :waited_enough }
+  if @line().any(f => @can_call(b, f)) { return :board_again }
+  if @stragglers(b).is_empty() { :nobody_coming } else { :wait(minutes) }
 }
 
 // A swap sets a family aside only for as long as it stays complete, whatever ends that.

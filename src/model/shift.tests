@@ -3,8 +3,8 @@ import random
 import ../desk { Desk, advice_in }
 import ./comparisons { compare_all, compare_left_behind }
 import ./rules {
-  Model, ModelBus, ModelFamily, ModelHotel, bus_count, district_names, family_count, group_count,
-  hotel_count, max_family_size,
+  Load, Model, ModelBus, ModelFamily, ModelHotel, bus_count, district_names, family_count,
+  group_count, hotel_count, max_family_size,
 }
 import ./situations { CharterSituation, PassportSituation, Situation }
 import ./wording
@@ -46,7 +46,7 @@ fn Shift.describe_family(edit self, verb: Str, f: Int) -> ModelFamily {
   family = ModelFamily {
     group: @rng.below(group_count),
     hotel,
-    needs: [size - wheelchairs, wheelchairs, bags],
+    needs: Load { seats: size - wheelchairs, wheelchairs, bags },
   }
 
   var line = "{verb} f{f} g{family.group} h{hotel} {bags}"
@@ -56,10 +56,11 @@ fn Shift.describe_family(edit self, verb: Str, f: Int) -> ModelFamily {
 }
 
 fn Shift.open_bus(edit self, b: Int) -> ModelBus {
-  space: [Int; 3] = [1 + @rng.below(9), @rng.below(3), @rng.below(12)]
+  space = Load { seats: 1 + @rng.below(9), wheelchairs: @rng.below(3), bags: @rng.below(12) }
+  numbers = "{space.seats} {space.wheelchairs} {space.bags}"
   if @has_charters and @rng.below(2) == 0 {
     groups = List.filled_by(1 + @rng.below(3), _ => @rng.below(group_count))
-    line = "CHARTER b{b} {space[0]} {space[1]} {space[2]} {groups.map(g => "g{g}").join(" ")}"
+    line = "CHARTER b{b} {numbers} {groups.map(g => "g{g}").join(" ")}"
     if @attempt(line, groups.all(g => not @model.waiting_of(g).is_empty())) {
       return ModelBus { groups, space }
     }
@@ -68,7 +69,7 @@ fn Shift.open_bus(edit self, b: Int) -> ModelBus {
   }
 
   (districts, names) = @draw_districts()
-  @desk.run(["OPEN b{b} {space[0]} {space[1]} {space[2]} {names}"])
+  @desk.run(["OPEN b{b} {numbers} {names}"])
   ModelBus { districts, space }
 }
 
@@ -328,12 +329,12 @@ fn Shift.work_at_door(edit self, b: Int) {
 fn Shift.seal(edit self, b: Int) {
   insists = @rng.below(2) == 0
   reply = @desk.send("SEAL b{b}{if insists { " NOW" } else { "" }}")
-  advice = wording.advice_text(@model, b)
-  expect advice_in(reply) == advice
+  expect advice_in(reply) == wording.advice_text(@model, b)
 
-  status = match advice {
+  status = match @model.advice(b) {
     none => "ERR"
-    some(words) => if insists or words.starts_with("go") { "OK" } else { "WAIT" }
+    some(:board_again | :wait(_)) if not insists => "WAIT"
+    some(_) => "OK"
   }
 
   expect reply.starts_with(status)
@@ -360,7 +361,7 @@ fn Shift.step(edit self) {
     4 => @seal(b)
     5 => if @attempt("CANCEL b{b}", stage is :open | :counted) {
       for g in copy @model.buses[b].listed { @model.families[g].is_checked_in = false }
-      @model.buses[b] = ModelBus { space: [0, 0, 0] }
+      @model.buses[b] = ModelBus { space: Load { seats: 0, wheelchairs: 0, bags: 0 } }
       @model.buses[b] = @open_bus(b)
     }
     7..=9 => @amend(f)

@@ -1,50 +1,29 @@
 // The words in which the model expects the desk to answer.
-import ./rules { Model, ModelFamily, ModelHotel, district_names }
+import ./rules { Load, Model, ModelFamily, ModelHotel, district_names }
 
 pub fn place_text(hotel: ModelHotel) -> Text { "{district_names[hotel.district]}, {hotel.km} km" }
 
 pub fn member_text(model: Model, family: ModelFamily, f: Int, m: Int) -> Text {
-  "{model.passport(f, m)} Name{if m < family.needs[1] { " +wheelchair" } else { "" }}"
+  "{model.passport(f, m)} Name{if m < family.needs.wheelchairs { " +wheelchair" } else { "" }}"
 }
 
-// Returns the lines for the ready families that the bus has to say that it's leaving.
 pub fn left_behind_lines(model: Model, b: Int) -> List<Text> {
-  var filled = copy model
-  filled.fill(b)
-
-  var lines = List<Text>()
-  for f in model.line() {
-    if filled.is_listed(f) or model.choice(b, f) is none or model.is_kept_from(b, f) { continue }
-    is_too_big = [0, 1, 2].any(kind => model.families[f].needs[kind] > model.buses[b].space[kind])
-    if model.buses[b].set_aside.has(f) {
-      lines.push("set aside {waiting_text(model, f)}")
-    } else if model.is_chartered(b) or is_too_big {
-      lines.push("no room for {waiting_text(model, f)}")
-    }
-  }
+  lines = model.left_behind(b).map(f => {
+    label = if model.buses[b].set_aside.has(f) { "set aside" } else { "no room for" }
+    "{label} {waiting_text(model, f)}"
+  })
 
   if lines.size <= 10 { lines } else { lines[..10] + ["and {lines.size - 10} more"] }
 }
 
 pub fn advice_text(model: Model, b: Int) -> Text? {
-  bus = model.buses[b]
-  if bus.stage is not :counted or bus.listed.is_empty() { return none }
-
-  places = bus.space[0] + bus.space[1]
-  if model.heads(b) == places { return "go, since every place is taken" }
-
-  // This counts off minutes until the wait's share of an hour reaches the empty share of the bus.
-  waited = model.since(bus.waiting_since else panic("it was counted with passengers"))
-  var minutes = 0
-  while (waited + 60 * minutes) * places < 3_600 * (places - model.heads(b)) { minutes += 1 }
-
-  if minutes == 0 { return "go, since its passengers have waited long enough" }
-  if model.line().any(f => model.can_call(b, f)) {
-    return "wait, and BOARD again for the proposed families"
+  match try model.advice(b) {
+    :full => "go, since every place is taken"
+    :waited_enough => "go, since its passengers have waited long enough"
+    :nobody_coming => "go, since nobody who would fit is on the way"
+    :board_again => "wait, and BOARD again for the proposed families"
+    :wait(minutes) => "wait up to {minutes} min for stragglers"
   }
-
-  if model.stragglers(b).is_empty() { return "go, since nobody who would fit is on the way" }
-  "wait up to {minutes} min for stragglers"
 }
 
 pub fn amount(count: Int, noun: Str) -> Text { "{count} {noun}{if count == 1 { "" } else { "s" }}" }
@@ -54,10 +33,8 @@ pub fn families_text(count: Int) -> Text {
 }
 
 pub fn load_text(model: Model, families: [Int]) -> Text {
-  nouns = ["seat", "wheelchair", "bag"]
-  [0, 1, 2]
-    .map(kind => amount(families.sum(f => model.families[f].needs[kind]), nouns[kind]))
-    .join(", ")
+  Load { seats, wheelchairs, bags } = model.load_of(families)
+  "{amount(seats, "seat")}, {amount(wheelchairs, "wheelchair")}, {amount(bags, "bag")}"
 }
 
 pub fn family_text(model: Model, f: Int) -> Text {
@@ -91,7 +68,7 @@ pub fn passenger_list(model: Model, b: Int) -> Text {
     text.add("\n  stop {index + 1}: {place} ({load_text(model, guests)})")
     for f in guests {
       family = model.families[f]
-      text.add("\n    family F{f} of G{family.group}, {amount(family.needs[2], "bag")}")
+      text.add("\n    family F{f} of G{family.group}, {amount(family.needs.bags, "bag")}")
       for m in 0..family.size() { text.add("\n      {member_text(model, family, f, m)}") }
     }
   }
