@@ -19,7 +19,7 @@ pub fn compare_all(edit shift: Shift) {
     }
   }
 
-  if shift.has_charters {
+  if shift.kind.has_charters() {
     compare_groups(edit shift)
     compare_group(edit shift, shift.rng.below(group_count))
   }
@@ -105,7 +105,7 @@ pub fn compare_left_behind(edit shift: Shift, b: Int, reply: Str) {
   if expected.contains("set aside") { shift.reached.add(:set_aside_shown) }
   if expected.contains("no room for") {
     if shift.model.is_chartered(b) {
-      shift.reached_by_charter.add(:no_room_on_charter)
+      shift.reached.add(:no_room_on_charter)
     } else {
       shift.reached.add(:too_big_shown)
     }

@@ -6,17 +6,15 @@ import ./rules {
   Load, Model, ModelBus, ModelFamily, ModelHotel, bus_count, district_names, family_count,
   group_count, hotel_count, max_family_size,
 }
-import ./situations { CharterSituation, PassportSituation, Situation }
+import ./situations { ShiftKind, Situation }
 import ./wording
 
 pub data Shift {
   rng: random.Rng,
   desk: Desk,
-  has_charters: Bool,
+  kind: ShiftKind,
   model: Model = Model {},
   reached: Set<Situation> = Set(),
-  reached_by_charter: Set<CharterSituation> = Set(),
-  reached_by_passport: Set<PassportSituation> = Set(),
 }
 
 // With few distances to draw from, hotels often tie.
@@ -58,14 +56,14 @@ fn Shift.describe_family(edit self, verb: Str, f: Int) -> ModelFamily {
 fn Shift.open_bus(edit self, b: Int) -> ModelBus {
   space = Load { seats: 1 + @rng.below(9), wheelchairs: @rng.below(3), bags: @rng.below(12) }
   numbers = "{space.seats} {space.wheelchairs} {space.bags}"
-  if @has_charters and @rng.below(2) == 0 {
+  if @kind.has_charters() and @rng.below(2) == 0 {
     groups = List.filled_by(1 + @rng.below(3), _ => @rng.below(group_count))
     line = "CHARTER b{b} {numbers} {groups.map(g => "g{g}").join(" ")}"
     if @attempt(line, groups.all(g => not @model.waiting_of(g).is_empty())) {
       return ModelBus { groups, space }
     }
 
-    @reached_by_charter.add(:refused_charter)
+    @reached.add(:refused_charter)
   }
 
   (districts, names) = @draw_districts()
@@ -93,11 +91,9 @@ fn Shift.release(edit self, b: Int) {
   @model.buses[b].districts = districts
 
   bus = @model.buses[b]
-  if bus.listed.any(f => @model.choice(b, f) is none) {
-    @reached_by_charter.add(:released_with_stranger)
-  }
+  if bus.listed.any(f => @model.choice(b, f) is none) { @reached.add(:released_with_stranger) }
 
-  if not bus.set_aside.is_empty() { @reached_by_charter.add(:released_with_swap) }
+  if not bus.set_aside.is_empty() { @reached.add(:released_with_swap) }
 }
 
 // Sends the line, and expects it to be accepted exactly if `should_accept`.
@@ -188,18 +184,18 @@ fn Shift.correct_passport(edit self) {
 
   if m >= @model.families[f].size() {
     expect reply == "ERR not_found: nobody has passport {wrong}"
-    @reached_by_passport.add(:unknown)
+    @reached.add(:unknown_passport)
   } else if wrong == right {
     expect reply == found
-    @reached_by_passport.add(:unchanged)
+    @reached.add(:unchanged_passport)
   } else if n < @model.families[g].size() {
     expect reply == "ERR exists: {right} is already in family F{g}"
-    @reached_by_passport.add(:taken)
+    @reached.add(:taken_passport)
   } else if @model.buses.find_where(bus => bus.listed.has(f)) is some(b)
       and @model.buses[b].stage is :boarding | :sealed {
     stage = @model.buses[b].stage
     expect reply == "ERR stage: B{b} is {stage.name}"
-    @reached_by_passport.add(if stage is :sealed { :sealed } else { :boarding })
+    @reached.add(if stage is :sealed { :refused_once_sealed } else { :refused_while_boarding })
   } else {
     expect reply == found.replace(" {wrong} ", " {right} ") and reply == @desk.send("WHO {right}")
     expect @desk.refusal("WHO {wrong}") == "not_found"
@@ -207,11 +203,11 @@ fn Shift.correct_passport(edit self) {
     @model.corrected[(g, n)] = wrong
 
     if @model.is_listed(f) {
-      @reached_by_passport.add(:counted)
+      @reached.add(:corrected_while_counted)
     } else if @model.buses.any(bus => bus.set_aside.has(f)) {
-      @reached_by_passport.add(:set_aside)
+      @reached.add(:corrected_while_set_aside)
     } else if @model.holder(@model.families[f].group) is not none {
-      @reached_by_passport.add(:held)
+      @reached.add(:corrected_while_held)
     }
   }
 }
@@ -237,11 +233,11 @@ fn Shift.board(edit self, b: Int) -> Bool {
     verb = if @model.is_chartered(b) { "CHARTER" } else { "OPEN" }
     expect reply
       == "ERR empty: B{b} has set aside every ready family that fits. CANCEL it and {verb} it again to take them"
-    if @model.is_chartered(b) { @reached_by_charter.add(:charter_set_aside) }
+    if @model.is_chartered(b) { @reached.add(:charter_set_aside) }
     @reached.add(:all_set_aside)
   } else if @model.line().any(f => @model.has_place_for(b, f)) {
     expect reply == "ERR empty: the ready families that fit on B{b} are held for chartered buses"
-    @reached_by_charter.add(:all_held)
+    @reached.add(:all_held)
   } else {
     expect reply == "ERR empty: no ready family fits on B{b}"
   }
@@ -269,14 +265,14 @@ fn Shift.swap_by_name(edit self, b: Int, off: Int?) {
       and swapped.choice(b, named) is none {
     expect @desk.send(line)
       == "ERR group: B{b} isn't chartered for G{swapped.families[named].group}"
-    @reached_by_charter.add(:outsider_named)
+    @reached.add(:outsider_named)
   } else if swapped.is_kept_from(b, named)
       and not swapped.is_listed(named)
       and swapped.choice(b, named) is not none {
     group = swapped.families[named].group
     holder = swapped.holder(group) else panic("it's held")
     expect @desk.send(line) == "ERR held: G{group} is held for B{holder}"
-    @reached_by_charter.add(:held_named)
+    @reached.add(:held_named)
   } else {
     would_jump = ready.has(named) and swapped.could_take(b, named)
     expect @desk.send(line).starts_with(if would_jump { "ERR queue" } else { "ERR" })
@@ -345,7 +341,7 @@ fn Shift.seal(edit self, b: Int) {
     expect reply.contains(" with {wording.passenger_list(@model, b)}{left}\n  advice: ")
     if not left.is_empty() { @reached.add(:sealed_leaving_some) }
     @model.buses[b].stage = :sealed
-    if @model.is_chartered(b) { @reached_by_charter.add(:sealed_charter) }
+    if @model.is_chartered(b) { @reached.add(:sealed_charter) }
   }
 
   if status == "WAIT" { @reached.add(:held_bus) }
@@ -355,7 +351,7 @@ fn Shift.step(edit self) {
   @desk.reconnect()
   (f, b) = (@rng.below(family_count), @rng.below(bus_count))
   stage = @model.buses[b].stage
-  match @rng.below(if @has_charters { 32 } else { 31 }) {
+  match @rng.below(if @kind.has_charters() { 32 } else { 31 }) {
     0 | 6 => @report(f, false)
     1..=3 => if @board(b) { @work_at_door(b) }
     4 => @seal(b)
@@ -376,8 +372,8 @@ fn Shift.step(edit self) {
   @model.end_swaps()
 }
 
-fn run_shift(seed: Int, has_charters: Bool, corrects_passports: Bool = false) -> Shift {
-  var shift = Shift { rng: random.new(u64(seed)), desk: Desk([]), has_charters }
+fn run_shift(seed: Int, kind: ShiftKind) -> Shift {
+  var shift = Shift { rng: random.new(u64(seed)), desk: Desk([]), kind }
   for h in 0..hotel_count {
     hotel = shift.describe_hotel(h)
     shift.model.hotels.push(hotel)
@@ -401,37 +397,40 @@ fn run_shift(seed: Int, has_charters: Bool, corrects_passports: Bool = false) ->
 
   for _ in 0..250 {
     shift.step()
-    if corrects_passports { shift.correct_passport() }
+    if kind is :passports { shift.correct_passport() }
     compare_all(edit shift)
   }
 
   shift
 }
 
+// Runs this many shifts, and expects each situation of their kind to come up in at least three.
+fn run_shifts(count: Size, kind: ShiftKind) -> List<Shift> {
+  shifts = List.filled_by(count, seed => run_shift(seed, kind))
+  for situation in Situation.all {
+    if situation.kind == kind {
+      expect shifts.count(shift => shift.reached.has(situation)) >= 3
+    }
+  }
+
+  shifts
+}
+
 test "every bus has the list, the offers and the advice that the model says" {
   set_time_limit(120s)
-  shifts = List.filled_by(60, seed => run_shift(seed, has_charters: false))
+  shifts = run_shifts(60, :ordinary)
 
   // The shifts get far enough to matter.
   expect shifts.sum(shift => shift.model.buses.count(bus => bus.stage is :sealed)) >= 20
   expect shifts.sum(shift => shift.model.swaps_ended) >= 20
-  for situation in Situation.all {
-    expect shifts.count(shift => shift.reached.has(situation)) >= 3
-  }
 }
 
 test "the desk agrees with the model when some buses are chartered" {
   set_time_limit(120s)
-  shifts = List.filled_by(60, seed => run_shift(seed, has_charters: true))
-  for situation in CharterSituation.all {
-    expect shifts.count(shift => shift.reached_by_charter.has(situation)) >= 3
-  }
+  _ = run_shifts(60, :charters)
 }
 
 test "the desk agrees with the model when passports are corrected between its other commands" {
   set_time_limit(120s)
-  shifts = List.filled_by(30, seed => run_shift(seed, has_charters: true, corrects_passports: true))
-  for situation in PassportSituation.all {
-    expect shifts.count(shift => shift.reached_by_passport.has(situation)) >= 3
-  }
+  _ = run_shifts(30, :passports)
 }
