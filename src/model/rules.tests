@@ -72,6 +72,21 @@ pub fn Model.note(edit self, f: Int, m: Int) {
   @last_heard_from[@families[f].group] = @now
 }
 
+pub fn Model.take_back(edit self, f: Int, m: Int) {
+  @through.retain(one => one.family != f or one.member != m)
+}
+
+// The members who stay keep their reports.
+pub fn Model.amend(edit self, f: Int, family: ModelFamily) {
+  @through.retain(one => one.family != f or one.member < family.size())
+  @families[f] = family
+}
+
+pub fn Model.replace_family(edit self, f: Int, family: ModelFamily) {
+  @through.retain(one => one.family != f)
+  @families[f] = family
+}
+
 fn Model.district(self, f: Int) -> Int { @hotels[@families[f].hotel].district }
 
 pub fn Model.is_listed(self, f: Int) -> Bool { @buses.any(bus => bus.listed.has(f)) }
@@ -124,12 +139,12 @@ pub fn Model.waiting_of(self, group: Int) -> List<Int> {
     .filter(f => @families[f].group == group and not @is_listed(f))
 }
 
-pub fn Model.can_call(self, b: Int, f: Int) -> Bool {
+fn Model.can_call(self, b: Int, f: Int) -> Bool {
   @could_take(b, f) and not @buses[b].set_aside.has(f)
 }
 
 // The lower this is, the better the family suits the bus.
-pub fn Model.preference(self, b: Int, f: Int) -> (Int, Bool) {
+fn Model.preference(self, b: Int, f: Int) -> (Int, Bool) {
   (@choice(b, f) else group_count, @families[f].needs.wheelchairs == 0)
 }
 
@@ -145,6 +160,26 @@ pub fn Model.fill(edit self, b: Int) {
   for f in @line().sorted_by(g => @preference(b, g)) {
     if @can_call(b, f) { @put_on(b, f) }
   }
+}
+
+// A bus waits from its first count with passengers.
+pub fn Model.count_heads(edit self, b: Int) {
+  now = @now
+  edit bus = @buses[b]
+  bus.stage = :counted
+  if bus.waiting_since is none { bus.waiting_since = now }
+  if bus.listed.is_empty() { bus.waiting_since = none }
+}
+
+pub fn Model.seal(edit self, b: Int) {
+  @buses[b].hotels = @hotels
+  @buses[b].stage = :sealed
+}
+
+// This leaves a bus that lists and holds nobody in its position.
+pub fn Model.cancel(edit self, b: Int) {
+  for f in copy @buses[b].listed { @families[f].is_checked_in = false }
+  @buses[b] = ModelBus { space: Load { seats: 0, wheelchairs: 0, bags: 0 } }
 }
 
 pub fn Model.can_name(self, b: Int, f: Int) -> Bool {

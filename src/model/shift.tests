@@ -1,6 +1,7 @@
 // Drives random shifts through the desk's own protocol, and takes each step in the model too.
 import random
 import ../desk { Desk, advice_in }
+import ./actions
 import ./comparisons { compare_all, compare_left_behind }
 import ./rules {
   Load, Model, ModelBus, ModelFamily, ModelHotel, bus_count, district_names, family_count,
@@ -102,18 +103,15 @@ fn Shift.attempt(edit self, line: Str, should_accept: Bool) -> Bool {
   should_accept
 }
 
-fn Shift.report(edit self, f: Int, is_through: Bool) {
+fn Shift.report_arrival(edit self, f: Int) {
   m = @rng.below(@model.families[f].size())
-  verb = if is_through { "ARRIVED" } else { "MISSING" }
-  if not @attempt("{verb} {@model.passport(f, m)}", is_through or not @model.is_listed(f)) {
-    return
-  }
+  @desk.run(["ARRIVED {@model.passport(f, m)}"])
+  @model.note(f, m)
+}
 
-  if is_through {
-    @model.note(f, m)
-  } else {
-    @model.through.retain(one => one.family != f or one.member != m)
-  }
+fn Shift.report_missing(edit self, f: Int) {
+  m = @rng.below(@model.families[f].size())
+  if @attempt("MISSING {@model.passport(f, m)}", not @model.is_listed(f)) { @model.take_back(f, m) }
 }
 
 // Reads out a list of pilgrims or of families, wherever they are. It may repeat a name, or end with
@@ -170,8 +168,7 @@ fn Shift.correct_hotel(edit self) {
 fn Shift.amend(edit self, f: Int) {
   if @model.is_listed(f) { return }
   family = @describe_family("AMEND", f)
-  @model.through.retain(one => one.family != f or one.member < family.size())
-  @model.families[f] = family
+  @model.amend(f, family)
 }
 
 fn Shift.correct_passport(edit self) {
@@ -215,8 +212,8 @@ fn Shift.correct_passport(edit self) {
 // Removes the family, and registers another under its name.
 fn Shift.replace_family(edit self, f: Int) {
   if not @attempt("REMOVE f{f}", not @model.is_listed(f)) { return }
-  @model.through.retain(one => one.family != f)
-  @model.families[f] = @describe_family("FAMILY", f)
+  family = @describe_family("FAMILY", f)
+  @model.replace_family(f, family)
 }
 
 fn Shift.board(edit self, b: Int) -> Bool {
@@ -283,22 +280,22 @@ fn Shift.swap_by_name(edit self, b: Int, off: Int?) {
 fn Shift.work_at_door(edit self, b: Int) {
   @swap_by_name(b, none)
   for f in copy @model.buses[b].listed {
-    match @rng.below(12) {
-      0 | 1 => {
+    match actions.draw_at_door(edit @rng) {
+      :swap_for_next => {
         @desk.run(["SWAP f{f}"])
         @model.take_off(b, f)
         @model.fill(b)
       }
-      2 => {
+      :swap_for_nobody => {
         @desk.run(["SWAP f{f} -"])
         @model.take_off(b, f)
       }
-      3 => {
+      :call_more => {
         @desk.run(["SWAP -"])
         @model.fill(b)
       }
-      4 | 5 => @swap_by_name(b, f)
-      else => {}
+      :swap_for_named => @swap_by_name(b, f)
+      :leave_on => {}
     }
   }
 
@@ -314,11 +311,7 @@ fn Shift.work_at_door(edit self, b: Int) {
   expect reply.starts_with("OK") == agrees
   if agrees {
     compare_left_behind(edit self, b, reply)
-    now = @model.now
-    edit bus = @model.buses[b]
-    bus.stage = :counted
-    if bus.waiting_since is none { bus.waiting_since = now }
-    if bus.listed.is_empty() { bus.waiting_since = none }
+    @model.count_heads(b)
   }
 }
 
@@ -336,37 +329,38 @@ fn Shift.seal(edit self, b: Int) {
   expect reply.starts_with(status)
   if status != "ERR" { compare_left_behind(edit self, b, reply) }
   if status == "OK" {
-    @model.buses[b].hotels = @model.hotels
     left = wording.indented(wording.left_behind_lines(@model, b))
+    @model.seal(b)
     expect reply.contains(" with {wording.passenger_list(@model, b)}{left}\n  advice: ")
     if not left.is_empty() { @reached.add(:sealed_leaving_some) }
-    @model.buses[b].stage = :sealed
     if @model.is_chartered(b) { @reached.add(:sealed_charter) }
   }
 
   if status == "WAIT" { @reached.add(:held_bus) }
 }
 
+// Cancels the bus, and opens another under its name.
+fn Shift.replace_bus(edit self, b: Int) {
+  if not @attempt("CANCEL b{b}", @model.buses[b].stage is :open | :counted) { return }
+  @model.cancel(b)
+  @model.buses[b] = @open_bus(b)
+}
+
 fn Shift.step(edit self) {
   @desk.reconnect()
   (f, b) = (@rng.below(family_count), @rng.below(bus_count))
-  stage = @model.buses[b].stage
-  match @rng.below(if @kind.has_charters() { 32 } else { 31 }) {
-    0 | 6 => @report(f, false)
-    1..=3 => if @board(b) { @work_at_door(b) }
-    4 => @seal(b)
-    5 => if @attempt("CANCEL b{b}", stage is :open | :counted) {
-      for g in copy @model.buses[b].listed { @model.families[g].is_checked_in = false }
-      @model.buses[b] = ModelBus { space: Load { seats: 0, wheelchairs: 0, bags: 0 } }
-      @model.buses[b] = @open_bus(b)
-    }
-    7..=9 => @amend(f)
-    10 => @replace_family(f)
-    11 | 12 => @correct_hotel()
-    13..=16 => @pass_time()
-    17 => @read_out()
-    31 => @release(b)
-    else => @report(f, true)
+  match actions.draw(edit @rng, @kind) {
+    :report_missing => @report_missing(f)
+    :board => if @board(b) { @work_at_door(b) }
+    :seal => @seal(b)
+    :replace_bus => @replace_bus(b)
+    :amend => @amend(f)
+    :replace_family => @replace_family(f)
+    :correct_hotel => @correct_hotel()
+    :pass_time => @pass_time()
+    :read_out => @read_out()
+    :report_arrival => @report_arrival(f)
+    :release => @release(b)
   }
 
   @model.end_swaps()
@@ -392,7 +386,7 @@ fn run_shift(seed: Int, kind: ShiftKind) -> Shift {
   // Every other shift begins with a crowded hall.
   for _ in 0..40 * (seed % 2) {
     f = shift.rng.below(family_count)
-    shift.report(f, true)
+    shift.report_arrival(f)
   }
 
   for _ in 0..250 {

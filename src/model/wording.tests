@@ -32,12 +32,12 @@ pub fn families_text(count: Int) -> Text {
   if count == 1 { "1 family" } else { "{count} families" }
 }
 
-pub fn load_text(model: Model, families: [Int]) -> Text {
+fn load_text(model: Model, families: [Int]) -> Text {
   Load { seats, wheelchairs, bags } = model.load_of(families)
   "{amount(seats, "seat")}, {amount(wheelchairs, "wheelchair")}, {amount(bags, "bag")}"
 }
 
-pub fn family_text(model: Model, f: Int) -> Text {
+fn family_text(model: Model, f: Int) -> Text {
   "F{f} of G{model.families[f].group} for H{model.families[f].hotel} ({load_text(model, [f])})"
 }
 
