@@ -1,21 +1,20 @@
-import ./desk { Desk, advice_in, families_in, khan_and_sari }
+import ./desk { Desk, advice_in, families_in }
+import ./fixtures { three_couples }
 
-// Leaves B1 counted and half full, with one of BUDI's two members through passport control.
-fn half_full_desk() -> Desk {
-  Desk([
-    "FAMILY sari solo rawda 1; id1 Dewi; id2 Agus",
-    "FAMILY budi solo rawda 1; id3 Budi; id4 Siti",
-    "FAMILY eko solo noor 1; id5 Eko; id6 Rina",
-    "ARRIVED id1 id2 id3",
-    "OPEN b1 4 0 9 aziziyah",
-    "BOARD b1",
-    "CHECKIN id1 id2",
-    "COUNT 2",
-  ])
-}
+// B1 is counted and half full, with one of BUDI's two members through passport control.
+const half_full_bus: List<Str> = [
+  "FAMILY sari solo rawda 1; id1 Dewi; id2 Agus",
+  "FAMILY budi solo rawda 1; id3 Budi; id4 Siti",
+  "FAMILY eko solo noor 1; id5 Eko; id6 Rina",
+  "ARRIVED id1 id2 id3",
+  "OPEN b1 4 0 9 aziziyah",
+  "BOARD b1",
+  "CHECKIN id1 id2",
+  "COUNT 2",
+]
 
 test "sealing holds a half-full bus for stragglers, unless the dispatcher insists" {
-  var desk = half_full_desk()
+  var desk = Desk(half_full_bus)
   desk.now += 10m
   expect desk.send("SEAL b1") == """
     WAIT B1 isn't sealed. To seal it anyway, say SEAL B1 NOW
@@ -29,7 +28,7 @@ test "sealing holds a half-full bus for stragglers, unless the dispatcher insist
 }
 
 test "stragglers who come through are boarded, and then the full bus goes" {
-  var desk = half_full_desk()
+  var desk = Desk(half_full_bus)
   desk.run(["ARRIVED id4"])
   expect advice_in(desk.send("SEAL b1")) == "wait, and BOARD again for the proposed families"
   desk.run(["BOARD b1", "CHECKIN id3 id4"])
@@ -38,7 +37,7 @@ test "stragglers who come through are boarded, and then the full bus goes" {
 }
 
 test "a bus doesn't wait for a group that has stopped coming through" {
-  var desk = half_full_desk()
+  var desk = Desk(half_full_bus)
   desk.now += 15m - 1s
   expect advice_in(desk.send("SHOW b1")) == "wait up to 16 min for stragglers"
   desk.now += 1s
@@ -46,13 +45,13 @@ test "a bus doesn't wait for a group that has stopped coming through" {
 }
 
 test "a bus doesn't wait for a family that wouldn't fit" {
-  var desk = half_full_desk()
+  var desk = Desk(half_full_bus)
   desk.run(["AMEND budi solo rawda 1; id3 Budi; id4 Siti +wheelchair"])
   expect advice_in(desk.send("SEAL b1")) == "go, since nobody who would fit is on the way"
 }
 
 test "neither a trickle of arrivals nor a recount holds a half-full bus past half an hour" {
-  var desk = half_full_desk()
+  var desk = Desk(half_full_bus)
   desk.now += 29m
   desk.run(["ARRIVED id5", "BOARD b1"])
   expect advice_in(desk.send("COUNT 2")) == "wait up to 1 min for stragglers"
@@ -61,14 +60,14 @@ test "neither a trickle of arrivals nor a recount holds a half-full bus past hal
 }
 
 test "a bus waits 15 minutes from a family's own arrival, even if its tour group is corrected" {
-  var desk = Desk(khan_and_sari)
+  var desk = Desk(three_couples)
   desk.run(["READY khan", "ARRIVED ID1", "OPEN b1 4 0 9 ajyad"])
   desk.run(["BOARD b1", "CHECKIN PK1 PK2", "COUNT 2"])
   desk.now += 10m
-  desk.run(["AMEND sari java rawda 2; ID1 Dewi Sari; ID2 Agus Sari", "ARRIVED ID1"])
+  desk.run(["AMEND sari java safwa 2; ID1 Dewi Sari; ID2 Agus Sari", "ARRIVED ID1"])
   expect desk.send("SEAL b1") == """
     WAIT B1 isn't sealed. To seal it anyway, say SEAL B1 NOW
-      straggler SARI of JAVA for RAWDA (2 seats, 0 wheelchairs, 2 bags): 1 of 2 through
+      straggler SARI of JAVA for SAFWA (2 seats, 0 wheelchairs, 2 bags): 1 of 2 through
       advice: wait up to 20 min for stragglers
     """
 
@@ -89,9 +88,9 @@ test "one recent member is enough, even if another was reported later with the c
 }
 
 test "for other families, an arrival counts for the group that its family had at the time" {
-  var desk = Desk(khan_and_sari)
-  desk.run(["FAMILY budi solo rawda 1; ID3 Budi", "FAMILY eko java rawda 1; ID4 Eko"])
-  desk.run(["ARRIVED ID1", "AMEND sari java rawda 2; ID1 Dewi Sari; ID2 Agus Sari", "ARRIVED ID1"])
+  var desk = Desk(three_couples)
+  desk.run(["FAMILY budi solo safwa 1; ID3 Budi", "FAMILY eko java safwa 1; ID4 Eko"])
+  desk.run(["ARRIVED ID1", "AMEND sari java safwa 2; ID1 Dewi Sari; ID2 Agus Sari", "ARRIVED ID1"])
   sheet = desk.send("OPEN b1 4 0 9 ajyad")
   expect sheet.contains("straggler BUDI") and not sheet.contains("EKO")
 }

@@ -1,7 +1,8 @@
-import ./desk { busy_desk, families_in }
+import ./desk { Desk, families_in }
+import ./fixtures { busy_hall }
 
 test "boarding ends only when everyone has checked in and the head count agrees" {
-  var desk = busy_desk(["OPEN b1 4 1 10 ajyad", "BOARD b1"])
+  var desk = Desk(busy_hall, ["OPEN b1 4 1 10 ajyad", "BOARD b1"])
   expect desk.send("CHECKIN pk1 pk3 pk1") == "OK 2 of 4 checked in"
   expect desk.send("SHOW") == """
     OK B1 to AJYAD is boarding, with room for 1 seat, 0 wheelchairs, 5 bags
@@ -24,14 +25,14 @@ test "boarding ends only when everyone has checked in and the head count agrees"
 }
 
 test "a console in boarding mode takes no desk work" {
-  var desk = busy_desk(["OPEN b1 4 1 10 ajyad", "OPEN b2 4 1 10 ajyad", "BOARD b1"])
+  var desk = Desk(busy_hall, ["OPEN b1 4 1 10 ajyad", "OPEN b2 4 1 10 ajyad", "BOARD b1"])
   for line in ["READY bello", "HALL", "OPEN b3 4 1 10 ajyad", "BOARD b2", "CANCEL b1", "SHOW b2"] {
     expect desk.refusal(line) == "mode"
   }
 }
 
 test "another console can join a boarding bus, but can't change it or its families" {
-  var desk = busy_desk(["OPEN b1 20 1 20 ajyad", "BOARD b1"])
+  var desk = Desk(busy_hall, ["OPEN b1 20 1 20 ajyad", "BOARD b1"])
   desk.reconnect()
   expect desk.refusal("CANCEL b1") == "stage"
   for line in ["REMOVE khan", "MISSING pk1", "AMEND khan lahore safwa 3; pk1 Amina"] {
@@ -48,19 +49,19 @@ test "another console can join a boarding bus, but can't change it or its famili
 }
 
 test "a family that's called to one bus is no longer proposed for another" {
-  var desk = busy_desk(["OPEN b1 4 0 10 ajyad", "OPEN b2 4 0 10 ajyad", "BOARD b2"])
+  var desk = Desk(busy_hall, ["OPEN b1 4 0 10 ajyad", "OPEN b2 4 0 10 ajyad", "BOARD b2"])
   desk.reconnect()
   expect families_in(desk.send("BOARD b1")) == "ZAID"
 }
 
 test "a bus with nobody to call stays open" {
-  var desk = busy_desk(["OPEN b1 1 0 10 ajyad"])
+  var desk = Desk(busy_hall, ["OPEN b1 1 0 10 ajyad"])
   expect desk.refusal("BOARD b1") == "empty"
   desk.run(["CANCEL b1"])
 }
 
 test "a counted bus takes latecomers by boarding again, and is counted again" {
-  var desk = busy_desk(["OPEN b1 4 0 9 aziziyah", "BOARD b1", "CHECKIN id1", "COUNT 1"])
+  var desk = Desk(busy_hall, ["OPEN b1 4 0 9 aziziyah", "BOARD b1", "CHECKIN id1", "COUNT 1"])
   desk.run(["FAMILY budi solo rawda 1; id2 Budi", "READY budi"])
   expect families_in(desk.send("BOARD b1")) == "SARI BUDI"
   expect desk.refusal("COUNT 1") == "count"
@@ -69,6 +70,6 @@ test "a counted bus takes latecomers by boarding again, and is counted again" {
 
 test "a canceled bus's families go back to their places in line" {
   var desk =
-    busy_desk(["OPEN b1 2 0 9 ajyad", "BOARD b1", "CHECKIN pk3 pk4", "COUNT 2", "CANCEL b1"])
+    Desk(busy_hall, ["OPEN b1 2 0 9 ajyad", "BOARD b1", "CHECKIN pk3 pk4", "COUNT 2", "CANCEL b1"])
   expect families_in(desk.send("OPEN b2 6 0 9 ajyad")) == "SHAH ABDI ZAID"
 }

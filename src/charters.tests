@@ -1,14 +1,9 @@
 // Chartered buses, as a dispatcher sees them.
-import ./desk { Desk, families_in, three_couples, three_groups }
-
-fn tour_desk(lines: [Str]) -> Desk {
-  var desk = Desk(three_groups)
-  desk.run(lines)
-  desk
-}
+import ./desk { Desk, families_in }
+import ./fixtures { three_couples, three_groups }
 
 test "a chartered bus takes its groups in order, whatever their districts, and nobody else" {
-  var desk = tour_desk(["READY musa sari shah khan"])
+  var desk = Desk(three_groups, ["READY musa sari shah khan"])
   expect desk.refusal("CHARTER b1 4 0 9 nowhere") == "not_found"
   expect desk.send("CHARTER b1 4 0 9 lahore solo lahore") == """
     OK B1 for LAHORE, SOLO is open, with room for 4 seats, 0 wheelchairs, 9 bags
@@ -34,7 +29,7 @@ test "a chartered bus takes its groups in order, whatever their districts, and n
 }
 
 test "CHARTER has OPEN's names and limits" {
-  var desk = tour_desk(["OPEN b1 4 0 9 ajyad", "CHARTER b2 200 200 2000 solo"])
+  var desk = Desk(three_groups, ["OPEN b1 4 0 9 ajyad", "CHARTER b2 200 200 2000 solo"])
   expect desk.refusal(each("CHARTER b1 4 0 9 lahore", "OPEN b2 4 0 9 ajyad")) == "exists"
   for rest in ["4 0 9", "0 0 9 solo", "201 0 9 solo", "4 201 9 solo", "4 0 2001 solo"] {
     expect desk.refusal("CHARTER b3 {rest}") == "usage"
@@ -46,7 +41,7 @@ test "CHARTER has OPEN's names and limits" {
 }
 
 test "a chartered bus waits for a family with no recent arrival, but no longer than any other" {
-  var desk = tour_desk(["READY khan"])
+  var desk = Desk(three_groups, ["READY khan"])
   desk.now += 20m
   desk.run(["CHARTER b1 4 0 9 lahore", "BOARD b1", "CHECKIN PK1 PK2"])
   expect desk.send("COUNT 2") == """
@@ -65,7 +60,8 @@ test "a chartered bus waits for a family with no recent arrival, but no longer t
 }
 
 test "a held family can't be named for an ordinary bus, blocks no swap, and keeps its place" {
-  var desk = tour_desk(["READY khan sari musa", "CHARTER b1 4 0 9 lahore", "OPEN b2 2 0 9 ajyad"])
+  var desk =
+    Desk(three_groups, ["READY khan sari musa", "CHARTER b1 4 0 9 lahore", "OPEN b2 2 0 9 ajyad"])
   expect families_in(desk.send("BOARD b2")) == "SARI"
   expect desk.send("SWAP sari khan") == "ERR held: LAHORE is held for B1"
   expect desk.refusal("SWAP sari shah") == "district"
@@ -81,7 +77,8 @@ test "a held family can't be named for an ordinary bus, blocks no swap, and keep
 }
 
 test "a hold follows a family's group as it's corrected" {
-  var desk = tour_desk(["READY khan", "CHARTER b1 4 0 9 lahore", "OPEN b2 4 0 9 ajyad aziziyah"])
+  var desk =
+    Desk(three_groups, ["READY khan", "CHARTER b1 4 0 9 lahore", "OPEN b2 4 0 9 ajyad aziziyah"])
   expect desk.send("BOARD b2")
     == "ERR empty: the ready families that fit on B2 are held for chartered buses"
 
@@ -100,7 +97,8 @@ test "a hold follows a family's group as it's corrected" {
 }
 
 test "a group is held until the last of its buses is canceled or sealed" {
-  var desk = tour_desk(["READY khan", "CHARTER b2 1 0 9 lahore", "CHARTER b1 2 0 9 lahore"])
+  var desk =
+    Desk(three_groups, ["READY khan", "CHARTER b2 1 0 9 lahore", "CHARTER b1 2 0 9 lahore"])
   groups = desk.send("GROUPS")
   expect groups.lines()[1..].map(line => line.trim().cut(':').0).join(" ") == "LAHORE KANO SOLO"
   expect groups.lines()[1].ends_with(", held for B1")
@@ -141,7 +139,7 @@ test "BUSES has the unsealed buses by name, and the first of those is a group's 
 }
 
 test "a family stays on an ordinary bus when its group is held, but can't get back on" {
-  var desk = tour_desk(["READY khan", "OPEN b1 4 0 9 ajyad", "BOARD b1"])
+  var desk = Desk(three_groups, ["READY khan", "OPEN b1 4 0 9 ajyad", "BOARD b1"])
   desk.reconnect()
   desk.run(["CHARTER b2 4 0 9 lahore", "CHARTER b10 4 0 9 lahore"])
   expect families_in(desk.send("BOARD b1")) == "KHAN"
@@ -154,7 +152,8 @@ test "a family stays on an ordinary bus when its group is held, but can't get ba
 }
 
 test "a released bus keeps its passengers, its count and its wait, and fills by district" {
-  var desk = tour_desk(["READY khan", "ARRIVED ID1", "CHARTER b1 4 0 9 lahore", "BOARD b1"])
+  var desk =
+    Desk(three_groups, ["READY khan", "ARRIVED ID1", "CHARTER b1 4 0 9 lahore", "BOARD b1"])
   expect desk.refusal("RELEASE b1 ajyad") == "mode"
   desk.reconnect()
   expect desk.send("RELEASE b1 ajyad") == "ERR stage: B1 is boarding"
@@ -177,14 +176,14 @@ test "a released bus keeps its passengers, its count and its wait, and fills by 
 }
 
 test "RELEASE needs a bus and a district, and counts a repeated district once" {
-  var desk = tour_desk(["CHARTER b1 4 0 9 lahore"])
+  var desk = Desk(three_groups, ["CHARTER b1 4 0 9 lahore"])
   expect desk.refusal("RELEASE b1") == "usage"
   expect desk.refusal("RELEASE b2 ajyad") == "not_found"
   expect desk.send("RELEASE b1 aziziyah ajyad aziziyah").starts_with("OK B1 to AZIZIYAH, AJYAD is")
 }
 
 test "HALL counts held families apart, and says which bus they're held for" {
-  var desk = tour_desk(["READY khan sari musa", "CHARTER b1 4 0 9 lahore"])
+  var desk = Desk(three_groups, ["READY khan sari musa", "CHARTER b1 4 0 9 lahore"])
   expect desk.send("HALL") == """
     OK 4 families without a bus
       AJYAD: 2 ready (3 seats, 0 wheelchairs, 3 bags), 0 incomplete, 1 held

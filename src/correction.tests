@@ -1,13 +1,8 @@
-import ./desk { Desk, families_in, three_couples }
-
-fn couples_desk(lines: [Str]) -> Desk {
-  var desk = Desk(three_couples)
-  desk.run(lines)
-  desk
-}
+import ./desk { Desk, families_in }
+import ./fixtures { three_couples }
 
 test "commands take the new number, and the old one can go to somebody else" {
-  var desk = couples_desk(["ARRIVED PK3"])
+  var desk = Desk(three_couples, ["ARRIVED PK3"])
   expect desk.send("PASSPORT PK4 PK8") == """
     OK SHAH of LAHORE for RAWDA (1 seat, 1 wheelchair, 1 bag): 1 of 2 through
       PK3 Ali Shah: through
@@ -19,7 +14,7 @@ test "commands take the new number, and the old one can go to somebody else" {
 }
 
 test "a correction needs two valid numbers, then a known one, and then an unused one" {
-  var desk = couples_desk([])
+  var desk = Desk(three_couples)
   found = desk.send("WHO PK1")
   for rest in ["", "PK1", "PK9 PK-7", "PK-1 PK7", "PK1 PK7 PK8", "PK1 PK7;", "PK1 \u{200f}PK7"] {
     expect desk.refusal("PASSPORT {rest}") == "usage"
@@ -34,20 +29,21 @@ test "a correction needs two valid numbers, then a known one, and then an unused
 }
 
 test "a corrected family stays set aside" {
-  var desk = couples_desk(["READY khan sari", "OPEN b1 4 0 9 ajyad", "BOARD b1", "SWAP khan -"])
+  var desk =
+    Desk(three_couples, ["READY khan sari", "OPEN b1 4 0 9 ajyad", "BOARD b1", "SWAP khan -"])
   desk.run(["CHECKIN ID1 ID2", "COUNT 2", "PASSPORT PK1 PK7"])
   expect families_in(desk.send("SHOW b1")) == "SARI"
   expect families_in(desk.send("OPEN b2 4 0 9 ajyad")) == "KHAN"
 }
 
 test "a corrected family stays held" {
-  var desk = couples_desk(["READY khan sari", "CHARTER b1 4 0 9 lahore", "PASSPORT PK1 PK7"])
+  var desk = Desk(three_couples, ["READY khan sari", "CHARTER b1 4 0 9 lahore", "PASSPORT PK1 PK7"])
   expect families_in(desk.send("OPEN b2 4 0 9 ajyad")) == "SARI"
   expect families_in(desk.send("SHOW b1")) == "KHAN"
 }
 
 test "a correction renews nobody's 15 minutes" {
-  var desk = couples_desk(["ARRIVED ID1"])
+  var desk = Desk(three_couples, ["ARRIVED ID1"])
   desk.now += 14m
   desk.run(["PASSPORT ID1 ID7"])
   expect desk.send("OPEN b1 4 0 9 ajyad") == """
@@ -60,7 +56,7 @@ test "a correction renews nobody's 15 minutes" {
 }
 
 test "two numbers are exchanged by way of a third, and an arrival stays with its person" {
-  var desk = couples_desk(["ARRIVED PK1", "PASSPORT PK1 X1", "PASSPORT PK2 PK1"])
+  var desk = Desk(three_couples, ["ARRIVED PK1", "PASSPORT PK1 X1", "PASSPORT PK2 PK1"])
   expect desk.send("PASSPORT X1 PK2") == """
     OK KHAN of LAHORE for SAFWA (2 seats, 0 wheelchairs, 2 bags): 1 of 2 through
       PK2 Amina Khan: through
@@ -68,16 +64,12 @@ test "two numbers are exchanged by way of a third, and an arrival stays with its
     """
 }
 
-// Leaves KHAN counted on a half-full B1, with SARI as a straggler.
-fn counted_desk(lines: [Str]) -> Desk {
-  var desk = couples_desk(["READY khan", "ARRIVED ID1", "OPEN b1 4 0 9 ajyad", "BOARD b1"])
-  desk.run(["CHECKIN PK1 PK2", "COUNT 2"])
-  desk.run(lines)
-  desk
-}
+// KHAN is counted on a half-full B1, with SARI as a straggler.
+const khan_counted: List<Str> = three_couples
+  + ["READY khan", "ARRIVED ID1", "OPEN b1 4 0 9 ajyad", "BOARD b1", "CHECKIN PK1 PK2", "COUNT 2"]
 
 test "a counted bus keeps its check-ins, its head count and its time waited" {
-  var desk = counted_desk([])
+  var desk = Desk(khan_counted)
   desk.now += 10m
   expect desk.send("PASSPORT PK1 PK7") == """
     OK KHAN of LAHORE for SAFWA (2 seats, 0 wheelchairs, 2 bags): on B1, which is counted
@@ -90,21 +82,21 @@ test "a counted bus keeps its check-ins, its head count and its time waited" {
 }
 
 test "whoever is given a passenger's old number doesn't get their check-in" {
-  var desk = counted_desk(["PASSPORT PK1 PK7", "PASSPORT ID2 PK1", "READY sari", "BOARD b1"])
+  var desk = Desk(khan_counted, ["PASSPORT PK1 PK7", "PASSPORT ID2 PK1", "READY sari", "BOARD b1"])
   expect desk.send("COUNT 4") == "ERR count: not checked in: ID1 PK1"
   expect desk.refusal("CHECKIN ID2") == "not_listed"
   desk.run(["CHECKIN ID1 PK1", "COUNT 4"])
 }
 
 test "a family that was corrected on a bus goes back to its place in line" {
-  var desk = counted_desk(["READY sari", "PASSPORT PK1 PK7", "CANCEL b1"])
+  var desk = Desk(khan_counted, ["READY sari", "PASSPORT PK1 PK7", "CANCEL b1"])
   expect families_in(desk.send("OPEN b2 4 0 9 ajyad")) == "KHAN SARI"
   expect desk.send("WHO PK7").lines()[1] == "  PK7 Amina Khan: through"
 }
 
 test "a sealed or a boarding bus takes no correction, and that's the last thing checked" {
   (line, stage) = each(("SEAL b1 NOW", "sealed"), ("BOARD b1", "boarding"))
-  var desk = counted_desk([line])
+  var desk = Desk(khan_counted, [line])
   desk.reconnect()
   list = desk.send("SHOW b1")
   expect desk.send("PASSPORT PK1 PK7") == "ERR stage: B1 is {stage}"
@@ -117,7 +109,7 @@ test "a sealed or a boarding bus takes no correction, and that's the last thing 
 }
 
 test "a console in boarding mode corrects nobody, but another can correct those in the hall" {
-  var desk = counted_desk(["BOARD b1"])
+  var desk = Desk(khan_counted, ["BOARD b1"])
   for rest in ["PK1 PK7", "PK1 PK1", "ID1 ID7"] { expect desk.refusal("PASSPORT {rest}") == "mode" }
   desk.reconnect()
   desk.run(["PASSPORT ID1 ID7"])

@@ -1,7 +1,8 @@
-import ./desk { Desk, busy_desk, families_in, khan_and_sari, khan_swapped_off }
+import ./desk { Desk, families_in }
+import ./fixtures { busy_hall, khan_swapped_off, three_couples }
 
 test "an open bus is offered the complete families of its districts that fit" {
-  var desk = busy_desk([])
+  var desk = Desk(busy_hall)
   expect desk.send("OPEN b1 4 1 10 ajyad") == """
     OK B1 to AJYAD is open, with room for 4 seats, 1 wheelchair, 10 bags
       proposed KHAN of LAHORE for SAFWA (1 seat, 1 wheelchair, 3 bags): ready for 0 min
@@ -14,7 +15,7 @@ test "an open bus is offered the complete families of its districts that fit" {
 }
 
 test "a proposal follows the hall" {
-  var desk = busy_desk(["OPEN b1 20 0 20 ajyad", "ARRIVED ng2", "MISSING so1"])
+  var desk = Desk(busy_hall, ["OPEN b1 20 0 20 ajyad", "ARRIVED ng2", "MISSING so1"])
   expect families_in(desk.send("SHOW b1")) == "SHAH ZAID BELLO"
 
   desk.run(["HOTEL noor misfalah 94"])
@@ -33,7 +34,7 @@ test "a bus needs a name of its own and known districts, and can be canceled" {
 }
 
 test "a swap takes a whole family off, and calls the next in line" {
-  var desk = busy_desk(["OPEN b1 2 0 9 ajyad", "BOARD b1", "CHECKIN pk3"])
+  var desk = Desk(busy_hall, ["OPEN b1 2 0 9 ajyad", "BOARD b1", "CHECKIN pk3"])
   expect families_in(desk.send("SWAP shah")) == "ABDI"
   expect families_in(desk.send("SWAP abdi")) == "ZAID"
   expect desk.refusal("CHECKIN pk4") == "not_listed"
@@ -44,13 +45,13 @@ test "a swap takes a whole family off, and calls the next in line" {
 }
 
 test "a family that was swapped off can be named again, and checks in afresh" {
-  var desk = busy_desk(["OPEN b1 2 0 9 ajyad", "BOARD b1", "CHECKIN pk3 pk4", "SWAP shah -"])
+  var desk = Desk(busy_hall, ["OPEN b1 2 0 9 ajyad", "BOARD b1", "CHECKIN pk3 pk4", "SWAP shah -"])
   expect families_in(desk.send("SWAP - shah")) == "SHAH"
   expect desk.refusal("COUNT 2") == "count"
 }
 
 test "a refused swap leaves the bus as it was" {
-  var desk = busy_desk(["OPEN b1 2 0 9 ajyad", "BOARD b1", "CHECKIN pk3"])
+  var desk = Desk(busy_hall, ["OPEN b1 2 0 9 ajyad", "BOARD b1", "CHECKIN pk3"])
   before = desk.send("SHOW")
   expect desk.send("SWAP shah zaid") == "ERR queue: ABDI has waited longer than ZAID"
   expect desk.refusal("SWAP shah sari") == "district"
@@ -64,11 +65,11 @@ test "a refused swap leaves the bus as it was" {
 }
 
 test "a bus that breaks down while boarding is emptied, counted and canceled" {
-  _ = busy_desk(["OPEN b1 2 0 9 ajyad", "BOARD b1", "SWAP shah -", "COUNT 0", "CANCEL b1"])
+  _ = Desk(busy_hall, ["OPEN b1 2 0 9 ajyad", "BOARD b1", "SWAP shah -", "COUNT 0", "CANCEL b1"])
 }
 
 test "an emptied bus says so if it has set aside the families that would fit" {
-  var desk = Desk(khan_and_sari)
+  var desk = Desk(three_couples)
   desk.run(["READY khan", "OPEN b1 4 0 9 ajyad", "BOARD b1", "SWAP khan -", "COUNT 0"])
   expect desk.send("BOARD b1")
     == "ERR empty: B1 has set aside every ready family that fits. CANCEL it and OPEN it again to take them"
@@ -159,7 +160,7 @@ test "nothing that happens to a swapped-off family changes a sealed list" {
 }
 
 test "1,000 buses can be unsealed at once, and sealing or canceling one makes room for another" {
-  var desk = busy_desk(["OPEN b0 2 0 9 ajyad", "OPEN b1 2 0 9 ajyad", "BOARD b0"])
+  var desk = Desk(busy_hall, ["OPEN b0 2 0 9 ajyad", "OPEN b1 2 0 9 ajyad", "BOARD b0"])
   desk.reconnect()
   desk.run(["BOARD b1", "CHECKIN so1 so2", "COUNT 2"])
   capacity = desk.state.bus("B0").capacity

@@ -1,4 +1,5 @@
-import ./desk { Desk, khan_and_sari, three_couples }
+import ./desk { Desk }
+import ./fixtures { three_couples }
 
 const khan = "FAMILY khan lahore safwa 4; pk1 Amina Khan; pk2 Sa'id Khan +wheelchair; pk3 يوسف خان"
 
@@ -26,7 +27,7 @@ test "a family needs a known hotel, a name of its own and passports of its own" 
 }
 
 test "two members with no semicolon between them aren't taken for one" {
-  var desk = Desk(khan_and_sari)
+  var desk = Desk(["FAMILY khan lahore safwa 2; PK1 Amina Khan; PK2 Said Khan"])
   refusal =
     "ERR usage: a person's name can't hold a digit or an Arabic semicolon. Put ; between members"
   members = each("PK3 Ali, PK4 Hawa", "PK3 Ali PK4 Hawa", "PK3 Ali\u{61b} Hawa")
@@ -54,7 +55,7 @@ test "a first name isn't taken for a new passport" {
 }
 
 test "a pasted name loses its direction marks" {
-  var desk = Desk(khan_and_sari)
+  var desk = Desk([])
   desk.run(["FAMILY shah lahore safwa 2; PK3 \u{200f}علي\u{200e}"])
   expect desk.send("FIND shah").lines()[1] == "  PK3 علي: expected"
 }
@@ -67,7 +68,7 @@ test "a pasted member loses the direction marks around its passport and its flag
 }
 
 test "an invisible character can't stand for a name, or hide a mistyped flag" {
-  var desk = Desk(khan_and_sari)
+  var desk = Desk([])
   name = each("\u{a0}", "\u{200f}", "wheel\u{200e}chair")
   reply = desk.send("FAMILY shah lahore safwa 2; PK3 {name}")
   expect reply.starts_with("ERR usage") and reply == desk.send("FAMILY shah lahore safwa 2; PK3")

@@ -3,7 +3,8 @@ import tasks
 import server/scenarios {
   checkpoint, close, power_loss, send_sigterm, set_disk_fault, start, wait, write_bytes, write_file,
 }
-import ./desk { families_in, khan_and_sari, khan_swapped_off, three_couples, three_groups }
+import ./desk { families_in }
+import ./fixtures { hotels, khan_swapped_off, three_couples, three_groups }
 
 with scenarios
 
@@ -24,6 +25,11 @@ fn send(console: Str, line: Str) -> Text {
 
 fn run(console: Str, lines: [Str]) {
   for line in lines { expect send(console, line).starts_with("OK") }
+}
+
+fn set_up(console: Str, fixture: [Str]) {
+  run(console, hotels)
+  run(console, fixture)
 }
 
 // Leaves one family of two ready, and two open buses that could each take it.
@@ -84,7 +90,7 @@ test "a line that's too long closes the console" {
 
 test "a last line that has no line ending is ignored" {
   with_server(() => {
-    run("desk", three_couples)
+    set_up("desk", three_couples)
     reply = write_bytes("pipe", "HALL\nHOTEL noor mina 94", 1s)
     close("pipe")
     wait(1s)
@@ -141,7 +147,7 @@ test "when two buses call one family at once, only one gets it" {
 
 test "a leader's list that races a BOARD is noted either way, and outlasts a power cut" {
   with_server(() => {
-    run("desk", three_couples)
+    set_up("desk", three_couples)
     run("desk", ["READY khan", "OPEN b1 4 0 9 ajyad"])
     lines = ["BOARD b1", "ARRIVED ID1 PK1", "READY khan shah"]
     replies = simulate(only: [], () => tasks.map(lines, line => send(line, line)))
@@ -181,7 +187,7 @@ test "a console that has counted its bus isn't drawn back in when another boards
 
 test "a BOARD that was only meant to rejoin a counted bus takes a new count" {
   with_server(() => {
-    run("first", three_couples)
+    set_up("first", three_couples)
     run("first", ["READY khan", "OPEN b1 4 0 9 ajyad", "BOARD b1", "CHECKIN PK1 PK2", "COUNT 2"])
     expect send("second", "BOARD b1").contains("[x] PK1 Amina Khan\n    [x] PK2 Said Khan")
     expect send("first", "SEAL b1 NOW") == "ERR stage: B1 is boarding"
@@ -317,23 +323,24 @@ test "check-ins and a sealed list outlast power cuts" {
   })
 }
 
-fn check_in_khan_and_sari(console: Str) {
-  run(console, ["READY khan sari", "OPEN b1 4 0 9 ajyad", "BOARD b1", "CHECKIN PK1 PK2 ID1 ID2"])
+fn check_in_khan_and_shah(console: Str) {
+  run(console, ["READY khan shah", "OPEN b1 3 1 9 ajyad aziziyah", "BOARD b1"])
+  run(console, ["CHECKIN PK1 PK2 PK3 PK4"])
 }
 
 test "a distance that's corrected after BOARD is sealed, and one corrected after SEAL isn't" {
   with_server(() => {
-    run("first", khan_and_sari)
+    set_up("first", three_couples)
     run("first", ["HOTEL safwa ajyad 960"])
-    check_in_khan_and_sari("first")
+    check_in_khan_and_shah("first")
     run("first", ["COUNT 4", "HOTEL safwa ajyad 96"])
     power_loss()
     start([])
 
     sealed = send("second", "SEAL b1")
     expect sealed.contains("stop 1: SAFWA in AJYAD, 96 km")
-    expect sealed.contains("stop 2: RAWDA in AJYAD, 103 km")
-    expect families_in(sealed) == "KHAN SARI"
+    expect sealed.contains("stop 2: RAWDA in AZIZIYAH, 103 km")
+    expect families_in(sealed) == "KHAN SHAH"
 
     list = send("second", "SHOW b1")
     expect list == sealed.cut_last('\n').0
@@ -346,23 +353,23 @@ test "a distance that's corrected after BOARD is sealed, and one corrected after
 
 test "a hotel that leaves a boarding bus's district keeps its guests aboard and checked in" {
   with_server(() => {
-    run("door", khan_and_sari)
-    check_in_khan_and_sari("door")
+    set_up("door", three_couples)
+    check_in_khan_and_shah("door")
     run("desk", ["HOTEL safwa misfalah 110"])
     run("door", ["COUNT 4"])
 
     sealed = send("door", "SEAL b1")
     expect sealed.contains(" with 4 passengers ")
-    expect sealed.contains("stop 1: RAWDA in AJYAD, 103 km")
+    expect sealed.contains("stop 1: RAWDA in AZIZIYAH, 103 km")
     expect sealed.contains("stop 2: SAFWA in MISFALAH, 110 km")
-    expect families_in(sealed) == "SARI KHAN"
+    expect families_in(sealed) == "SHAH KHAN"
   })
 }
 
 test "a correction that races a SEAL is in the list wholly or not at all, and the list is final" {
   with_server(() => {
-    run("desk", khan_and_sari)
-    check_in_khan_and_sari("desk")
+    set_up("desk", three_couples)
+    check_in_khan_and_shah("desk")
     run("desk", ["COUNT 4"])
     lines = ["SEAL b1", "HOTEL safwa misfalah 110"]
     replies = simulate(only: [], () => tasks.map(lines, line => send(line, line)))
@@ -456,7 +463,7 @@ test "a passport of letters alone in an older data folder can't be kept through 
 
 test "the end of a swap outlasts a power cut, and so does a fresh swap" {
   with_server(() => {
-    run("first", khan_swapped_off)
+    set_up("first", khan_swapped_off)
     run("first", ["MISSING PK2", "ARRIVED PK2", "READY sari"])
     power_loss()
     start([])
@@ -473,7 +480,7 @@ test "the end of a swap outlasts a power cut, and so does a fresh swap" {
 
 test "when a lost member is found as another console seals the bus, it waits either way" {
   with_server(() => {
-    run("desk", khan_swapped_off)
+    set_up("desk", khan_swapped_off)
     run("desk", ["MISSING PK2"])
     replies =
       simulate(only: [], () => tasks.map(["SEAL b1", "ARRIVED PK2"], line => send(line, line)))
@@ -509,7 +516,7 @@ test "when a charter races an ordinary bus for a group's last family, only one s
 
 test "when a release races a BOARD, the bus calls its group or its district, and says which" {
   with_server(() => {
-    run("desk", three_groups)
+    set_up("desk", three_groups)
     run("desk", ["READY shah musa", "CHARTER b1 4 0 9 lahore"])
     lines = ["RELEASE b1 ajyad", "BOARD b1"]
     replies = simulate(only: [], () => tasks.map(lines, line => send(line, line)))
@@ -524,7 +531,7 @@ test "when a release races a BOARD, the bus calls its group or its district, and
 
 test "a hold outlasts a power cut" {
   with_server(() => {
-    run("first", three_groups)
+    set_up("first", three_groups)
     run("first", ["READY khan sari musa", "CHARTER b1 4 0 9 lahore"])
     power_loss()
     start([])
@@ -547,7 +554,7 @@ test "a hold outlasts a power cut" {
 
 test "a corrected passport outlasts a power cut, and its family keeps its wait and its place" {
   with_server(() => {
-    run("first", three_couples)
+    set_up("first", three_couples)
     run("first", ["READY khan sari"])
     wait(10m)
     expect send("first", "PASSPORT pk1 pk7") == """
@@ -565,7 +572,7 @@ test "a corrected passport outlasts a power cut, and its family keeps its wait a
 
 test "when several consoles give out one number at once, one succeeds" {
   with_server(() => {
-    run("desk", khan_swapped_off)
+    set_up("desk", khan_swapped_off)
     lines = ["PASSPORT PK1 X1", "PASSPORT PK3 X1", "FAMILY noor kano safwa 1; X1 Noor"]
     replies = simulate(only: [], () => tasks.map(lines, line => send(line, line)))
 
@@ -578,7 +585,7 @@ test "when several consoles give out one number at once, one succeeds" {
 
 test "a passport correction that races a SEAL is on the final list exactly if it's confirmed" {
   with_server(() => {
-    run("desk", khan_swapped_off)
+    set_up("desk", khan_swapped_off)
     lines = ["SEAL b1 NOW", "PASSPORT PK3 PK7"]
     replies = simulate(only: [], () => tasks.map(lines, line => send(line, line)))
 
@@ -596,11 +603,11 @@ test "a passport correction that races a SEAL is on the final list exactly if it
 
 test "whatever fails during a correction, a passenger has one number and is checked in" {
   with_server(() => {
-    run("desk", khan_swapped_off)
+    set_up("desk", khan_swapped_off)
     reply = simulate(() => send("desk", "PASSPORT PK3 PK7"))
 
     // After this change, one that lost its console can't land between the two reads.
-    if not reply.starts_with("OK") { run("reader", ["HOTEL noor ajyad 94"]) }
+    if not reply.starts_with("OK") { run("reader", ["HOTEL ritz ajyad 94"]) }
 
     is_corrected = send("reader", "WHO PK3").starts_with("ERR not_found")
     passport = if is_corrected { "PK7" } else { "PK3" }

@@ -1,17 +1,12 @@
 // What a bus says of the ready families that it leaves behind.
-import ./desk { Desk, three_couples }
-
-fn couples_desk(lines: [Str]) -> Desk {
-  var desk = Desk(three_couples)
-  desk.run(lines)
-  desk
-}
+import ./desk { Desk }
+import ./fixtures { three_couples }
 
 const no_room_for_shah =
   "  no room for SHAH of LAHORE for RAWDA (1 seat, 1 wheelchair, 1 bag): ready for 0 min"
 
 test "from CHARTER to SEAL, a coach shows the family that it has no room for" {
-  var desk = couples_desk(["READY khan shah"])
+  var desk = Desk(three_couples, ["READY khan shah"])
   expect desk.send("CHARTER c 9 0 9 lahore").ends_with("\n{no_room_for_shah}")
   expect desk.send("BOARD c").ends_with("\n{no_room_for_shah}")
   desk.run(["CHECKIN PK1 PK2"])
@@ -25,7 +20,8 @@ test "from CHARTER to SEAL, a coach shows the family that it has no room for" {
 }
 
 test "a bus shows a family that it has set aside, until that's a straggler" {
-  var desk = couples_desk(["READY khan sari", "OPEN b1 4 0 9 ajyad", "BOARD b1", "SWAP khan -"])
+  var desk =
+    Desk(three_couples, ["READY khan sari", "OPEN b1 4 0 9 ajyad", "BOARD b1", "SWAP khan -"])
   desk.run(["CHECKIN ID1 ID2", "COUNT 2", "AMEND khan lahore safwa 1; PK1 Amina Khan"])
   expect desk.send("SHOW b1").lines().last_items(2) == [
     "  set aside KHAN of LAHORE for SAFWA (1 seat, 0 wheelchairs, 1 bag): ready for 0 min",
@@ -38,7 +34,7 @@ test "a bus shows a family that it has set aside, until that's a straggler" {
 }
 
 test "an ordinary bus shows only who would never fit, and a chartered one all whom it leaves" {
-  var desk = couples_desk(["READY shah khan sari"])
+  var desk = Desk(three_couples, ["READY shah khan sari"])
   expect desk.send("OPEN b1 2 0 9 ajyad aziziyah") == """
     OK B1 to AJYAD, AZIZIYAH is open, with room for 2 seats, 0 wheelchairs, 9 bags
       proposed KHAN of LAHORE for SAFWA (2 seats, 0 wheelchairs, 2 bags): ready for 0 min
@@ -55,7 +51,7 @@ test "an ordinary bus shows only who would never fit, and a chartered one all wh
 }
 
 test "those left behind make one list after the stragglers, by their wait, which is cut at 10" {
-  var desk = couples_desk(["READY shah khan", "CHARTER c 2 0 9 lahore solo", "BOARD c"])
+  var desk = Desk(three_couples, ["READY shah khan", "CHARTER c 2 0 9 lahore solo", "BOARD c"])
   desk.run(["SWAP khan -"])
   desk.reconnect()
   extras = each(8, 9)
@@ -75,7 +71,7 @@ test "those left behind make one list after the stragglers, by their wait, which
 }
 
 test "the SEAL that seals a bus doesn't name a family that it still proposed" {
-  var desk = couples_desk(["READY khan", "CHARTER c 9 1 9 lahore", "BOARD c"])
+  var desk = Desk(three_couples, ["READY khan", "CHARTER c 9 1 9 lahore", "BOARD c"])
   desk.run(["CHECKIN PK1 PK2", "COUNT 2", "READY shah"])
   reply = desk.send("SEAL c")
   expect reply.starts_with("WAIT") and reply.contains("\n  proposed SHAH ")
@@ -87,7 +83,7 @@ test "the SEAL that seals a bus doesn't name a family that it still proposed" {
 }
 
 test "once a family's group is held, an ordinary bus no longer says that it set it aside" {
-  var desk = couples_desk(["READY khan sari", "OPEN b1 4 0 9 ajyad", "BOARD b1"])
+  var desk = Desk(three_couples, ["READY khan sari", "OPEN b1 4 0 9 ajyad", "BOARD b1"])
   desk.run(["SWAP khan -", "SWAP sari -", "COUNT 0", "CHARTER c 2 0 9 lahore"])
   sheet = desk.send("SHOW b1")
   expect sheet.contains("\n  set aside SARI ") and not sheet.contains("KHAN")
@@ -102,7 +98,7 @@ test "once a family's group is held, an ordinary bus no longer says that it set 
 }
 
 test "a released bus shows whom it leaves behind as an ordinary one does" {
-  var desk = couples_desk(["READY shah khan sari", "CHARTER c 2 0 9 solo lahore"])
+  var desk = Desk(three_couples, ["READY shah khan sari", "CHARTER c 2 0 9 solo lahore"])
   proposal = """
     OK C to AJYAD, AZIZIYAH is open, with room for 2 seats, 0 wheelchairs, 9 bags
       proposed KHAN of LAHORE for SAFWA (2 seats, 0 wheelchairs, 2 bags): ready for 0 min

@@ -3,14 +3,15 @@ import error
 import server/rules
 import server/scenarios
 import ./commands
-import ./desk { busy_desk }
+import ./desk { Desk }
+import ./fixtures { busy_hall }
 import ./family { Pilgrim }
 import ./protocol
 
 // Returns whether the rules allow this edit, when SHAH is on sealed bus B1, ABDI is on boarding bus
 // B2, and ZAID and half of BELLO are in the hall.
 fn is_allowed(make_edit: fn(edit State) fails Refusal) -> Bool {
-  before = busy_desk([
+  before = Desk(busy_hall, [
     "OPEN b1 2 0 9 ajyad",
     "BOARD b1",
     "CHECKIN pk3 pk4",
@@ -96,7 +97,7 @@ test "a family that stays on a bus can have one number corrected in a change, an
 }
 
 test "no other change to a family passes for a corrected number" {
-  family = busy_desk([]).state.waiting_family("ABDI")
+  family = Desk(busy_hall).state.waiting_family("ABDI")
   (omar, sahra) = (Pilgrim { ..family.members[0], passport: "SO7" }, family.members[1])
   corrected = Family { ..family, members: [omar, sahra] }
   expect family.differs_by_one_passport(corrected)
@@ -175,7 +176,7 @@ test "a change that puts one pilgrim in two families isn't saved" with scenarios
 }
 
 test "a passport and a family's name are each enough to clash with another bus" {
-  state = busy_desk(["OPEN b2 9 0 9 ajyad", "OPEN b1 2 0 9 ajyad", "BOARD b1"]).state
+  state = Desk(busy_hall, ["OPEN b2 9 0 9 ajyad", "OPEN b1 2 0 9 ajyad", "BOARD b1"]).state
   (shah, zaid) = (state.bus("B1").parties[0].family, state.waiting_family("ZAID"))
   for family in [zaid, Family { ..zaid, name: shah.name }, Family { ..shah, name: zaid.name }] {
     var bus = state.bus("B2")

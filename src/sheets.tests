@@ -1,18 +1,18 @@
-import ./desk { Desk, busy_desk, families_in }
+import ./desk { Desk, families_in }
+import ./fixtures { busy_hall }
 import ./hotel { Hotel }
 
-fn counted_desk() -> Desk {
-  busy_desk([
-    "REMOVE abdi",
-    "OPEN b1 6 1 10 ajyad aziziyah",
-    "BOARD b1",
-    "CHECKIN pk1 pk2 pk3 pk4 jo1 jo2 id1",
-    "COUNT 7",
-  ])
-}
+// B1 is counted and full, with guests of all three hotels.
+const full_bus: List<Str> = busy_hall + [
+  "REMOVE abdi",
+  "OPEN b1 6 1 10 ajyad aziziyah",
+  "BOARD b1",
+  "CHECKIN pk1 pk2 pk3 pk4 jo1 jo2 id1",
+  "COUNT 7",
+]
 
 test "sealing gives the hotel stops, nearest first, with the passengers for each" {
-  var desk = counted_desk()
+  var desk = Desk(full_bus)
   sealed = desk.send("SEAL b1")
   expect sealed == """
     OK B1 was sealed at 1970-01-01T00:00:00.000Z with 7 passengers (6 seats, 1 wheelchair, 8 bags)
@@ -39,14 +39,13 @@ test "sealing gives the hotel stops, nearest first, with the passengers for each
 }
 
 test "a sealed bus is final" {
-  var desk = counted_desk()
-  desk.run(["SEAL b1"])
+  var desk = Desk(full_bus, ["SEAL b1"])
   expect desk.send(each("SEAL b1", "BOARD b1", "CANCEL b1")) == "ERR stage: B1 is sealed"
   expect desk.refusal("FAMILY again solo rawda 1; id1 Dewi Sari") == "exists"
 }
 
 test "a bus can't be sealed without a head count, or without passengers" {
-  var desk = busy_desk(["OPEN b1 2 0 9 ajyad"])
+  var desk = Desk(busy_hall, ["OPEN b1 2 0 9 ajyad"])
   expect desk.send("SEAL b1") == "ERR stage: B1 is open"
   desk.run(["BOARD b1", "CHECKIN pk3 pk4"])
   expect desk.refusal("SEAL b1") == "mode"
@@ -57,7 +56,7 @@ test "a bus can't be sealed without a head count, or without passengers" {
 }
 
 test "correcting a hotel moves the one stop of those aboard and of a latecomer who joins them" {
-  var desk = busy_desk([
+  var desk = Desk(busy_hall, [
     "REMOVE abdi",
     "OPEN b1 6 0 9 ajyad aziziyah",
     "MISSING id1",
@@ -83,7 +82,7 @@ test "correcting a hotel moves the one stop of those aboard and of a latecomer w
 }
 
 test "an older list that has one hotel at two distances is printed as it always was" {
-  var desk = busy_desk(["OPEN b1 6 1 9 ajyad"])
+  var desk = Desk(busy_hall, ["OPEN b1 6 1 9 ajyad"])
   var bus = desk.state.bus("B1")
   bus.start_boarding()
   calls: List<(Text, Int)> = [("ZAID", 96), ("SHAH", 94), ("KHAN", 5)]
