@@ -12,6 +12,15 @@ fn with_server(scenario: fn()) {
   scenarios.run(main, settings: ["--listen", "127.0.0.1:8090"], scenario)
 }
 
+// Starts the server on a data folder that has these files.
+fn with_server_on(files: [(Str, [u8])], scenario: fn()) {
+  scenarios.run(main, autostart: false, settings: ["--listen", "127.0.0.1:8090"], () => {
+    for (name, contents) in files { write_file("data/{name}", contents) }
+    start([])
+    scenario()
+  })
+}
+
 const token = "0123456789abcdef0123456789abcdef"
 
 fn with_locked_server(scenario: fn()) {
@@ -62,23 +71,41 @@ test "a client that opens with something else is cut off, but a later slip is fo
   })
 }
 
-test "HELP has the commands for tour groups" {
+test "HELP has every command, each with a line that says what it's for" {
+  usages = [
+    "HOTEL hotel district km",
+    "FAMILY family group hotel bags; passport full name [+wheelchair]; ...",
+    "FIND family",
+    "WHO passport",
+    "ARRIVED passport...",
+    "READY family...",
+    "MISSING passport",
+    "HALL [district]",
+    "GROUPS",
+    "GROUP group",
+    "AMEND family group hotel bags; passport full name [+wheelchair]; ...",
+    "PASSPORT old new",
+    "REMOVE family",
+    "OPEN bus seats wheelchairs bags district...",
+    "CHARTER bus seats wheelchairs bags group...",
+    "RELEASE bus district...",
+    "CANCEL bus",
+    "SHOW [bus]",
+    "BUSES",
+    "BOARD bus",
+    "CHECKIN passport...",
+    "SWAP off [on]",
+    "COUNT heads",
+    "SEAL bus [NOW]",
+    "LOGIN token",
+    "HELP",
+    "QUIT",
+  ]
+
   with_server(() => {
     help = send("desk", "HELP")
-    for usage in [
-      "CHARTER bus seats wheelchairs bags group...",
-      "RELEASE bus district...",
-      "GROUPS",
-      "GROUP group",
-    ] {
-      expect help.contains("\n  {usage}\n")
-    }
-  })
-}
-
-test "HELP has the command that corrects a passport" {
-  with_server(() => {
-    expect send("desk", "HELP").contains("\n  PASSPORT old new\n")
+    for usage in usages { expect help.contains("\n  {usage}\n      ") }
+    expect help.lines().size == 1 + 2 * usages.size
   })
 }
 
@@ -385,12 +412,10 @@ test "a correction that races a SEAL is in the list wholly or not at all, and th
 // An older build wrote this folder. It sealed SHAH on B1 and counted NOOR on B2, with SAFWA at 96
 // km, and was then told 99. BLANK is still in the hall. All three have names that FAMILY would
 // refuse.
-const old_data = embed "old_data/"
+const before_name_rules = embed "older_data/before_name_rules/"
 
 test "an older data folder keeps its names and its sealed list, and its other bus is corrected" {
-  scenarios.run(main, autostart: false, settings: ["--listen", "127.0.0.1:8090"], () => {
-    for (name, contents) in old_data { write_file("data/{name}", contents) }
-    start([])
+  with_server_on(before_name_rules, () => {
     expect send("desk", "SHOW b1") == """
       OK B1 was sealed at 2027-01-08T07:02:11.278Z with 1 passenger (1 seat, 0 wheelchairs, 2 bags)
         stop 1: SAFWA in AJYAD, 96 km (1 seat, 0 wheelchairs, 2 bags)
@@ -406,13 +431,19 @@ test "an older data folder keeps its names and its sealed list, and its other bu
   })
 }
 
+test "a passport in an older data folder is corrected with its name kept, unless it's sealed" {
+  with_server_on(before_name_rules, () => {
+    expect send("desk", "PASSPORT PK3 X3") == "ERR stage: B1 is sealed"
+    expect send("desk", "PASSPORT PK5 X5").ends_with("is counted\n  [x] X5 Noor 2nd")
+    expect send("desk", "PASSPORT PK7 X7").ends_with("\n  X7 Ali\u{61b} Hawa: expected")
+  })
+}
+
 // The last build without charters wrote this one. It has `three_groups`, with KHAN counted on B1.
-const pre_charter_data = embed "pre_charter_data/"
+const before_charters = embed "older_data/before_charters/"
 
 test "an older data folder's bus is ordinary, and keeps a family whose group is then held" {
-  scenarios.run(main, autostart: false, settings: ["--listen", "127.0.0.1:8090"], () => {
-    for (name, contents) in pre_charter_data { write_file("data/{name}", contents) }
-    start([])
+  with_server_on(before_charters, () => {
     expect send("desk", "SHOW b1").starts_with("OK B1 to AJYAD is counted")
 
     run("desk", ["CHARTER b2 4 0 9 lahore"])
@@ -431,12 +462,10 @@ test "an older data folder's bus is ordinary, and keeps a family whose group is 
 
 // The last build that took a passport of letters alone wrote this one. It has `three_couples`, and
 // `FAMILY noor kano safwa 1; Amina Bello; Musa Bello`.
-const letters_data = embed "letters_data/"
+const before_passport_digits = embed "older_data/before_passport_digits/"
 
 test "a passport of letters alone in an older data folder can be corrected, and can travel" {
-  scenarios.run(main, autostart: false, settings: ["--listen", "127.0.0.1:8090"], () => {
-    for (name, contents) in letters_data { write_file("data/{name}", contents) }
-    start([])
+  with_server_on(before_passport_digits, () => {
     run("desk", ["WHO musa", "MISSING musa"])
     expect send("desk", "ARRIVED amina musa").ends_with(": ready for 0 min")
     expect send("desk", "PASSPORT amina NG1")
@@ -450,9 +479,7 @@ test "a passport of letters alone in an older data folder can be corrected, and 
 }
 
 test "a passport of letters alone in an older data folder can't be kept through an AMEND" {
-  scenarios.run(main, autostart: false, settings: ["--listen", "127.0.0.1:8090"], () => {
-    for (name, contents) in letters_data { write_file("data/{name}", contents) }
-    start([])
+  with_server_on(before_passport_digits, () => {
     expect send("desk", "AMEND noor kano safwa 2; AMINA Bello; MUSA Bello")
       == "ERR usage: a passport must hold a digit from 0 to 9, and AMINA has none"
     run("desk", ["PASSPORT amina NG1"])
@@ -614,16 +641,6 @@ test "whatever fails during a correction, a passenger has one number and is chec
     expect send("reader", "WHO {passport}").contains("is counted\n  [x] {passport} Ali Shah\n")
     if reply.starts_with("OK") { expect is_corrected }
     if reply.starts_with("ERR unsaved") { expect not is_corrected }
-  })
-}
-
-test "a passport in an older data folder is corrected with its name kept, unless it's sealed" {
-  scenarios.run(main, autostart: false, settings: ["--listen", "127.0.0.1:8090"], () => {
-    for (name, contents) in old_data { write_file("data/{name}", contents) }
-    start([])
-    expect send("desk", "PASSPORT PK3 X3") == "ERR stage: B1 is sealed"
-    expect send("desk", "PASSPORT PK5 X5").ends_with("is counted\n  [x] X5 Noor 2nd")
-    expect send("desk", "PASSPORT PK7 X7").ends_with("\n  X7 Ali\u{61b} Hawa: expected")
   })
 }
 
