@@ -104,6 +104,8 @@ pub fn board(edit state: State, name: Name) {
   waiting = Pool(state, bus)
   call_proposed(edit state, edit bus, waiting)
   if bus.parties.is_empty() { fail Refusal(:empty, why_empty(bus, waiting)) }
+
+  // Calling each family in its turn jumps nobody, which is what `may_follow` asks.
   proof filling_jumps_nobody(old state, (old state).list_of(name), bus)
   prove turns.notes_swaps((old state).bus(name), bus)
   save_list(edit state, name, bus)

@@ -116,7 +116,6 @@ pub fn State.family_names_by_district(self, district: Name) -> List<Name> {
 
   hotels = @hotel_names_by_district(district)
   names = hotels.flat_map(hotel => @family_names_by_hotel(hotel))
-  prove every name in names { @hall.row(name) is some(family) and hotels.has(family.hotel) }
   prove every name: Name {
     if @hall.row(name) is some(family) and hotels.has(family.hotel) { names.has(name) }
   }

@@ -1,5 +1,4 @@
-// Works out whom a bus may take. Its proposal, its swaps, its refusals and its sheet all go by
-// this.
+// Works out whom a bus may take. Its proposal, swaps, refusals and sheet all go by this.
 part proofs/entries
 
 import ./bus { Bus }
@@ -11,7 +10,7 @@ import ./state { State }
 
 pub type Standing =
   | held        // Its group is kept for a chartered bus, whether or not it's complete.
-  | incomplete  // Some of it aren't through passport control.
+  | incomplete  // Some of its members aren't through passport control.
   | set_aside   // It was swapped off this bus, which takes it back only if a swap names it.
   | in_line     // The bus calls it in its turn, if it fits.
 
